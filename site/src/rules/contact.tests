@@ -1,0 +1,34 @@
+fn bee(x: F64, smell: Scent) -> Body { Body { kind: :worker, at: Point { x }, scent: smell } }
+
+fn royal_notes(bodies: [Body], meetings: [Meeting]) -> List<Int> {
+  spread(bodies, meetings).map(found => Int(found.royal))
+}
+
+const pair = Meeting { first: 0, second: 1 }
+
+test "two bees that touch trade scent, and a hair's breadth apart they don't" {
+  scented = bee(0.0, scent.of_queen)
+  expect royal_notes([scented, bee(30.0, scent.of_hive)], [pair]) == [988_000, 12_000]
+  expect royal_notes([scented, bee(30.1, scent.of_hive)], [pair]) == [1_000_000, 0]
+}
+
+test "a shared meal passes far more than a touch, but not at a distance" {
+  meal = Meeting { ..pair, is_meal: true }
+  scented = bee(0.0, scent.of_queen)
+  expect royal_notes([scented, bee(20.0, scent.of_hive)], [meal]) == [650_000, 350_000]
+  expect royal_notes([scented, bee(90.0, scent.of_hive)], [meal]) == [1_000_000, 0]
+}
+
+test "scent goes one touch along a chain of bees in a tick" {
+  chain = [bee(0.0, scent.of_queen), bee(25.0, scent.of_hive), bee(50.0, scent.of_hive)]
+  meetings = [pair, Meeting { first: 1, second: 2 }, Meeting { first: 0, second: 2 }]
+  expect royal_notes(chain, meetings)[2] == 0
+}
+
+test "comb and syrup take scent from a bee and give it to one" {
+  thing = Body { kind: each(Kind.cell, Kind.syrup), at: Point {}, scent: scent.of_hive }
+  expect royal_notes([thing, bee(5.0, scent.of_queen)], [pair])[0] > 0
+
+  soaked = Body { ..thing, scent: scent.of_queen }
+  expect royal_notes([soaked, bee(5.0, scent.of_hive)], [pair])[1] > 0
+}
