@@ -49,13 +49,13 @@ pub fn Worker.posture(self, queen: Scent) -> Posture {
   if strangeness > tolerance / 2 { :calm } else { :devoted }
 }
 
-// A worker slowly comes to think that home smells as she does.
-pub fn Worker.learn(edit self) {
-  claim identical(self, Worker { ..old self, home: @home })
-  claim min(old @home.royal, @coat.royal) <= @home.royal <= max(old @home.royal, @coat.royal)
-  claim (@home.royal - old @home.royal).abs() <= scent.pure / 50
+// This worker after a tick in a new coat. She slowly comes to think that home smells as she does.
+pub fn Worker.wearing(self, coat: Scent) -> Worker {
+  claim identical(result, Worker { ..self, coat, home: result.home })
+  claim min(@home.royal, coat.royal) <= result.home.royal <= max(@home.royal, coat.royal)
+  claim (result.home.royal - @home.royal).abs() <= scent.pure / 50
 
-  @home = @home.toward(@coat, @learning_rate())
+  Worker { ..self, coat, home: @home.toward(coat, @learning_rate()) }
 }
 
 fn Worker.learning_rate(self) -> Rate {

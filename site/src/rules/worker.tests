@@ -25,7 +25,7 @@ fn ticks_to_accept(crop: Int) -> Int {
   var bee = Worker { ..cottage_bee(:nurse, 0), coat: scent.of_queen, crop }
   var ticks = 0
   while not bee.accepts(scent.of_queen) {
-    bee.learn()
+    bee = bee.wearing(scent.of_queen)
     ticks += 1
   }
 

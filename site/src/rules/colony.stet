@@ -1,0 +1,132 @@
+// The third rule: only eggs laid after the queen's release carry her traits, and existing workers
+// keep their original mother.
+import ./breed { Birth, Line, Mother, Quirk, Stock }
+import ./comb { Comb }
+import ./point { Point }
+import ./scent { Scent }
+import ./stride { Stride }
+import ./worker { Job, Worker }
+
+// An egg, a grub or a pupa, and the cell that it's in.
+pub data Brood { birth: Birth, cell: Size }
+
+// Other files can move, feed and scent a worker, but can't write her birth or her idea of home.
+pub type Colony {
+  pub readonly stock: Stock,
+  pub readonly line: Line,
+  pub readonly now: Int = 0,
+  pub readonly released_at: Int? = none,
+  pub readonly workers: List<Worker> = [],
+  pub readonly brood: List<Brood> = [],
+  next_id: Int = 0,
+}
+  claim every bee in @workers { is_rightful(bee.birth, @stock, @line, @released_at, @now) }
+  claim every young in @brood { is_rightful(young.birth, @stock, @line, @released_at, @now) }
+  claim (@released_at else @now) <= @now
+
+// An egg is the new queen's if it was laid after her release, and otherwise it's the old queen's.
+spec fn is_rightful(birth: Birth, stock: Stock, line: Line, released_at: Int?, now: Int) -> Bool {
+  match birth.mother {
+    :old_queen(its_stock) => its_stock == stock and birth.laid_at <= (released_at else now)
+    :new_queen(its_line) =>
+      its_line == line and released_at is some(release) and birth.laid_at > release
+  }
+}
+
+pub fn Colony.new(stock: Stock, line: Line) -> Colony { Colony { stock, line } }
+
+pub fn Colony.is_queen_caged(self) -> Bool { @released_at is none }
+
+pub fn Colony.grow_older(edit self) { @now += 1 }
+
+pub fn Colony.set_stride(edit self, index: Size, moved: Stride) { @workers[index].stride = moved }
+pub fn Colony.set_crop(edit self, index: Size, crop: Int) { @workers[index].crop = crop }
+
+// Each worker puts on her new coat, and learns a little from it.
+pub fn Colony.wear(edit self, coats: [Scent]) {
+  require coats.size == @workers.size
+  claim @workers.size == old @workers.size and identical(@brood, old @brood)
+  claim @now == old @now and @released_at == old @released_at
+  claim every i in 0..@workers.size { identical(@workers[i], (old @workers)[i].wearing(coats[i])) }
+
+  for i in 0..@workers.size { @workers[i] = @workers[i].wearing(coats[i]) }
+}
+
+// The cage opens once, and opening it again changes nothing.
+pub fn Colony.release_queen(edit self) {
+  claim @released_at == ((old @released_at) else @now)
+  claim identical(@workers, old @workers) and identical(@brood, old @brood)
+
+  if @is_queen_caged() { @released_at = @now }
+}
+
+// Adds an egg that the late queen laid `age` ticks ago. None turn up once the cage is open.
+pub fn Colony.inherit_egg(edit self, cell: Size, age: Size, quirk: Quirk) {
+  if not @is_queen_caged() { return }
+  birth = Birth { id: @next_id, mother: :old_queen(@stock), laid_at: @now - age, quirk }
+  @brood.push(Brood { birth, cell })
+  @next_id += 1
+}
+
+// The new queen lays an egg, unless she's still caged.
+pub fn Colony.lay_egg(edit self, cell: Size, quirk: Quirk) {
+  claim identical(@workers, old @workers) and @now == old @now and @released_at == old @released_at
+  claim @brood.size == old @brood.size + (if (@released_at else @now) < @now { 1 } else { 0 })
+
+  if @now <= (@released_at else @now) { return }
+  birth = Birth { id: @next_id, mother: :new_queen(@line), laid_at: @now, quirk }
+  @brood.push(Brood { birth, cell })
+  @next_id += 1
+}
+
+// Brood that's ready emerges, and workers whose time is up die.
+pub fn Colony.turn_over(edit self, comb: Comb, doors: [Point]) {
+  // Every worker is one who was here already, untouched, or has come from a cell with the birth
+  // that she had as an egg, and knows no scent but that cell's.
+  claim every bee in @workers {
+    (any elder in old @workers { identical(elder, bee) })
+      or (any young in old @brood { is_fresh_from(bee, young, comb) })
+  }
+
+  claim every elder in old @workers {
+    if @now < elder.birth.dies_at() {
+      any bee in @workers { identical(bee, elder) }
+    }
+  }
+
+  claim @now == old @now and @released_at == old @released_at
+
+  now = @now
+  @workers.retain(bee => now < bee.birth.dies_at())
+  for young in @brood {
+    if young.birth.emerges_at() <= now { @workers.push(emerge(young, comb, doors)) }
+  }
+
+  @brood.retain(young => now < young.birth.emerges_at())
+}
+
+pub spec fn is_fresh_from(bee: Worker, young: Brood, comb: Comb) -> Bool {
+  bee.birth == young.birth and comb.scents.get(young.cell) == bee.coat and bee.home == bee.coat
+}
+
+table job_by_turn(turn: Int) -> Job {
+  0      => :guard
+  1 or 4 => :nurse
+  else   => :house_bee
+}
+
+fn emerge(young: Brood, comb: Comb, doors: [Point]) -> Worker {
+  claim is_fresh_from(result, young, comb)
+
+  id = young.birth.id
+  job = job_by_turn(id % 6)
+  at = comb.place_of(young.cell)
+  Worker {
+    birth: young.birth,
+    job,
+    haunt: if job == :guard { doors[id / 6 % doors.size] } else { at },
+    stride: Stride(at, heading: F64(id)),
+    coat: comb.scents[young.cell],
+    home: comb.scents[young.cell],
+  }
+}
