@@ -1,4 +1,5 @@
 // What a bee gets from her mother.
+import random { Rng }
 import ./calendar { day }
 
 pub type Level = Int where 0 <= it <= 100
@@ -44,6 +45,8 @@ pub const lifetime = 20 * day
 
 // How much gentler a bee is than her sisters.
 pub type Quirk = Int where -8 <= it <= 8
+
+pub fn any_quirk(edit rng: Rng) -> Quirk { rng.below(17) - 8 }
 
 // All that's settled when an egg is laid. The bee keeps this record for life.
 pub data Birth { id: Int, mother: Mother, laid_at: Int, quirk: Quirk = 0 }
