@@ -9,6 +9,7 @@ import ./hive { Hive }
 import ./point { Point }
 import ./queen { Queen }
 import ./stride { Stride }
+import ./walking
 
 pub const first_workers = 72
 const oldest_worker = 10 * day
@@ -81,7 +82,7 @@ pub fn open_hive(stock: Stock, line: Line, seed: Int) -> Hive {
   var bees = Colony(stock, line)
   populate(edit bees, wax, edit rng)
   bees.turn_over(wax, doors)
-  Hive {
+  var opened = Hive {
     cavity: Cavity(marks.map(mark => mark.at)),
     doors,
     comb: wax,
@@ -89,6 +90,10 @@ pub fn open_hive(stock: Stock, line: Line, seed: Int) -> Hive {
     queen: Queen { stride: Stride(cage.at) },
     rng,
   }
+
+  // Everyone walks to her post before the keeper looks in.
+  for _ in 0..2 * day { walking.move_workers(edit opened) }
+  opened
 }
 
 // A door is in the roof above the top row, or in the floor below the bottom one.

@@ -1,0 +1,90 @@
+// Where the bees choose to go. Walking changes nothing but their strides.
+import math { tau }
+import random { Rng }
+import ./contact { Kind }
+import ./hive { Hive }
+import ./point { Point, polar }
+import ./stride { Stride }
+import ./worker { Worker }
+
+// Bees nudge each other apart at this distance, which is close enough to stay touching.
+const elbow_room = 27.0
+const queen_sight = 150.0
+
+pub fn move_workers(edit hive: Hive) {
+  var rng = hive.rng
+  places = hive.colony.workers.map(bee => bee.stride.at)
+  for i in 0..places.size {
+    var moved = next_stride(hive, hive.colony.workers[i], edit rng)
+    moved.at = hive.cavity.keep_inside(clear_of_queen(hive, moved.at + jostle(places, i)))
+    hive.colony.set_stride(i, moved)
+  }
+
+  hive.rng = rng
+}
+
+fn next_stride(hive: Hive, bee: Worker, edit rng: Rng) -> Stride {
+  var next = Stride { ..bee.stride, was: bee.stride.at }
+  if next.rest > 0 { return Stride { ..next, rest: next.rest - 1 } }
+
+  next.resolve -= 1
+  if next.resolve <= 0 {
+    next.goal = hive.cavity.keep_inside(pick_goal(hive, bee, edit rng), margin: 14.0)
+    next.resolve = 40 + rng.below(70)
+  }
+
+  speed = 1.6 + F64(bee.birth.traits().pace) / 45.0
+  approach(hive, edit next, next.goal, speed, edit rng)
+  next
+}
+
+fn approach(hive: Hive, edit walker: Stride, goal: Point, speed: F64, edit rng: Rng) {
+  if walker.at.is_within(20.0, goal) { return }
+  walker.turn_toward(hive.cavity.waypoint(walker.at, goal))
+  walker.heading += 0.3 * (rng.float() - 0.5)
+  walker.step(speed)
+}
+
+fn pick_goal(hive: Hive, bee: Worker, edit rng: Rng) -> Point {
+  queen_at = hive.queen.stride.at
+  if bee.stride.at.is_within(queen_sight, queen_at) and rng.chance(0.4) { return queen_at }
+
+  match bee.job {
+    :guard => somewhere_near(bee.haunt, 70.0, edit rng)
+    :nurse => somewhere_near(some_nursery(hive, bee.stride.at, edit rng), 75.0, edit rng)
+    :house_bee => somewhere_near(bee.haunt, 170.0, edit rng)
+  }
+}
+
+fn somewhere_near(place: Point, reach: F64, edit rng: Rng) -> Point {
+  angle = tau * rng.float()
+  place + polar(angle, reach * rng.float().sqrt())
+}
+
+// The nearer of two nurseries that are picked at random.
+fn some_nursery(hive: Hive, from: Point, edit rng: Rng) -> Point {
+  nurseries = hive.comb.pieces.filter(piece => piece.purpose == :nursery).map(piece => piece.at)
+  rng.sample(nurseries, 2).min_by(place => place.distance(from)) else from
+}
+
+fn jostle(places: [Point], index: Int) -> Point {
+  here = places[index]
+  var push = Point {}
+  for other in places {
+    if not here.is_within(elbow_room, other) { continue }
+    gap = here.distance(other)
+    if gap > 0.0 { push += (here - other) * (0.22 * (elbow_room - gap) / gap) }
+  }
+
+  push
+}
+
+fn clear_of_queen(hive: Hive, place: Point) -> Point {
+  queen_at = hive.queen.stride.at
+  room = if hive.colony.is_queen_caged() { Kind.caged_queen.radius + 11.0 } else { 28.0 }
+  if queen_at.is_within(room, place) {
+    queen_at + polar(queen_at.angle_to(place), room)
+  } else {
+    place
+  }
+}
