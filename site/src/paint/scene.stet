@@ -1,0 +1,70 @@
+// Paints the whole hive, once a frame.
+import browser
+import ../camera { Camera }
+import ../game
+import ../rules/point { Point }
+import ./brush { Pen }
+import ./walls
+import ./wax
+
+// The pictures that last until the canvas is resized or another hive is opened.
+data Scenery {
+  camera: Camera,
+  pixel_ratio: F64,
+  backdrop: HTMLCanvasElement,
+  pieces: List<HTMLCanvasElement>,
+}
+
+pub fn animate(canvas: HTMLCanvasElement) {
+  pen = brush.pen_of(canvas)
+  var scenery = build_scenery(canvas)
+  loop {
+    _ = await Window.next_frame()
+    if scenery.camera != camera_of(canvas) or scenery.pixel_ratio != pixel_ratio() {
+      scenery = build_scenery(canvas)
+    }
+
+    paint_frame(pen, scenery)
+  }
+}
+
+pub fn camera_of(canvas: HTMLCanvasElement) -> Camera {
+  Camera { width: F64(max(canvas.client_width, 100)), height: F64(max(canvas.client_height, 100)) }
+}
+
+fn pixel_ratio() -> F64 { min(window.device_pixel_ratio, 2.5) }
+
+fn build_scenery(canvas: HTMLCanvasElement) -> Scenery {
+  lens = camera_of(canvas)
+  ratio = pixel_ratio()
+  backdrop = brush.spare_canvas(lens.width * ratio, lens.height * ratio)
+  canvas.width = backdrop.width
+  canvas.height = backdrop.height
+
+  pen = brush.pen_of(backdrop)
+  aim(pen, lens, ratio)
+  walls.paint_walls(pen, game.hive, max(lens.width, lens.height) / 2.0 / lens.zoom())
+  pieces = List.filled_by(game.hive.comb.pieces.size, piece => {
+    wax.piece_sprite(game.hive.comb, piece, 1.5 * lens.zoom() * ratio)
+  })
+
+  Scenery { camera: lens, pixel_ratio: ratio, backdrop, pieces }
+}
+
+// Makes the pen draw in the hive's units.
+fn aim(pen: Pen, lens: Camera, ratio: F64) {
+  scale = lens.zoom() * ratio
+  across = lens.orient(Point { x: scale })
+  down = lens.orient(Point { y: scale })
+  middle = lens.middle() * ratio
+  pen.set_transform(across.x, across.y, down.x, down.y, middle.x, middle.y)
+}
+
+fn paint_frame(pen: Pen, scenery: Scenery) {
+  pen.reset_transform()
+  pen.draw_image(scenery.backdrop, 0, 0)
+  aim(pen, scenery.camera, scenery.pixel_ratio)
+  for piece, sprite in scenery.pieces {
+    wax.paint_piece(pen, game.hive.comb, piece, sprite, game.hive.comb.pieces[piece].at)
+  }
+}
