@@ -10,6 +10,7 @@ pub var hive = apiary.open_hive(:cottage, :golden, Random.below(1_000_000))
 
 // How far the clock has gone toward the next tick, from 0 to 1.
 pub var between_ticks = 0.0
+pub var seconds_watched = 0.0
 
 task keep_time {
   var last_frame = await Window.next_frame()
@@ -21,6 +22,7 @@ task keep_time {
 }
 
 fn advance(seconds: F64) {
+  @seconds_watched += seconds
   @between_ticks += seconds * F64(ticks_per_second)
   while @between_ticks >= 1.0 {
     @between_ticks -= 1.0

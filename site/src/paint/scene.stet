@@ -4,6 +4,7 @@ import ../camera { Camera }
 import ../game
 import ../rules/point { Point }
 import ./brush { Pen }
+import ./crowd
 import ./walls
 import ./wax
 
@@ -67,4 +68,12 @@ fn paint_frame(pen: Pen, scenery: Scenery) {
   for piece, sprite in scenery.pieces {
     wax.paint_piece(pen, game.hive.comb, piece, sprite, game.hive.comb.pieces[piece].at)
   }
+
+  now = instant()
+  crowd.paint_workers(pen, game.hive, now)
+  crowd.paint_queen(pen, game.hive, crowd.place_of(game.hive.queen.stride, now), now)
+}
+
+pub fn instant() -> crowd.Instant {
+  crowd.Instant { seconds: game.seconds_watched, between_ticks: game.between_ticks }
 }

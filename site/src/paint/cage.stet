@@ -1,0 +1,30 @@
+import browser
+import ../rules/contact { Kind }
+import ../rules/point { Point }
+import ./brush { Pen, begin_line, dot, ring }
+
+const radius: F64 = Kind.caged_queen.radius - 3.0
+
+pub fn paint_cage_floor(pen: Pen, at: Point) {
+  dot(pen, at + Point { x: 2.0, y: 4.0 }, radius + 5.0, "#1c100850")
+  dot(pen, at, radius, "#2c1648a0")
+}
+
+pub fn paint_cage(pen: Pen, at: Point) {
+  begin_line(pen, 0.8, "#fff4d870")
+  for wire in -4..=4 {
+    offset = 9.0 * F64(wire)
+    half = (radius * radius - offset * offset).sqrt()
+    pen.move_to(at.x + offset, at.y - half)
+    pen.line_to(at.x + offset, at.y + half)
+    pen.move_to(at.x - half, at.y + offset)
+    pen.line_to(at.x + half, at.y + offset)
+  }
+
+  pen.stroke()
+  ring(pen, at, radius, 7.5, "#4a2c0c")
+  ring(pen, at, radius, 5.0, "#f3c95c")
+  for rivet in 0..8 {
+    dot(pen, at + point.polar((45.0 * F64(rivet)).to_radians(), radius), 1.4, "#7a4d12")
+  }
+}

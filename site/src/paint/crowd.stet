@@ -1,0 +1,78 @@
+// Paints the bees in their places.
+import browser
+import ../rules/hive { Hive }
+import ../rules/point { Point }
+import ../rules/scent
+import ../rules/stride { Stride }
+import ../rules/worker { Worker }
+import ./bee
+import ./brush { Pen }
+import ./cage
+
+// The moment that's being painted: the seconds that the bees have been moving, and how far that is
+// from the last tick to the next.
+pub data Instant { seconds: F64, between_ticks: F64 }
+
+pub fn place_of(walker: Stride, instant: Instant) -> Point {
+  walker.was.toward(walker.at, instant.between_ticks)
+}
+
+fn gait_of(walker: Stride, seconds: F64) -> F64 {
+  (22.0 * seconds).sin() * min(walker.was.distance(walker.at) / 1.5, 1.0)
+}
+
+pub fn figure_of(hive: Hive, one: Worker, instant: Instant) -> bee.Figure {
+  time = instant.seconds + 1.7 * F64(one.birth.id)
+  bee.Figure {
+    mother: one.birth.mother,
+    posture: hive.posture_of(one),
+    gait: gait_of(one.stride, time),
+    time,
+    is_fed: one.is_fed(),
+  }
+}
+
+pub fn paint_workers(pen: Pen, hive: Hive, instant: Instant) {
+  for one in hive.colony.workers { paint_halo(pen, place_of(one.stride, instant), one) }
+  for one in hive.colony.workers {
+    at = place_of(one.stride, instant)
+    pen.save()
+    pen.translate(at.x, at.y)
+    pen.rotate(one.stride.heading)
+    bee.paint_worker(pen, figure_of(hive, one, instant))
+    pen.restore()
+  }
+}
+
+// A bee glows while she wears more of the queen's scent than she has learned.
+fn paint_halo(pen: Pen, at: Point, one: Worker) {
+  news = scent.share(one.coat.royal) - scent.share(one.home.royal)
+  if news < 0.03 { return }
+  pen.global_alpha = min(2.0 * news, 1.0)
+  brush.glow(pen, at, 32.0, brush.royal_color, "{brush.royal_color}00")
+  pen.global_alpha = 1
+}
+
+pub fn paint_queen(pen: Pen, hive: Hive, at: Point, instant: Instant) {
+  is_caged = hive.colony.is_queen_caged()
+  if is_caged {
+    cage.paint_cage_floor(pen, at)
+  } else {
+    brush.glow(pen, at, 58.0, "#fffbe6e0", "#fffbe600")
+  }
+
+  pen.save()
+  pen.translate(at.x, at.y)
+  pen.rotate(
+    if is_caged { 2.0 * (0.3 * instant.seconds).sin() - 0.7 } else { hive.queen.stride.heading }
+  )
+  gait = if is_caged {
+    0.5 * (8.0 * instant.seconds).sin()
+  } else {
+    gait_of(hive.queen.stride, instant.seconds)
+  }
+
+  bee.paint_queen(pen, hive.colony.line, gait, instant.seconds)
+  pen.restore()
+  if is_caged { cage.paint_cage(pen, at) }
+}
