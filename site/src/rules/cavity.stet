@@ -27,7 +27,7 @@ fn direct_steps(a: Point, b: Point) -> Int? {
   if a == b { 0 } else if a.is_within(1.1 * piece_width, b) { 1 } else { none }
 }
 
-fn Cavity.nearest_site(self, place: Point) -> Int {
+pub fn Cavity.nearest_site(self, place: Point) -> Int {
   var nearest = 0, least = F64.infinity()
   for i, site in @sites {
     distance = site.distance(place)

@@ -3,7 +3,7 @@ import ./point { Point }
 import ./scent { Rate, Scent }
 
 pub table Kind | radius: F64 {
-  worker       | 15.0
+  worker       | 17.0
   queen        | 22.0
   caged_queen  | 44.0
   cell         | 6.0
@@ -67,6 +67,7 @@ pub spec fn came_by_contact(bodies: [Body], index: Int, now: Scent) -> Bool {
 
 fn rub(bodies: [Body], taker: Size, giver: Size, is_meal: Bool, edit scents: List<Scent>) {
   if taker == giver or not are_touching(bodies[taker], bodies[giver]) { return }
-  rate = if is_meal { meal_rate } else { uptake(bodies[taker].kind, bodies[giver].kind) }
+  is_dining = is_meal and bodies[taker].kind == :worker
+  rate = if is_dining { meal_rate } else { uptake(bodies[taker].kind, bodies[giver].kind) }
   scents[taker] = scents[taker].toward(bodies[giver].scent, rate)
 }

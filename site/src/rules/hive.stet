@@ -1,4 +1,5 @@
 import random { Rng }
+import ./calendar { day }
 import ./cavity { Cavity }
 import ./colony { Colony }
 import ./comb { Comb }
@@ -7,6 +8,13 @@ import ./queen { Queen }
 import ./syrup { Syrup }
 import ./worker { Posture, Worker }
 
+// The keeper earns a move each half day, and can save a few up.
+pub const ticks_per_move = day / 2
+pub const most_moves = 4
+const most_saved = most_moves * ticks_per_move
+
+pub type SavedTicks = Int where 0 <= it <= most_saved
+
 pub data Hive {
   cavity: Cavity,
   doors: List<Point>,
@@ -14,8 +22,12 @@ pub data Hive {
   colony: Colony,
   queen: Queen,
   syrup: List<Syrup> = [],
+  saved_ticks: SavedTicks = most_saved,
   rng: Rng,
 }
+
+pub fn Hive.moves_left(self) -> Int { @saved_ticks / ticks_per_move }
+pub fn Hive.save_a_tick(edit self) { @saved_ticks = min(@saved_ticks + 1, most_saved) }
 
 pub fn Hive.posture_of(self, bee: Worker) -> Posture { bee.posture(@queen.coat) }
 

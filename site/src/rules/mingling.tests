@@ -1,7 +1,7 @@
 import ./apiary
 import ./point { Point }
 import ./scent
-import ./stride { Stride }
+import ./staging { hive_with_bees_at }
 
 test "the meetings that are found are just the pairs that touch" {
   var opened = apiary.open_hive(:soot, :golden, each(1..4))
@@ -20,14 +20,7 @@ test "the meetings that are found are just the pairs that touch" {
 }
 
 test "a bee at the cage picks up the queen's scent, and one just clear of it never does" {
-  var opened = apiary.open_hive(:cottage, :golden, 1)
-  cage = opened.queen.stride.at
-  for i in 0..apiary.first_workers {
-    opened.colony.set_stride(i, Stride(Point { x: 40.0 * F64(i), y: 200.0 }))
-  }
-
-  opened.colony.set_stride(0, Stride(cage + Point { x: 58.0 }))
-  opened.colony.set_stride(1, Stride(cage - Point { x: 72.0 }))
+  var opened = hive_with_bees_at([Point { x: 60.0 }, Point { x: -74.0 }])
   for _ in 0..100 { mingle(edit opened, []) }
 
   expect opened.colony.workers[0].coat.royal > scent.pure / 3

@@ -8,8 +8,10 @@ import ./stride { Stride }
 import ./worker { Worker }
 
 // Bees nudge each other apart at this distance, which is close enough to stay touching.
-const elbow_room = 27.0
+const elbow_room = 33.0
 const queen_sight = 150.0
+const hurry = 1.4
+pub const syrup_lure = 250.0
 
 pub fn move_workers(edit hive: Hive) {
   var rng = hive.rng
@@ -34,8 +36,21 @@ fn next_stride(hive: Hive, bee: Worker, edit rng: Rng) -> Stride {
   }
 
   speed = 1.6 + F64(bee.birth.traits().pace) / 45.0
-  approach(hive, edit next, next.goal, speed, edit rng)
+  if craving(hive, bee) is some(target) {
+    approach(hive, edit next, target, hurry * speed, edit rng)
+  } else {
+    approach(hive, edit next, next.goal, speed, edit rng)
+  }
+
   next
+}
+
+// The syrup that a hungry bee would leave her work for. A guard won't go far.
+fn craving(hive: Hive, bee: Worker) -> Point? {
+  if bee.is_fed() { return none }
+  nearest = try hive.syrup.min_by(drop => drop.at.distance(bee.stride.at))
+  reach = if bee.job == :guard { 130.0 } else { syrup_lure }
+  if nearest.at.is_within(reach, bee.stride.at) { nearest.at } else { none }
 }
 
 fn approach(hive: Hive, edit walker: Stride, goal: Point, speed: F64, edit rng: Rng) {
@@ -50,7 +65,7 @@ fn pick_goal(hive: Hive, bee: Worker, edit rng: Rng) -> Point {
   if bee.stride.at.is_within(queen_sight, queen_at) and rng.chance(0.4) { return queen_at }
 
   match bee.job {
-    :guard => somewhere_near(bee.haunt, 70.0, edit rng)
+    :guard => somewhere_near(bee.haunt, 100.0, edit rng)
     :nurse => somewhere_near(some_nursery(hive, bee.stride.at, edit rng), 75.0, edit rng)
     :house_bee => somewhere_near(bee.haunt, 170.0, edit rng)
   }
@@ -73,7 +88,7 @@ fn jostle(places: [Point], index: Int) -> Point {
   for other in places {
     if not here.is_within(elbow_room, other) { continue }
     gap = here.distance(other)
-    if gap > 0.0 { push += (here - other) * (0.22 * (elbow_room - gap) / gap) }
+    if gap > 0.0 { push += (here - other) * (0.3 * (elbow_room - gap) / gap) }
   }
 
   push

@@ -1,0 +1,54 @@
+// What the keeper can do to a hive.
+import ./hive { Hive, ticks_per_move }
+import ./point { Point }
+import ./scent
+import ./stride { Stride }
+import ./syrup { Syrup }
+
+pub type Move = move_cage(Point) | offer_syrup(Point) | swap_comb(Point, Point)
+
+pub table Refusal | message: Str {
+  no_moves        | "You're out of moves. Another comes every half day."
+  off_comb        | "That's off the comb."
+  same_piece      | "Choose two different pieces of comb."
+  cage_gone       | "The cage is gone, and she goes where she likes."
+}
+
+pub fn make(edit hive: Hive, move: Move) {
+  // The keeper's hands carry no scent, and change no bee.
+  claim identical(hive.colony, old hive.colony) and hive.queen.coat == old hive.queen.coat
+  claim hive.comb.scents == old hive.comb.scents
+  claim every i, drop in hive.syrup {
+    drop.scent == ((old hive.syrup).get(i)?.scent else scent.of_syrup)
+  }
+
+  claim if fails {
+    identical(hive, old hive)
+  } else {
+    hive.moves_left() == old hive.moves_left() - 1
+  }
+
+  if hive.moves_left() == 0 { fail Refusal.no_moves }
+  match move {
+    :move_cage(to) => {
+      if not hive.colony.is_queen_caged() { fail Refusal.cage_gone }
+      hive.queen.stride = Stride(resting_place(hive, to) else fail Refusal.off_comb)
+    }
+    :offer_syrup(to) =>
+      hive.syrup.push(Syrup { at: resting_place(hive, to) else fail Refusal.off_comb })
+    :swap_comb(from, to) => {
+      first = hive.comb.piece_at(from) else fail Refusal.off_comb
+      second = hive.comb.piece_at(to) else fail Refusal.off_comb
+      if first == second { fail Refusal.same_piece }
+      hive.comb.swap(first, second)
+    }
+  }
+
+  hive.saved_ticks -= ticks_per_move
+}
+
+// Where a thing ends up if it's put down here, which is far enough in for bees to reach it.
+pub fn resting_place(hive: Hive, place: Point) -> Point? {
+  _ = try hive.comb.piece_at(place)
+  hive.cavity.keep_inside(place, margin: 10.0)
+}
