@@ -18,8 +18,8 @@ pub table Stock | gentleness: Level | curiosity: Level | pace: Level {
 // The queens that a keeper can send for. `potency` is how fast one renews her own scent, and a
 // bite costs a hardy queen less.
 pub table Line | gentleness: Level | curiosity: Level | pace: Level | potency: u8 | hardiness: u8 {
-  golden       | 92                | 55               | 25          | 150         | 4
-  silver       | 60                | 92               | 80          | 70          | 3
+  golden       | 92                | 55               | 25          | 95          | 4
+  silver       | 60                | 92               | 80          | 45          | 3
   copper       | 22                | 60               | 95          | 220         | 6
 }
 

@@ -6,7 +6,7 @@ pub table Kind | radius: F64 {
   worker       | 17.0
   queen        | 22.0
   caged_queen  | 44.0
-  cell         | 6.0
+  cell         | 10.0
   syrup        | 22.0
 }
 
@@ -16,21 +16,24 @@ pub data Body { kind: Kind, at: Point, scent: Scent }
 // Two bodies that may be touching, by their positions in a list. At a meal, one feeds the other.
 pub data Meeting { first: Size, second: Size, is_meal: Bool = false }
 
-const meal_rate = 3500
+const meal_rate = 3600
+
+// A living queen's scent clings. It rubs off this many times more slowly than it rubs on.
+const cling = 5
 
 // How fast one body takes on the scent of another, for each tick that they touch.
 table uptake(taker: Kind, giver: Kind) -> Rate {
-  :worker                | :worker                => 120
+  :worker                | :worker                => 320
   :worker                | :queen or :caged_queen => 400
-  :worker                | :cell                  => 90
+  :worker                | :cell                  => 50
   :worker                | :syrup                 => 250
-  :cell                  | :worker                => 90
-  :cell                  | :queen or :caged_queen => 400
+  :cell                  | :worker                => 60
+  :cell                  | :queen or :caged_queen => 300
   :syrup                 | :queen or :caged_queen => 300
-  :syrup                 | :worker                => 15
-  :queen or :caged_queen | :worker                => 3
-  :queen or :caged_queen | :cell                  => 1
-  :queen or :caged_queen | :syrup                 => 15
+  :syrup                 | :worker or :cell       => 15
+  :queen or :caged_queen | :worker                => 15
+  :queen or :caged_queen | :cell                  => 5
+  :queen or :caged_queen | :syrup                 => 45
   _                      | _                      => 0
 }
 
@@ -69,5 +72,7 @@ fn rub(bodies: [Body], taker: Size, giver: Size, is_meal: Bool, edit scents: Lis
   if taker == giver or not are_touching(bodies[taker], bodies[giver]) { return }
   is_dining = is_meal and bodies[taker].kind == :worker
   rate = if is_dining { meal_rate } else { uptake(bodies[taker].kind, bodies[giver].kind) }
-  scents[taker] = scents[taker].toward(bodies[giver].scent, rate)
+  offered = bodies[giver].scent
+  is_fading = offered.royal < scents[taker].royal
+  scents[taker] = scents[taker].toward(offered, if is_fading { rate / cling } else { rate })
 }

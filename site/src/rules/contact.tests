@@ -8,14 +8,14 @@ const pair = Meeting { first: 0, second: 1 }
 
 test "two bees that touch trade scent, and a hair's breadth apart they don't" {
   scented = bee(0.0, scent.of_queen)
-  expect royal_notes([scented, bee(34.0, scent.of_hive)], [pair]) == [988_000, 12_000]
+  expect royal_notes([scented, bee(34.0, scent.of_hive)], [pair]) == [993_600, 32_000]
   expect royal_notes([scented, bee(34.1, scent.of_hive)], [pair]) == [1_000_000, 0]
 }
 
 test "a shared meal passes far more than a touch, but not at a distance" {
   meal = Meeting { ..pair, is_meal: true }
   scented = bee(0.0, scent.of_queen)
-  expect royal_notes([scented, bee(20.0, scent.of_hive)], [meal]) == [650_000, 350_000]
+  expect royal_notes([scented, bee(20.0, scent.of_hive)], [meal]) == [928_000, 360_000]
   expect royal_notes([scented, bee(90.0, scent.of_hive)], [meal]) == [1_000_000, 0]
 }
 

@@ -15,6 +15,11 @@ const most_saved = most_moves * ticks_per_move
 
 pub type SavedTicks = Int where 0 <= it <= most_saved
 
+// When the cage opens the queen pipes, and for this long every doubter comes to see her.
+const audience_time = 2 * day
+
+pub type Fate = undecided | crowned | slain | dwindled
+
 pub data Hive {
   cavity: Cavity,
   doors: List<Point>,
@@ -23,6 +28,7 @@ pub data Hive {
   queen: Queen,
   syrup: List<Syrup> = [],
   saved_ticks: SavedTicks = most_saved,
+  fate: Fate = :undecided,
   rng: Rng,
 }
 
@@ -32,3 +38,15 @@ pub fn Hive.save_a_tick(edit self) { @saved_ticks = min(@saved_ticks + 1, most_s
 pub fn Hive.posture_of(self, bee: Worker) -> Posture { bee.posture(@queen.coat) }
 
 pub fn Hive.accepting_count(self) -> Size { @colony.workers.count(bee => bee.accepts(@queen.coat)) }
+
+pub fn Hive.is_lost(self) -> Bool { @fate is :slain | :dwindled }
+
+pub fn Hive.daughter_count(self) -> Size { @colony.workers.count(bee => bee.birth.is_daughter()) }
+
+pub fn Hive.is_holding_audience(self) -> Bool {
+  @colony.released_at is some(release) and @colony.now < release + audience_time
+}
+
+pub fn Hive.is_vacant(self, cell: Size) -> Bool {
+  @comb.fillings[cell] == :empty and not @colony.brood.any(young => young.cell == cell)
+}

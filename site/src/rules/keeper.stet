@@ -7,8 +7,15 @@ import ./syrup { Syrup }
 
 pub type Move = move_cage(Point) | offer_syrup(Point) | swap_comb(Point, Point)
 
+pub const cage_cost = 2
+
+pub fn Move.cost(self) -> Int {
+  if self is :move_cage(_) { cage_cost } else { 1 }
+}
+
 pub table Refusal | message: Str {
-  no_moves        | "You're out of moves. Another comes every half day."
+  hive_lost       | "It's too late for this hive."
+  no_moves        | "Not enough moves. Another comes every half day."
   off_comb        | "That's off the comb."
   same_piece      | "Choose two different pieces of comb."
   cage_gone       | "The cage is gone, and she goes where she likes."
@@ -25,10 +32,11 @@ pub fn make(edit hive: Hive, move: Move) {
   claim if fails {
     identical(hive, old hive)
   } else {
-    hive.moves_left() == old hive.moves_left() - 1
+    hive.moves_left() == old hive.moves_left() - move.cost()
   }
 
-  if hive.moves_left() == 0 { fail Refusal.no_moves }
+  if hive.is_lost() { fail Refusal.hive_lost }
+  if hive.moves_left() < move.cost() { fail Refusal.no_moves }
   match move {
     :move_cage(to) => {
       if not hive.colony.is_queen_caged() { fail Refusal.cage_gone }
@@ -44,7 +52,7 @@ pub fn make(edit hive: Hive, move: Move) {
     }
   }
 
-  hive.saved_ticks -= ticks_per_move
+  hive.saved_ticks -= move.cost() * ticks_per_move
 }
 
 // Where a thing ends up if it's put down here, which is far enough in for bees to reach it.

@@ -4,10 +4,10 @@ import ./life
 const on_comb = Point { x: 10.0, y: 60.0 }
 const outside = Point { x: 460.0, y: -330.0 }
 
-test "the keeper has four moves, and gets one back each half day" {
+test "the keeper has four moves, and takes a day to earn the two that the cage costs" {
   var opened = apiary.open_hive(:cottage, :golden, 1)
   for _ in 0..4 { make(edit opened, :offer_syrup(on_comb)) }
-  for _ in 0..99 { life.tick(edit opened) }
+  for _ in 0..199 { life.tick(edit opened) }
   expect make(edit opened, :move_cage(on_comb)) fails Refusal.no_moves
 
   life.tick(edit opened)
@@ -23,11 +23,12 @@ test "a move that makes no sense is refused" {
   expect make(edit opened, :swap_comb(on_comb, on_comb)) fails Refusal.same_piece
 }
 
-test "bees come to syrup and finish it" {
+test "bees come to syrup, pass it on and finish it" {
   var opened = apiary.open_hive(:cottage, :golden, 1)
   make(edit opened, :offer_syrup(Point { x: -330.0, y: 70.0 }))
   for _ in 0..200 { life.tick(edit opened) }
-  expect opened.colony.workers.count(bee => bee.is_fed()) > syrup.sips_per_spoon
+  sips_taken = syrup.sips_per_spoon - opened.syrup.sum(drop => drop.sips)
+  expect opened.colony.workers.count(bee => bee.is_fed()) > sips_taken > 0
 
   // Whatever is left goes once those bees are hungry again.
   for _ in 0..400 { life.tick(edit opened) }

@@ -9,7 +9,9 @@ import ./worker { Worker }
 
 // Bees nudge each other apart at this distance, which is close enough to stay touching.
 const elbow_room = 33.0
-const queen_sight = 150.0
+const queen_sight = 170.0
+const queen_speed = 2.0
+const arrival = 20.0
 const hurry = 1.4
 pub const syrup_lure = 250.0
 
@@ -25,6 +27,32 @@ pub fn move_workers(edit hive: Hive) {
   hive.rng = rng
 }
 
+// A free queen goes from one empty cell to the next.
+pub fn move_queen(edit hive: Hive) {
+  if hive.colony.is_queen_caged() { return }
+  var rng = hive.rng
+  var next = Stride { ..hive.queen.stride, was: hive.queen.stride.at }
+  if next.rest > 0 {
+    next.rest -= 1
+  } else {
+    if next.at.is_within(arrival, next.goal) { next.goal = laying_place(hive, edit rng) }
+    approach(hive, edit next, next.goal, queen_speed, edit rng)
+    next.at = hive.cavity.keep_inside(next.at)
+  }
+
+  hive.queen.stride = next
+  hive.rng = rng
+}
+
+// The nearest of a few cells that are picked at random, and a vacant one if possible.
+fn laying_place(hive: Hive, edit rng: Rng) -> Point {
+  here = hive.queen.stride.at
+  cells = List.filled_by(8, _ => rng.below(hive.comb.fillings.size))
+  best = cells.min_by(cell => (not hive.is_vacant(cell), hive.comb.place_of(cell).distance(here)))
+    else return here
+  hive.comb.place_of(best)
+}
+
 fn next_stride(hive: Hive, bee: Worker, edit rng: Rng) -> Stride {
   var next = Stride { ..bee.stride, was: bee.stride.at }
   if next.rest > 0 { return Stride { ..next, rest: next.rest - 1 } }
@@ -36,7 +64,7 @@ fn next_stride(hive: Hive, bee: Worker, edit rng: Rng) -> Stride {
   }
 
   speed = 1.6 + F64(bee.birth.traits().pace) / 45.0
-  if craving(hive, bee) is some(target) {
+  if (craving(hive, bee) else quarry(hive, bee)) is some(target) {
     approach(hive, edit next, target, hurry * speed, edit rng)
   } else {
     approach(hive, edit next, next.goal, speed, edit rng)
@@ -53,8 +81,19 @@ fn craving(hive: Hive, bee: Worker) -> Point? {
   if nearest.at.is_within(reach, bee.stride.at) { nearest.at } else { none }
 }
 
+// A bee who rejects the queen goes after her, once there's no cage in the way.
+fn quarry(hive: Hive, bee: Worker) -> Point? {
+  if hive.colony.is_queen_caged() or bee.accepts(hive.queen.coat) { return none }
+  queen_at = hive.queen.stride.at
+  if hive.is_holding_audience() or bee.stride.at.is_within(queen_sight, queen_at) {
+    queen_at
+  } else {
+    none
+  }
+}
+
 fn approach(hive: Hive, edit walker: Stride, goal: Point, speed: F64, edit rng: Rng) {
-  if walker.at.is_within(20.0, goal) { return }
+  if walker.at.is_within(arrival, goal) { return }
   walker.turn_toward(hive.cavity.waypoint(walker.at, goal))
   walker.heading += 0.3 * (rng.float() - 0.5)
   walker.step(speed)
@@ -63,6 +102,11 @@ fn approach(hive: Hive, edit walker: Stride, goal: Point, speed: F64, edit rng: 
 fn pick_goal(hive: Hive, bee: Worker, edit rng: Rng) -> Point {
   queen_at = hive.queen.stride.at
   if bee.stride.at.is_within(queen_sight, queen_at) and rng.chance(0.4) { return queen_at }
+
+  // Now and then a house bee runs an errand, which carries news across the hive.
+  if bee.job == :house_bee and rng.chance(0.15) {
+    return rng.choice(hive.cavity.sites) else bee.haunt
+  }
 
   match bee.job {
     :guard => somewhere_near(bee.haunt, 100.0, edit rng)

@@ -1,0 +1,89 @@
+// Whole games, played by keepers of different skill.
+import ./apiary
+import ./breed { Birth, Line, Stock }
+import ./calendar { day }
+import ./keeper
+import ./point { Point }
+
+// The site that has the most doubters round it.
+fn trouble_spot(hive: Hive) -> Point {
+  doubters = hive.colony.workers.filter(bee => not bee.accepts(hive.queen.coat))
+  worst =
+    hive.cavity.sites.max_by(site => doubters.count(bee => bee.stride.at.is_within(140.0, site)))
+  worst else panic("the hive has no comb")
+}
+
+// Each day, pours syrup by the cage, and then gives the comb from under it to the doubters.
+fn tend(edit hive: Hive) {
+  cage = hive.queen.stride.at
+  if hive.colony.now == 0 { keeper.make(edit hive, :move_cage(trouble_spot(hive))) }
+  if hive.colony.now % day == 1 {
+    keeper.make(edit hive, :offer_syrup(cage + Point { x: 55.0 }))
+  }
+
+  if hive.colony.now % day == day / 2 and trouble_spot(hive) != cage {
+    keeper.make(edit hive, :swap_comb(cage, trouble_spot(hive)))
+  }
+}
+
+fn introduce(edit hive: Hive) {
+  while hive.fate == :undecided and 10 * hive.accepting_count() < 9 * hive.colony.workers.size {
+    tend(edit hive)
+    tick(edit hive)
+  }
+
+  hive.colony.release_queen()
+}
+
+fn play_out(edit hive: Hive) {
+  while hive.fate == :undecided { tick(edit hive) }
+}
+
+test "a careful keeper can crown each queen in each hive" {
+  var opened = apiary.open_hive(each(Stock.all), each(Line.all), 3)
+  introduce(edit opened)
+  play_out(edit opened)
+  expect opened.fate == :crowned
+}
+
+test "a queen who's released at once is killed, and then the hive stands still" {
+  var opened = apiary.open_hive(:cottage, each(Line.all), 3)
+  opened.colony.release_queen()
+  play_out(edit opened)
+  ended_at = opened.colony.now
+  tick(edit opened)
+  expect opened.fate == :slain and opened.colony.now == ended_at and ended_at < day
+}
+
+test "a hive whose queen is never released dwindles, without one egg of hers" {
+  var opened = apiary.open_hive(:cottage, :golden, 3)
+  play_out(edit opened)
+  expect opened.fate == :dwindled
+    and opened.daughter_count() == 0
+    and opened.colony.brood.is_empty()
+}
+
+test "through a whole succession, each bee keeps the birth that she had as an egg" {
+  var opened = apiary.open_hive(:cottage, :silver, 5)
+  introduce(edit opened)
+  var births = Map<Int, Birth>()
+  for bee in opened.colony.workers { births[bee.birth.id] = bee.birth }
+  for young in opened.colony.brood { births[young.birth.id] = young.birth }
+  expect births.all((_, birth) => birth.mother == :old_queen(:cottage))
+
+  while opened.fate == :undecided {
+    daughters = opened.daughter_count()
+    tick(edit opened)
+    for young in opened.colony.brood {
+      if not births.has(young.birth.id) {
+        expect young.birth.mother == :new_queen(:silver)
+        births[young.birth.id] = young.birth
+      }
+    }
+
+    expect opened.colony.workers.all(bee => births.get(bee.birth.id) == bee.birth)
+    expect opened.daughter_count() <= daughters + 1
+  }
+
+  expect opened.fate == :crowned
+}
