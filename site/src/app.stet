@@ -1,8 +1,11 @@
-import ./stage { Stage }
+import widgets/tooltips
+import ./views/stage { Stage }
+import ./views/top_bar { TopBar }
 
 view Page() {
   <main class="dark">
-    <h1>"The Queen in Disguise"</h1>
+    <TopBar/>
     <Stage/>
+    <tooltips.Tooltips/>
   </main>
 }

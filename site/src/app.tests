@@ -1,11 +1,35 @@
-import test_tabs { css, open_tab, wait }
+import test_tabs { wait }
+import ./playing { color_of, open_game, text_of }
+import ./rules/point { Point }
 
 with test_tabs
 
 test "the comb is painted in the middle of the canvas" {
-  tab = open_tab("/")
-  wait(100ms)
-  box = tab.bounding_box(css("#hive"))
-  color = tab.color_at(css("#hive"), box.width / 2.0, box.height / 2.0 + 30.0)
+  color = color_of(open_game(), Point { y: 30.0 })
   expect color.a == 255 and color.r > color.b
+}
+
+test "the clock waits for the keeper, and then runs at the chosen pace" {
+  tab = open_game()
+  wait(12s)
+  expect text_of(tab, ".day") == "Day 1"
+  tab.click("Play")
+  wait(11s)
+  expect text_of(tab, ".day") == "Day 2"
+  tab.click("Pause")
+  wait(12s)
+  expect text_of(tab, ".day") == "Day 2"
+  tab.click("Fast forward")
+  wait(6s)
+  expect text_of(tab, ".day") == "Day 4"
+}
+
+test "no days pass while the tab is hidden" {
+  tab = open_game()
+  tab.click("Play")
+  tab.hide()
+  wait(5m)
+  tab.show()
+  wait(1s)
+  expect text_of(tab, ".day") == "Day 1"
 }

@@ -2,17 +2,31 @@
 import ./rules/apiary
 import ./rules/calendar { ticks_per_second }
 import ./rules/life
+import ./rules/walking
 
 // A hidden tab gets no frames, so a longer gap than this counts as this many milliseconds.
 const longest_frame = 250.0
 
+// While the game is waiting for the keeper's first move, the bees walk about but no time passes.
+pub table Pace | speed: F64 {
+  waiting      | 1.0
+  paused       | 0.0
+  normal       | 1.0
+  fast         | 4.0
+}
+
 pub var hive = apiary.open_hive(:cottage, :golden, Random.below(1_000_000))
+pub var pace = Pace.waiting
 
 // How far the clock has gone toward the next tick, from 0 to 1.
 pub var between_ticks = 0.0
 pub var seconds_watched = 0.0
 
+pub fn set_pace(chosen: Pace) { @pace = chosen }
+
 task keep_time {
+  run while @pace != :paused and not @hive.is_lost()
+
   var last_frame = await Window.next_frame()
   loop {
     now = await Window.next_frame()
@@ -23,9 +37,11 @@ task keep_time {
 
 fn advance(seconds: F64) {
   @seconds_watched += seconds
-  @between_ticks += seconds * F64(ticks_per_second)
+  @between_ticks += seconds * @pace.speed * F64(ticks_per_second)
   while @between_ticks >= 1.0 {
     @between_ticks -= 1.0
-    life.tick(edit @hive)
+    if @pace == :waiting { walking.move_workers(edit @hive) } else { tick() }
   }
 }
+
+fn tick() { life.tick(edit @hive) }

@@ -1,5 +1,5 @@
 import browser
-import ./paint/scene
+import ../paint/scene
 
 pub view Stage() {
   <div class="stage">
