@@ -34,3 +34,7 @@ main.dark {
   background: var(--night);
   color: var(--cream);
 }
+
+.toasts {
+  --toasts-inset: auto auto 5.5rem 1.75rem;
+}

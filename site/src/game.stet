@@ -1,6 +1,7 @@
 // The hive that's open, and its clock.
 import ./rules/apiary
 import ./rules/calendar { ticks_per_second }
+import ./rules/keeper { Move }
 import ./rules/life
 import ./rules/walking
 
@@ -23,6 +24,11 @@ pub var between_ticks = 0.0
 pub var seconds_watched = 0.0
 
 pub fn set_pace(chosen: Pace) { @pace = chosen }
+
+pub fn make(move: Move) {
+  keeper.make(edit @hive, move)
+  if @pace == :waiting { @pace = :normal }
+}
 
 task keep_time {
   run while @pace != :paused and not @hive.is_lost()

@@ -23,3 +23,27 @@ pub fn color_of(tab: BrowserTab, place: Point) -> TestColor {
 }
 
 pub fn text_of(tab: BrowserTab, selector: Str) -> Text { tab.texts(css(selector)).join(" | ") }
+
+pub const cage_start = Point { x: -158.0, y: -205.0 }
+
+pub fn point_at(tab: BrowserTab, place: Point) {
+  pixel = pixel_of(tab, place)
+  tab.point_at(css("#hive"), pixel.x, pixel.y)
+}
+
+// Clicks in the hive, and then takes the pointer away so that no preview is painted.
+pub fn click_at(tab: BrowserTab, place: Point) {
+  point_at(tab, place)
+  tab.pointer_down()
+  tab.pointer_up()
+  tab.hover("Pause")
+  wait(500ms)
+}
+
+// Whether the cage's brass rim shows on all four sides of a place.
+pub fn is_cage_at(tab: BrowserTab, place: Point) -> Bool {
+  [0.4, 2.0, 3.5, 5.1].all(angle => {
+    color = color_of(tab, place + point.polar(angle, 41.0))
+    (color.r - 243).abs() + (color.g - 201).abs() + (color.b - 92).abs() < 20
+  })
+}

@@ -5,6 +5,8 @@ import ../game
 import ../rules/point { Point }
 import ./brush { Pen }
 import ./crowd
+import ./drops
+import ./movables { Movables }
 import ./walls
 import ./wax
 
@@ -19,13 +21,17 @@ data Scenery {
 pub fn animate(canvas: HTMLCanvasElement) {
   pen = brush.pen_of(canvas)
   var scenery = build_scenery(canvas)
+  var shown = movables.destinations()
+  var last_frame = 0.0
   loop {
-    _ = await Window.next_frame()
+    now = await Window.next_frame()
+    shown.glide((now - last_frame) / 1000.0)
+    last_frame = now
     if scenery.camera != camera_of(canvas) or scenery.pixel_ratio != pixel_ratio() {
       scenery = build_scenery(canvas)
     }
 
-    paint_frame(pen, scenery)
+    paint_frame(pen, scenery, shown)
   }
 }
 
@@ -61,17 +67,29 @@ fn aim(pen: Pen, lens: Camera, ratio: F64) {
   pen.set_transform(across.x, across.y, down.x, down.y, middle.x, middle.y)
 }
 
-fn paint_frame(pen: Pen, scenery: Scenery) {
+fn paint_frame(pen: Pen, scenery: Scenery, shown: Movables) {
+  hive = game.hive
+  now = instant()
   pen.reset_transform()
   pen.draw_image(scenery.backdrop, 0, 0)
   aim(pen, scenery.camera, scenery.pixel_ratio)
+
   for piece, sprite in scenery.pieces {
-    wax.paint_piece(pen, game.hive.comb, piece, sprite, game.hive.comb.pieces[piece].at)
+    if not shown.is_aloft(piece) {
+      wax.paint_piece(pen, hive.comb, piece, sprite, shown.pieces[piece])
+    }
   }
 
-  now = instant()
-  crowd.paint_workers(pen, game.hive, now)
-  crowd.paint_queen(pen, game.hive, crowd.place_of(game.hive.queen.stride, now), now)
+  for drop in hive.syrup { drops.paint_syrup(pen, drop) }
+  crowd.paint_workers(pen, hive, now)
+  movables.paint_preview(pen)
+  for piece, sprite in scenery.pieces {
+    if shown.is_aloft(piece) {
+      wax.paint_lifted_piece(pen, hive.comb, piece, sprite, shown.pieces[piece])
+    }
+  }
+
+  crowd.paint_queen(pen, hive, shown.cage, now)
 }
 
 pub fn instant() -> crowd.Instant {

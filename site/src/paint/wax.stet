@@ -15,10 +15,16 @@ const cell_corners: List<Point> = List.filled_by(6, i => {
   polar(comb.tilt + (30.0 + 60.0 * F64(i)).to_radians(), cell_width / 3.0.sqrt())
 })
 
+// The corners round the edge of a piece, in order. They're the ones that lack a third cell.
+const piece_corners: List<Point> = cell_offsets
+  .flat_map(at => cell_corners.map(corner => at + corner))
+  .filter(corner => cell_offsets.count(at => at.is_within(0.6 * cell_width, corner)) < 3)
+  .sorted_by(corner => corner.y.atan2(corner.x))
+
 data Wax { wall: Literal, rim: Literal, floor: Literal }
 
 table wax_of(purpose: Purpose) -> Wax {
-  :nursery => Wax { wall: "#dfae62", rim: "#96602a", floor: "#c48d45" }
+  :nursery => Wax { wall: "#efc47c", rim: "#b07a38", floor: "#dca85c" }
   :larder  => Wax { wall: "#f7d57f", rim: "#b98231", floor: "#e2b056" }
   :bare    => Wax { wall: "#f6e2a8", rim: "#c09a55", floor: "#e6c783" }
 }
@@ -85,6 +91,20 @@ pub fn paint_piece(pen: Pen, wax: Comb, piece: Int, sprite: HTMLCanvasElement, a
   pen.draw_image(sprite, -sprite_width / 2.0, -sprite_width / 2.0, sprite_width, sprite_width)
   paint_stains(pen, wax, piece)
   pen.restore()
+}
+
+pub fn outline_piece(pen: Pen, at: Point) {
+  brush.begin_line(pen, 4.0, "#ffffff")
+  trace_polygon(pen, at, piece_corners, scale: seam_scale)
+  pen.stroke()
+}
+
+pub fn paint_lifted_piece(pen: Pen, wax: Comb, piece: Int, sprite: HTMLCanvasElement, at: Point) {
+  pen.fill_style = "#140a0280"
+  trace_polygon(pen, at + Point { x: 7.0, y: 12.0 }, piece_corners, scale: 1.04)
+  pen.fill()
+  paint_piece(pen, wax, piece, sprite, at)
+  outline_piece(pen, at)
 }
 
 fn paint_stains(pen: Pen, wax: Comb, piece: Int) {

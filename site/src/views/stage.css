@@ -12,4 +12,13 @@ canvas {
   inset: 0;
   width: 100%;
   height: 100%;
+  border-radius: inherit;
+  outline-offset: -2px;
+  cursor: crosshair;
+  touch-action: none;
+}
+
+.holding-cage,
+.holding-comb {
+  cursor: grab;
 }

@@ -1,13 +1,40 @@
 import browser
+import ../camera { Camera }
+import ../hand
 import ../paint/scene
+import ../rules/point { Point }
+
+const key_step = 30.0
 
 pub view Stage() {
   <div class="stage">
     <canvas
       id="hive"
-      role="img"
-      aria-label="The hive"
+      class="holding-{hand.tool.name}"
+      role="application"
+      tabindex="0"
+      aria-label="The hive. The arrow keys move your hand, and Enter uses the tool."
       on.mount={await scene.animate(element)}
+      on.pointerdown={if event.button == 0 { hand.press_at(place_of(event), event.id) }}
+      on.pointermove={hand.move_to(place_of(event), event.id)}
+      on.pointerup={hand.release_at(place_of(event), event.id)}
+      on.pointercancel={hand.let_go()}
+      on.pointerleave={hand.withdraw()}
+      on.blur={hand.withdraw()}
+      on.keydown.left.prevent={nudge(Point { x: -key_step })}
+      on.keydown.right.prevent={nudge(Point { x: key_step })}
+      on.keydown.up.prevent={nudge(Point { y: -key_step })}
+      on.keydown.down.prevent={nudge(Point { y: key_step })}
+      on.keydown.enter={if not event.repeat { hand.tap() }}
     ></canvas>
   </div>
+}
+
+fn place_of(event: PointerEvent) -> Point {
+  Camera { width: event.width, height: event.height }.place_under(Point { x: event.x, y: event.y })
+}
+
+fn nudge(on_screen: Point) {
+  canvas = document.element("canvas#hive")
+  hand.nudge(scene.camera_of(canvas).orient(on_screen))
 }

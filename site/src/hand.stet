@@ -1,0 +1,97 @@
+// The keeper's hand: which tool it holds, where it is, and the gesture that it's in the middle of.
+import widgets/toasts
+import ./game
+import ./rules/contact { Kind }
+import ./rules/keeper { Move }
+import ./rules/point { Point }
+
+pub table Tool | label: Str | cost: Int {
+  cage         | "Cage"     | keeper.cage_cost
+  syrup        | "Syrup"    | 1
+  comb         | "Comb"     | 1
+}
+
+// A pointer that's down. `has_lifted` is whether this very press picked up the piece of comb.
+data Press { pointer: Int, has_lifted: Bool }
+
+const keyboard_pointer = -1
+
+var chosen_tool = Tool.cage
+var press: Press? = none
+pub var place: Point? = none
+pub var lifted_piece: Size? = none
+
+pub live tool = @chosen_tool
+pub live is_pressing = @press is not none
+
+pub fn choose(next: Tool) {
+  let_go()
+  @chosen_tool = next
+}
+
+// Abandons the gesture, at no cost.
+pub fn let_go() {
+  @press = none
+  @lifted_piece = none
+}
+
+pub fn withdraw() {
+  if @press is none { @place = none }
+}
+
+// A second finger is ignored while the first is down.
+fn is_bystander(pointer: Int) -> Bool { @press is some(held) and held.pointer != pointer }
+
+pub fn move_to(at: Point, pointer: Int) {
+  if not is_bystander(pointer) { @place = at }
+}
+
+pub fn press_at(at: Point, pointer: Int) {
+  if is_bystander(pointer) { return }
+  @place = at
+  has_lifted = @tool == :comb and @lifted_piece is none
+  if has_lifted { @lifted_piece = game.hive.comb.piece_at(at) }
+  @press = Press { pointer, has_lifted }
+}
+
+pub fn release_at(at: Point, pointer: Int) {
+  if is_bystander(pointer) { return }
+  held = @press.take() else return
+  match @tool {
+    :cage => put_cage_down(at)
+    :syrup => attempt(:offer_syrup(at))
+    :comb => put_comb_down(at, held.has_lifted)
+  }
+}
+
+pub fn nudge(step: Point) {
+  @place = game.hive.cavity.keep_inside((@place else game.hive.queen.stride.at) + step)
+}
+
+pub fn tap() {
+  at = @place else return
+  press_at(at, keyboard_pointer)
+  release_at(at, keyboard_pointer)
+}
+
+// A click on the cage itself leaves it be, and costs nothing.
+fn put_cage_down(at: Point) {
+  if not at.is_within(Kind.caged_queen.radius, game.hive.queen.stride.at) {
+    attempt(:move_cage(at))
+  }
+}
+
+// A piece can be dragged onto another, or picked up by one click and put down by the next.
+fn put_comb_down(at: Point, has_just_lifted: Bool) {
+  lifted = @lifted_piece else return
+  target = game.hive.comb.piece_at(at)
+  if target == lifted and has_just_lifted { return }
+  @lifted_piece = none
+  if target is some(other) and other != lifted {
+    attempt(:swap_comb(game.hive.comb.pieces[lifted].at, at))
+  }
+}
+
+fn attempt(move: Move) {
+  game.make(move) catch refusal { toasts.show(refusal.message, duration: 3s) }
+}

@@ -1,0 +1,115 @@
+import test_tabs { BrowserTab, css, wait }
+import ./playing {
+  cage_start, click_at, color_of, is_cage_at, open_game, pixel_of, point_at, text_of,
+}
+
+with test_tabs
+
+// The middles of two pieces of the cottage hive, where there are few bees.
+const top_right = Point { x: 158.0, y: -205.0 }
+const far_left = Point { x: -316.0, y: 68.0 }
+
+fn drag(tab: BrowserTab, from: Point, to: Point) {
+  point_at(tab, from)
+  tab.pointer_down()
+  point_at(tab, to)
+  tab.pointer_up()
+  tab.hover("Pause")
+  wait(500ms)
+}
+
+fn paused_game() -> BrowserTab {
+  tab = open_game()
+  tab.click("Pause")
+  tab
+}
+
+test "dragging the cage moves it, costs two moves and starts the clock" {
+  tab = open_game()
+  expect is_cage_at(tab, cage_start) and not is_cage_at(tab, top_right)
+  drag(tab, cage_start, top_right)
+  expect is_cage_at(tab, top_right) and not is_cage_at(tab, cage_start)
+  expect text_of(tab, ".moves") == "2 moves left"
+  wait(5s)
+  expect text_of(tab, ".moves") == "3 moves left"
+}
+
+test "a click on the cage, or a drop off the comb, costs nothing" {
+  tab = paused_game()
+  click_at(tab, cage_start)
+  drag(tab, cage_start, Point { x: -420.0, y: -300.0 })
+  expect tab.is_visible("That's off the comb.")
+  expect is_cage_at(tab, cage_start) and text_of(tab, ".moves") == "4 moves left"
+}
+
+test "syrup shows where it's poured, until the moves run out" {
+  tab = paused_game()
+  tab.click("Syrup")
+  for _ in 0..5 { click_at(tab, top_right) }
+  color = color_of(tab, top_right)
+  expect color.g > color.r + 40
+  expect text_of(tab, ".moves") == "0 moves left"
+  expect tab.is_visible("Not enough moves. Another comes every half day.")
+}
+
+// How many of the six cells round a piece's middle are stained violet.
+fn stained_cells(tab: BrowserTab, middle: Point) -> Int {
+  colors = List.filled_by(
+    6,
+    i => color_of(tab, middle + point.polar((60.0 * F64(i) - 25.0).to_radians(), 25.0)),
+  )
+  colors.count(color => color.b > color.g + 20)
+}
+
+test "the comb from under the cage takes its stain along, by a drag or by two clicks" {
+  tab = open_game()
+  tab.click("Play")
+  wait(6s)
+  tab.click("Pause")
+  expect stained_cells(tab, far_left) == 0
+
+  tab.click("Comb")
+  if each(true, false) {
+    drag(tab, cage_start, far_left)
+  } else {
+    click_at(tab, cage_start)
+    click_at(tab, far_left)
+  }
+
+  expect stained_cells(tab, far_left) >= 3
+  expect is_cage_at(tab, cage_start) and text_of(tab, ".moves") == "3 moves left"
+}
+
+test "a lifted piece goes back if it's clicked again, or another tool is chosen" {
+  tab = paused_game()
+  tab.click("Comb")
+  click_at(tab, top_right)
+  click_at(tab, top_right)
+  click_at(tab, far_left)
+  tab.click("Syrup")
+  tab.click("Comb")
+  click_at(tab, top_right)
+  expect text_of(tab, ".moves") == "4 moves left"
+}
+
+test "an interrupted touch moves nothing, and nor does a second finger" {
+  tab = paused_game()
+  (from, to) = (pixel_of(tab, cage_start), pixel_of(tab, top_right))
+  tab.finger_down(css("#hive"), from.x, from.y)
+  tab.finger_move(css("#hive"), to.x, to.y)
+  tab.finger_down(css("#hive"), to.x, to.y + 90.0, finger: 2)
+  tab.finger_up(finger: 2)
+  tab.cancel_touch()
+  wait(500ms)
+  expect is_cage_at(tab, cage_start) and text_of(tab, ".moves") == "4 moves left"
+}
+
+test "the cage can be moved by the keyboard" {
+  tab = paused_game()
+  tab.focus(css("#hive"))
+  for _ in 0..5 { tab.press("right") }
+  tab.press("enter")
+  tab.press("tab")
+  wait(500ms)
+  expect is_cage_at(tab, cage_start + Point { x: 150.0 })
+}

@@ -1,0 +1,63 @@
+// Paints the things that the keeper moves. A move takes effect at once, and its picture glides
+// after.
+import browser
+import ../game
+import ../hand
+import ../rules/keeper
+import ../rules/point { Point }
+import ../rules/syrup { Syrup }
+import ../rules/walking { syrup_lure }
+import ./brush { Pen, ring }
+import ./cage
+import ./drops
+import ./wax
+
+// Where each thing is shown for now.
+pub data Movables { cage: Point, pieces: List<Point> }
+
+// Where each thing belongs, which is in the hand if it's being dragged.
+pub fn destinations() -> Movables {
+  var found = Movables {
+    cage: game.hive.queen.stride.at,
+    pieces: game.hive.comb.pieces.map(piece => piece.at),
+  }
+
+  if hand.is_pressing and hand.place is some(at) {
+    if hand.tool == :cage { found.cage = at }
+    if hand.lifted_piece is some(piece) { found.pieces[piece] = at }
+  }
+
+  found
+}
+
+pub fn Movables.glide(edit self, seconds: F64) {
+  goal = destinations()
+  share = min(12.0 * seconds, 1.0)
+  @cage = @cage.toward(goal.cage, share)
+  for i, at in goal.pieces { @pieces[i] = @pieces[i].toward(at, share) }
+}
+
+pub fn Movables.is_aloft(self, piece: Int) -> Bool {
+  hand.lifted_piece == piece or not @pieces[piece].is_within(3.0, game.hive.comb.pieces[piece].at)
+}
+
+// Shows what the tool would do where the hand is.
+pub fn paint_preview(pen: Pen) {
+  at = hand.place else return
+  spot = keeper.resting_place(game.hive, at) else return
+  pen.global_alpha = if game.hive.moves_left() >= hand.tool.cost { 0.75 } else { 0.25 }
+  match hand.tool {
+    :cage => cage.paint_cage(pen, spot)
+    :syrup => {
+      drops.paint_syrup(pen, Syrup { at: spot })
+      pen.set_line_dash([3.0, 9.0])
+      ring(pen, spot, syrup_lure, 3.0, "#2fbf98")
+      pen.set_line_dash(List<F64>())
+    }
+    :comb => if game.hive.comb.piece_at(at) is some(piece) {
+      wax.outline_piece(pen, game.hive.comb.pieces[piece].at)
+    }
+  }
+
+  pen.global_alpha = 1
+}

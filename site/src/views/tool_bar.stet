@@ -1,0 +1,58 @@
+import icons { Icon }
+import ../game
+import ../hand { Tool }
+import ../rules/hive { most_moves, ticks_per_move }
+
+pub view ToolBar() {
+  <div class="tool-bar">
+    <div class="tools" role="group" aria-label="Tools">
+      for tool in Tool.all { <ToolButton tool={tool}/> }
+    </div>
+    <Moves/>
+  </div>
+}
+
+table icon_of(tool: Tool) -> icons.Drawing {
+  :cage  => icons.crown
+  :syrup => icons.droplet
+  :comb  => icons.hexagon
+}
+
+table tip_of(tool: Tool) -> Str {
+  :cage  => "Drag the cage, or click where it should go"
+  :syrup => "Click to pour a spoonful"
+  :comb  => "Drag one piece of comb onto another"
+}
+
+view ToolButton(tool: Tool) {
+  <button
+    class="tool"
+    aria-label={tool.label}
+    aria-pressed={hand.tool == tool}
+    data-tip={tip_of(tool)}
+    on.click={hand.choose(tool)}
+  >
+    <Icon name={icon_of(tool)}/>
+    <span>
+      {tool.label}
+      <small>
+        if tool.cost == 0 { "free" } else { {tool.cost.with_noun("move", "moves")} }
+      </small>
+    </span>
+  </button>
+}
+
+view Moves() {
+  <div class="moves">
+    <div class="cells" aria-hidden="true">
+      for move in 0..most_moves {
+        filled = (game.hive.saved_ticks - move * ticks_per_move).clamp(0, ticks_per_move)
+        <span
+          class.full={filled == ticks_per_move}
+          style.--filled="{100 * filled / ticks_per_move}%"
+        ></span>
+      }
+    </div>
+    <small>"{game.hive.moves_left().with_noun("move", "moves")} left"</small>
+  </div>
+}
