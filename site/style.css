@@ -38,3 +38,54 @@ main.dark {
 .toasts {
   --toasts-inset: auto auto 5.5rem 1.75rem;
 }
+
+aside {
+  display: flex;
+  flex-direction: column;
+  grid-area: side;
+  gap: 10px;
+  min-height: 0;
+  overflow-y: auto;
+}
+
+.panel {
+  display: grid;
+  gap: 9px;
+  padding: 12px 14px;
+  border: 1px solid var(--edge);
+  border-radius: 14px;
+  background: var(--panel);
+}
+
+.panel > header {
+  display: flex;
+  align-items: baseline;
+  justify-content: space-between;
+  gap: 8px;
+}
+
+.panel h2 {
+  font-size: 1.2rem;
+  letter-spacing: 0;
+}
+
+.panel small {
+  color: var(--faded);
+  font-size: 0.8rem;
+}
+
+.bar {
+  display: flex;
+  height: 8px;
+  overflow: hidden;
+  border-radius: 4px;
+  background: var(--edge);
+}
+
+.bar > span {
+  background: var(--fill, var(--honey));
+}
+
+.bar.low {
+  --fill: var(--alarm);
+}

@@ -1,5 +1,7 @@
+import widgets/dialog
 import widgets/toasts
 import widgets/tooltips
+import ./views/queen_card { QueenCard }
 import ./views/stage { Stage }
 import ./views/tool_bar { ToolBar }
 import ./views/top_bar { TopBar }
@@ -9,6 +11,10 @@ view Page() {
     <TopBar/>
     <Stage/>
     <ToolBar/>
+    <aside>
+      <QueenCard/>
+    </aside>
+    <dialog.ConfirmDialog/>
     <toasts.ToastList/>
     <tooltips.Tooltips/>
   </main>

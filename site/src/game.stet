@@ -1,4 +1,5 @@
 // The hive that's open, and its clock.
+import widgets/dialog
 import ./rules/apiary
 import ./rules/calendar { ticks_per_second }
 import ./rules/keeper { Move }
@@ -30,8 +31,24 @@ pub fn make(move: Move) {
   if @pace == :waiting { @pace = :normal }
 }
 
+pub action open_cage() {
+  skip if running
+
+  if not @hive.colony.is_queen_caged() or @hive.is_lost() { return }
+  is_sure = await dialog.confirm(
+    "Open the cage?",
+    detail: "Every bee whose wings are still spread will go for her, and she can't be put back.",
+    accept: "Release her",
+    decline: "Not yet",
+  )
+
+  if not is_sure { return }
+  @hive.colony.release_queen()
+  @pace = :normal
+}
+
 task keep_time {
-  run while @pace != :paused and not @hive.is_lost()
+  run while @pace != :paused and not @hive.is_lost() and not open_cage.running
 
   var last_frame = await Window.next_frame()
   loop {

@@ -21,10 +21,13 @@ var press: Press? = none
 pub var place: Point? = none
 pub var lifted_piece: Size? = none
 
-pub live tool = @chosen_tool
+pub live tool = if is_usable(@chosen_tool) { @chosen_tool } else { Tool.syrup }
 pub live is_pressing = @press is not none
 
+pub fn is_usable(which: Tool) -> Bool { which != :cage or game.hive.colony.is_queen_caged() }
+
 pub fn choose(next: Tool) {
+  if not is_usable(next) { return }
   let_go()
   @chosen_tool = next
 }

@@ -47,3 +47,8 @@ pub fn is_cage_at(tab: BrowserTab, place: Point) -> Bool {
     (color.r - 243).abs() + (color.g - 201).abs() + (color.b - 92).abs() < 20
   })
 }
+
+pub fn release_queen(tab: BrowserTab) {
+  tab.click("Open the cage")
+  tab.click("Release her")
+}

@@ -74,5 +74,4 @@ pub fn paint_queen(pen: Pen, hive: Hive, at: Point, instant: Instant) {
 
   bee.paint_queen(pen, hive.colony.line, gait, instant.seconds)
   pen.restore()
-  if is_caged { cage.paint_cage(pen, at) }
 }

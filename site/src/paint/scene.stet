@@ -4,9 +4,11 @@ import ../camera { Camera }
 import ../game
 import ../rules/point { Point }
 import ./brush { Pen }
+import ./cage
 import ./crowd
 import ./drops
 import ./movables { Movables }
+import ./sparks
 import ./walls
 import ./wax
 
@@ -76,7 +78,7 @@ fn paint_frame(pen: Pen, scenery: Scenery, shown: Movables) {
 
   for piece, sprite in scenery.pieces {
     if not shown.is_aloft(piece) {
-      wax.paint_piece(pen, hive.comb, piece, sprite, shown.pieces[piece])
+      wax.paint_piece(pen, hive, piece, sprite, shown.pieces[piece])
     }
   }
 
@@ -85,11 +87,13 @@ fn paint_frame(pen: Pen, scenery: Scenery, shown: Movables) {
   movables.paint_preview(pen)
   for piece, sprite in scenery.pieces {
     if shown.is_aloft(piece) {
-      wax.paint_lifted_piece(pen, hive.comb, piece, sprite, shown.pieces[piece])
+      wax.paint_lifted_piece(pen, hive, piece, sprite, shown.pieces[piece])
     }
   }
 
   crowd.paint_queen(pen, hive, shown.cage, now)
+  sparks.paint_sparks(pen, hive, now)
+  if hive.colony.is_queen_caged() { cage.paint_cage(pen, shown.cage) }
 }
 
 pub fn instant() -> crowd.Instant {

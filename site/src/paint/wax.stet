@@ -2,8 +2,10 @@
 import browser
 import random { Rng }
 import ../rules/comb { Comb, Filling, Purpose, cell_offsets, cell_width, cells_per_piece }
+import ../rules/hive { Hive }
 import ../rules/point { Point, polar }
 import ../rules/scent
+import ./brood
 import ./brush { Pen, dot, glow, oval, trace_polygon }
 
 const sprite_width = 200.0
@@ -84,12 +86,17 @@ fn shade_cell(pen: Pen, at: Point, inner: Str, outer: Str) {
 }
 
 // Paints a piece with its middle at `at`, which needn't be where it hangs.
-pub fn paint_piece(pen: Pen, wax: Comb, piece: Int, sprite: HTMLCanvasElement, at: Point) {
+pub fn paint_piece(pen: Pen, hive: Hive, piece: Int, sprite: HTMLCanvasElement, at: Point) {
   pen.save()
   pen.translate(at.x, at.y)
   pen.scale(seam_scale, seam_scale)
   pen.draw_image(sprite, -sprite_width / 2.0, -sprite_width / 2.0, sprite_width, sprite_width)
-  paint_stains(pen, wax, piece)
+  paint_stains(pen, hive.comb, piece)
+  for young in hive.colony.brood {
+    if young.cell / cells_per_piece != piece { continue }
+    brood.paint_brood(pen, cell_offsets[young.cell % cells_per_piece], young.birth, hive.colony.now)
+  }
+
   pen.restore()
 }
 
@@ -99,11 +106,11 @@ pub fn outline_piece(pen: Pen, at: Point) {
   pen.stroke()
 }
 
-pub fn paint_lifted_piece(pen: Pen, wax: Comb, piece: Int, sprite: HTMLCanvasElement, at: Point) {
+pub fn paint_lifted_piece(pen: Pen, hive: Hive, piece: Int, sprite: HTMLCanvasElement, at: Point) {
   pen.fill_style = "#140a0280"
   trace_polygon(pen, at + Point { x: 7.0, y: 12.0 }, piece_corners, scale: 1.04)
   pen.fill()
-  paint_piece(pen, wax, piece, sprite, at)
+  paint_piece(pen, hive, piece, sprite, at)
   outline_piece(pen, at)
 }
 

@@ -29,6 +29,7 @@ view ToolButton(tool: Tool) {
     class="tool"
     aria-label={tool.label}
     aria-pressed={hand.tool == tool}
+    disabled={not hand.is_usable(tool)}
     data-tip={tip_of(tool)}
     on.click={hand.choose(tool)}
   >

@@ -1,0 +1,22 @@
+import test_tabs { becomes_true, wait }
+import ../playing { cage_start, is_cage_at, open_game, release_queen, text_of }
+
+with test_tabs
+
+test "the hive waits while the keeper decides, and she stays caged if they think again" {
+  tab = open_game()
+  tab.click("Fast forward")
+  tab.click("Open the cage")
+  wait(10s)
+  tab.click("Not yet")
+  expect text_of(tab, ".day") == "Day 1" and tab.is_enabled("Open the cage")
+}
+
+test "a queen who's released too soon is killed" {
+  tab = open_game()
+  expect text_of(tab, ".strength") == "Strength 100%"
+  release_queen(tab)
+  expect text_of(tab, ".released") == "Released on day 1" and tab.is_disabled("Cage")
+  expect becomes_true(10s, () => text_of(tab, ".strength") == "Strength 0%")
+  expect not is_cage_at(tab, cage_start)
+}
