@@ -89,3 +89,24 @@ aside {
 .bar.low {
   --fill: var(--alarm);
 }
+
+.legend {
+  display: flex;
+  gap: 12px;
+}
+
+.legend span::before {
+  content: "";
+  display: inline-block;
+  width: 8px;
+  height: 8px;
+  margin-inline-end: 5px;
+  border-radius: 50%;
+  background: var(--fill);
+}
+
+.portrait {
+  max-width: 100%;
+  border-radius: 50%;
+  background: radial-gradient(#fbecc0, #e2bd72);
+}

@@ -1,6 +1,7 @@
 import widgets/dialog
 import widgets/toasts
 import widgets/tooltips
+import ./views/glass_card { GlassCard }
 import ./views/queen_card { QueenCard }
 import ./views/stage { Stage }
 import ./views/tool_bar { ToolBar }
@@ -13,6 +14,7 @@ view Page() {
     <ToolBar/>
     <aside>
       <QueenCard/>
+      <GlassCard/>
     </aside>
     <dialog.ConfirmDialog/>
     <toasts.ToastList/>

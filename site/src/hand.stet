@@ -9,6 +9,7 @@ pub table Tool | label: Str | cost: Int {
   cage         | "Cage"     | keeper.cage_cost
   syrup        | "Syrup"    | 1
   comb         | "Comb"     | 1
+  glass        | "Glass"    | 0
 }
 
 // A pointer that's down. `has_lifted` is whether this very press picked up the piece of comb.
@@ -18,11 +19,16 @@ const keyboard_pointer = -1
 
 var chosen_tool = Tool.cage
 var press: Press? = none
+var examined_id = 1
 pub var place: Point? = none
 pub var lifted_piece: Size? = none
 
-pub live tool = if is_usable(@chosen_tool) { @chosen_tool } else { Tool.syrup }
+pub live tool = if is_usable(@chosen_tool) { @chosen_tool } else { Tool.glass }
 pub live is_pressing = @press is not none
+
+// If the bee under the glass has died, another takes her place.
+pub live examined = game.hive.colony.workers.first_where(bee => bee.birth.id == @examined_id)
+  else game.hive.colony.workers.first()
 
 pub fn is_usable(which: Tool) -> Bool { which != :cage or game.hive.colony.is_queen_caged() }
 
@@ -64,6 +70,7 @@ pub fn release_at(at: Point, pointer: Int) {
     :cage => put_cage_down(at)
     :syrup => attempt(:offer_syrup(at))
     :comb => put_comb_down(at, held.has_lifted)
+    :glass => if game.hive.worker_nearest(at) is some(bee) { @examined_id = bee.birth.id }
   }
 }
 

@@ -1,8 +1,44 @@
 // What the page calls things.
-import ./rules/breed { Line }
+import ./rules/breed { Line, Mother }
+import ./rules/worker { Job, Posture }
+
+const flowers = """
+  Aster Basil Betony Borage Briar Bryony Campion Catkin Cherry Chicory Clover Comfrey Cowslip
+  Crocus Dahlia Daisy Damson Fennel Flax Gorse Hazel Heather Holly Hyssop Iris Ivy Jasmine Laurel
+  Lilac Linden Lupin Mallow Maple Marigold Medlar Mint Myrtle Nettle Olive Pansy Peony Poppy
+  Primrose Quince Rosemary Rowan Rue Saffron Sage Sloe Sorrel Tansy Teasel Thistle Thyme Vetch
+  Viola Willow Yarrow
+  """
+const worker_names: List<Text> = flowers.words().list().map(name => "{name}")
+
+pub fn worker_name(id: Int) -> Text { worker_names[id % worker_names.size] }
 
 pub table queen_name(line: Line) -> Str {
   :golden => "Aurelia"
   :silver => "Selene"
   :copper => "Ember"
+}
+
+pub fn mother_name(mother: Mother) -> Str {
+  if mother is :new_queen(line) { queen_name(line) } else { "the old queen" }
+}
+
+pub table job_name(job: Job) -> Str {
+  :nurse     => "Nurse"
+  :house_bee => "House bee"
+  :guard     => "Guard"
+}
+
+pub table verdict(posture: Posture) -> Str {
+  :hostile => "Hostile: would sting the queen"
+  :wary    => "Wary: would nip the queen"
+  :calm    => "Calm: accepts the queen"
+  :devoted => "Devoted: adores the queen"
+}
+
+pub table posture_signs(posture: Posture) -> Str {
+  :hostile => "Wings flared and sting out. She rejects the queen."
+  :wary    => "Wings in a V. She still rejects the queen, but only just."
+  :calm    => "Wings folded. She accepts the queen."
+  :devoted => "Wings folded and tail wagging. The queen smells like home."
 }

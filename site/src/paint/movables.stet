@@ -48,6 +48,7 @@ pub fn paint_preview(pen: Pen) {
   pen.global_alpha = if game.hive.moves_left() >= hand.tool.cost { 0.75 } else { 0.25 }
   match hand.tool {
     :cage => cage.paint_cage(pen, spot)
+    :glass => if game.hive.worker_nearest(at) is some(bee) { paint_glass(pen, bee.stride.at) }
     :syrup => {
       drops.paint_syrup(pen, Syrup { at: spot })
       pen.set_line_dash([3.0, 9.0])
@@ -60,4 +61,14 @@ pub fn paint_preview(pen: Pen) {
   }
 
   pen.global_alpha = 1
+}
+
+pub fn paint_glass(pen: Pen, at: Point) {
+  brush.begin_line(pen, 6.0, "#3a2410")
+  pen.move_to(at.x + 23.0, at.y + 23.0)
+  pen.line_to(at.x + 35.0, at.y + 35.0)
+  pen.stroke()
+  brush.dot(pen, at, 30.0, "#ffffff1c")
+  ring(pen, at, 30.0, 4.5, "#3a2410")
+  ring(pen, at, 30.0, 2.2, "#ffffff")
 }

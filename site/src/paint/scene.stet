@@ -2,6 +2,7 @@
 import browser
 import ../camera { Camera }
 import ../game
+import ../hand
 import ../rules/point { Point }
 import ./brush { Pen }
 import ./cage
@@ -84,6 +85,7 @@ fn paint_frame(pen: Pen, scenery: Scenery, shown: Movables) {
 
   for drop in hive.syrup { drops.paint_syrup(pen, drop) }
   crowd.paint_workers(pen, hive, now)
+  if hand.examined is some(bee) { movables.paint_glass(pen, crowd.place_of(bee.stride, now)) }
   movables.paint_preview(pen)
   for piece, sprite in scenery.pieces {
     if shown.is_aloft(piece) {

@@ -50,3 +50,7 @@ pub fn Hive.is_holding_audience(self) -> Bool {
 pub fn Hive.is_vacant(self, cell: Size) -> Bool {
   @comb.fillings[cell] == :empty and not @colony.brood.any(young => young.cell == cell)
 }
+
+pub fn Hive.worker_nearest(self, place: Point) -> Worker? {
+  @colony.workers.min_by(bee => bee.stride.at.distance(place))
+}

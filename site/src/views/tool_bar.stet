@@ -2,6 +2,7 @@ import icons { Icon }
 import ../game
 import ../hand { Tool }
 import ../rules/hive { most_moves, ticks_per_move }
+import ./posture_guide { PostureGuide }
 
 pub view ToolBar() {
   <div class="tool-bar">
@@ -9,6 +10,7 @@ pub view ToolBar() {
       for tool in Tool.all { <ToolButton tool={tool}/> }
     </div>
     <Moves/>
+    <PostureGuide/>
   </div>
 }
 
@@ -16,12 +18,14 @@ table icon_of(tool: Tool) -> icons.Drawing {
   :cage  => icons.crown
   :syrup => icons.droplet
   :comb  => icons.hexagon
+  :glass => icons.search
 }
 
 table tip_of(tool: Tool) -> Str {
   :cage  => "Drag the cage, or click where it should go"
   :syrup => "Click to pour a spoonful"
   :comb  => "Drag one piece of comb onto another"
+  :glass => "Click a bee to see what she thinks"
 }
 
 view ToolButton(tool: Tool) {
