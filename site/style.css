@@ -21,6 +21,18 @@ body {
   background: var(--night);
 }
 
+h1,
+h2,
+h3,
+p {
+  margin: 0;
+}
+
+h2,
+h3 {
+  font-family: var(--font-heading);
+}
+
 main.dark {
   display: grid;
   grid-template:

@@ -1,6 +1,7 @@
 import widgets/dialog
 import widgets/toasts
 import widgets/tooltips
+import ./views/colony_card { ColonyCard }
 import ./views/glass_card { GlassCard }
 import ./views/queen_card { QueenCard }
 import ./views/stage { Stage }
@@ -15,6 +16,7 @@ view Page() {
     <aside>
       <QueenCard/>
       <GlassCard/>
+      <ColonyCard/>
     </aside>
     <dialog.ConfirmDialog/>
     <toasts.ToastList/>

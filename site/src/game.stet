@@ -2,6 +2,7 @@
 import widgets/dialog
 import ./rules/apiary
 import ./rules/calendar { ticks_per_second }
+import ./rules/chronicle { Chronicle, census_of }
 import ./rules/keeper { Move }
 import ./rules/life
 import ./rules/walking
@@ -18,6 +19,7 @@ pub table Pace | speed: F64 {
 }
 
 pub var hive = apiary.open_hive(:cottage, :golden, Random.below(1_000_000))
+pub var record = Chronicle(@hive)
 pub var pace = Pace.waiting
 
 // How far the clock has gone toward the next tick, from 0 to 1.
@@ -44,6 +46,7 @@ pub action open_cage() {
 
   if not is_sure { return }
   @hive.colony.release_queen()
+  @record.at_release = census_of(@hive)
   @pace = :normal
 }
 
@@ -67,4 +70,7 @@ fn advance(seconds: F64) {
   }
 }
 
-fn tick() { life.tick(edit @hive) }
+fn tick() {
+  life.tick(edit @hive)
+  @record.observe(@hive)
+}
