@@ -115,11 +115,11 @@ pub fn paint_lifted_piece(pen: Pen, hive: Hive, piece: Int, sprite: HTMLCanvasEl
 }
 
 fn paint_stains(pen: Pen, wax: Comb, piece: Int) {
-  pen.fill_style = brush.royal_color
+  pen.fill_style = "#ad84ff"
   for i, at in cell_offsets {
     stain = scent.share(wax.scents[piece * cells_per_piece + i].royal)
     if stain < 0.02 { continue }
-    pen.global_alpha = 0.72 * stain
+    pen.global_alpha = 0.8 * stain
     trace_polygon(pen, at, cell_corners, scale: 0.86)
     pen.fill()
   }

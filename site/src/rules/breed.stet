@@ -19,8 +19,8 @@ pub table Stock | gentleness: Level | curiosity: Level | pace: Level {
 // bite costs a hardy queen less.
 pub table Line | gentleness: Level | curiosity: Level | pace: Level | potency: u8 | hardiness: u8 {
   golden       | 92                | 55               | 25          | 95          | 4
-  silver       | 60                | 92               | 80          | 45          | 3
-  copper       | 22                | 60               | 95          | 220         | 6
+  silver       | 60                | 92               | 80          | 22          | 3
+  copper       | 22                | 60               | 95          | 220         | 5
 }
 
 pub type Mother = old_queen(Stock) | new_queen(Line)

@@ -29,11 +29,11 @@ table uptake(taker: Kind, giver: Kind) -> Rate {
   :worker                | :syrup                 => 250
   :cell                  | :worker                => 60
   :cell                  | :queen or :caged_queen => 300
-  :syrup                 | :queen or :caged_queen => 300
+  :syrup                 | :queen or :caged_queen => 200
   :syrup                 | :worker or :cell       => 15
-  :queen or :caged_queen | :worker                => 15
-  :queen or :caged_queen | :cell                  => 5
-  :queen or :caged_queen | :syrup                 => 45
+  :queen or :caged_queen | :worker                => 30
+  :queen or :caged_queen | :cell                  => 10
+  :queen or :caged_queen | :syrup                 => 100
   _                      | _                      => 0
 }
 

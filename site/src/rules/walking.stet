@@ -100,8 +100,10 @@ fn approach(hive: Hive, edit walker: Stride, goal: Point, speed: F64, edit rng: 
 }
 
 fn pick_goal(hive: Hive, bee: Worker, edit rng: Rng) -> Point {
+  // A bee who accepts the queen mostly goes back to work, and takes the scent with her.
+  interest = if bee.accepts(hive.queen.coat) { 0.15 } else { 0.4 }
   queen_at = hive.queen.stride.at
-  if bee.stride.at.is_within(queen_sight, queen_at) and rng.chance(0.4) { return queen_at }
+  if bee.stride.at.is_within(queen_sight, queen_at) and rng.chance(interest) { return queen_at }
 
   // Now and then a house bee runs an errand, which carries news across the hive.
   if bee.job == :house_bee and rng.chance(0.15) {
@@ -132,7 +134,7 @@ fn jostle(places: [Point], index: Int) -> Point {
   for other in places {
     if not here.is_within(elbow_room, other) { continue }
     gap = here.distance(other)
-    if gap > 0.0 { push += (here - other) * (0.3 * (elbow_room - gap) / gap) }
+    if gap > 0.0 { push += (here - other) * (0.4 * (elbow_room - gap) / gap) }
   }
 
   push
