@@ -1,6 +1,7 @@
 import widgets/dialog
 import widgets/toasts
 import widgets/tooltips
+import ./views/advice_card { AdviceCard }
 import ./views/colony_card { ColonyCard }
 import ./views/glass_card { GlassCard }
 import ./views/queen_card { QueenCard }
@@ -14,6 +15,7 @@ view Page() {
     <Stage/>
     <ToolBar/>
     <aside>
+      <AdviceCard/>
       <QueenCard/>
       <GlassCard/>
       <ColonyCard/>

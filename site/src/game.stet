@@ -30,6 +30,7 @@ pub fn set_pace(chosen: Pace) { @pace = chosen }
 
 pub fn make(move: Move) {
   keeper.make(edit @hive, move)
+  @record.moves.push(move)
   if @pace == :waiting { @pace = :normal }
 }
 

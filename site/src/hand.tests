@@ -30,6 +30,7 @@ test "dragging the cage moves it, costs two moves and starts the clock" {
   drag(tab, cage_start, top_right)
   expect is_cage_at(tab, top_right) and not is_cage_at(tab, cage_start)
   expect text_of(tab, ".moves") == "2 moves left"
+  expect tab.is_visible("Bribe them")
   wait(5s)
   expect text_of(tab, ".moves") == "3 moves left"
 }

@@ -1,6 +1,7 @@
 // The record of one introduction.
 import ./calendar { day }
 import ./hive { Hive }
+import ./keeper { Move }
 
 const census_interval = day / 4
 
@@ -21,6 +22,7 @@ pub fn census_of(hive: Hive) -> Census {
 // `lowest_strength` is a percentage.
 pub data Chronicle {
   censuses: List<Census>,
+  moves: List<Move> = [],
   at_release: Census? = none,
   lowest_strength: Int = 100,
 }
