@@ -122,3 +122,14 @@ aside {
   border-radius: 50%;
   background: radial-gradient(#fbecc0, #e2bd72);
 }
+
+dialog {
+  border: 1px solid var(--edge);
+  background: var(--panel);
+  color: var(--cream);
+}
+
+dialog h2 {
+  font-size: 1.45rem;
+  letter-spacing: 0;
+}

@@ -1,7 +1,9 @@
 import widgets/dialog
 import widgets/toasts
 import widgets/tooltips
+import ./game
 import ./views/advice_card { AdviceCard }
+import ./views/apiary_dialog { ApiaryDialog }
 import ./views/colony_card { ColonyCard }
 import ./views/glass_card { GlassCard }
 import ./views/queen_card { QueenCard }
@@ -20,6 +22,7 @@ view Page() {
       <GlassCard/>
       <ColonyCard/>
     </aside>
+    if game.overlay == :apiary { <ApiaryDialog/> }
     <dialog.ConfirmDialog/>
     <toasts.ToastList/>
     <tooltips.Tooltips/>

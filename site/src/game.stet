@@ -1,6 +1,7 @@
 // The hive that's open, and its clock.
 import widgets/dialog
 import ./rules/apiary
+import ./rules/breed { Line, Stock }
 import ./rules/calendar { ticks_per_second }
 import ./rules/chronicle { Chronicle, census_of }
 import ./rules/keeper { Move }
@@ -18,7 +19,12 @@ pub table Pace | speed: F64 {
   fast         | 4.0
 }
 
-pub var hive = apiary.open_hive(:cottage, :golden, Random.below(1_000_000))
+// A dialog that covers the hive. The clock stops while there is one.
+pub type Overlay = apiary | verdict
+
+pub var hive = apiary.open_hive(:cottage, :golden, any_seed())
+pub var hives_opened = 1
+pub var overlay: Overlay? = none
 pub var record = Chronicle(@hive)
 pub var pace = Pace.waiting
 
@@ -26,6 +32,20 @@ pub var pace = Pace.waiting
 pub var between_ticks = 0.0
 pub var seconds_watched = 0.0
 
+live is_running =
+  @pace != :paused and @overlay is none and not open_cage.running and not @hive.is_lost()
+
+fn any_seed() -> Int { Random.below(1_000_000) }
+
+pub fn open(stock: Stock, line: Line) {
+  @hive = apiary.open_hive(stock, line, any_seed())
+  @hives_opened += 1
+  @record = Chronicle(@hive)
+  @pace = :waiting
+  @overlay = none
+}
+
+pub fn show(chosen: Overlay?) { @overlay = chosen }
 pub fn set_pace(chosen: Pace) { @pace = chosen }
 
 pub fn make(move: Move) {
@@ -52,7 +72,7 @@ pub action open_cage() {
 }
 
 task keep_time {
-  run while @pace != :paused and not @hive.is_lost() and not open_cage.running
+  run while @is_running
 
   var last_frame = await Window.next_frame()
   loop {

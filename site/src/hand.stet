@@ -44,6 +44,12 @@ pub fn let_go() {
   @lifted_piece = none
 }
 
+pub fn start_over() {
+  let_go()
+  @chosen_tool = :cage
+  @place = none
+}
+
 pub fn withdraw() {
   if @press is none { @place = none }
 }

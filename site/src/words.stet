@@ -1,5 +1,5 @@
 // What the page calls things.
-import ./rules/breed { Line, Mother }
+import ./rules/breed { Line, Mother, Stock }
 import ./rules/worker { Job, Posture }
 
 const flowers = """
@@ -17,6 +17,26 @@ pub table queen_name(line: Line) -> Str {
   :golden => "Aurelia"
   :silver => "Selene"
   :copper => "Ember"
+}
+
+pub table queen_story(line: Line) -> Str {
+  :golden => "A sound, golden queen. Her daughters are sweet and drowsy."
+  :silver => "Delicate, but the hive's smell clings to her. Her daughters are inquisitive."
+  :copper => "Hard to hurt, and hard to disguise. Her daughters are fiery and restless."
+}
+
+pub table hive_name(stock: Stock) -> Str {
+  :cottage => "The cottage skep"
+  :orchard => "The orchard box"
+  :forest  => "The hollow oak"
+  :soot    => "The old chimney"
+}
+
+pub table hive_story(stock: Stock) -> Str {
+  :cottage => "Mild bees, and one door."
+  :orchard => "Slow walkers, with guards on two porches."
+  :forest  => "Wild bees. News takes the long way round."
+  :soot    => "Two fierce households that seldom meet."
 }
 
 pub fn mother_name(mother: Mother) -> Str {

@@ -1,6 +1,7 @@
 // Paints a single bee, large, on a square canvas of her own.
 import browser
 import math { pi }
+import ../rules/breed { Line }
 import ./bee { Figure }
 import ./brush { Pen }
 
@@ -19,4 +20,8 @@ fn easel(canvas: HTMLCanvasElement, span: F64) -> Pen {
 
 pub fn paint_worker(canvas: HTMLCanvasElement, figure: Figure) {
   bee.paint_worker(easel(canvas, 66.0), figure)
+}
+
+pub fn paint_queen(canvas: HTMLCanvasElement, line: Line) {
+  bee.paint_queen(easel(canvas, 100.0), line, 0.0, 0.0)
 }

@@ -1,5 +1,6 @@
 import browser
 import ../camera { Camera }
+import ../game
 import ../hand
 import ../paint/scene
 import ../rules/point { Point }
@@ -10,6 +11,7 @@ pub view Stage() {
   <div class="stage">
     <canvas
       id="hive"
+      key={game.hives_opened}
       class="holding-{hand.tool.name}"
       role="application"
       tabindex="0"

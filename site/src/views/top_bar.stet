@@ -16,6 +16,7 @@ pub view TopBar() {
       <PaceButton pace={:normal} label="Play" icon={icons.play}/>
       <PaceButton pace={:fast} label="Fast forward" icon={icons.fast_forward}/>
     </div>
+    <button on.click={game.show(:apiary)}><Icon name={icons.house}/>"Hives"</button>
   </header>
 }
 
