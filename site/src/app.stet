@@ -10,6 +10,7 @@ import ./views/queen_card { QueenCard }
 import ./views/stage { Stage }
 import ./views/tool_bar { ToolBar }
 import ./views/top_bar { TopBar }
+import ./views/verdict_dialog { VerdictDialog }
 
 view Page() {
   <main class="dark">
@@ -23,6 +24,7 @@ view Page() {
       <ColonyCard/>
     </aside>
     if game.overlay == :apiary { <ApiaryDialog/> }
+    if game.overlay == :verdict { <VerdictDialog/> }
     <dialog.ConfirmDialog/>
     <toasts.ToastList/>
     <tooltips.Tooltips/>

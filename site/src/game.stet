@@ -4,9 +4,11 @@ import ./rules/apiary
 import ./rules/breed { Line, Stock }
 import ./rules/calendar { ticks_per_second }
 import ./rules/chronicle { Chronicle, census_of }
+import ./rules/honors
 import ./rules/keeper { Move }
 import ./rules/life
 import ./rules/walking
+import ./trophies
 
 // A hidden tab gets no frames, so a longer gap than this counts as this many milliseconds.
 const longest_frame = 250.0
@@ -92,6 +94,15 @@ fn advance(seconds: F64) {
 }
 
 fn tick() {
+  (earlier_fate, was_in_audience) = (@hive.fate, @hive.is_holding_audience())
   life.tick(edit @hive)
   @record.observe(@hive)
+
+  // Once she has met the hive, there's little to do but watch.
+  if was_in_audience and not @hive.is_holding_audience() { @pace = :fast }
+  if @hive.fate != earlier_fate {
+    trophies.award(@hive.colony.stock, honors.stars_earned(@hive, @record))
+    @overlay = :verdict
+    @pace = :normal
+  }
 }

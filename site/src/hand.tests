@@ -14,7 +14,7 @@ fn drag(tab: BrowserTab, from: Point, to: Point) {
   tab.pointer_down()
   point_at(tab, to)
   tab.pointer_up()
-  tab.hover("Pause")
+  tab.hover(css("h1"))
   wait(500ms)
 }
 

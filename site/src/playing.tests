@@ -36,7 +36,7 @@ pub fn click_at(tab: BrowserTab, place: Point) {
   point_at(tab, place)
   tab.pointer_down()
   tab.pointer_up()
-  tab.hover("Pause")
+  tab.hover(css("h1"))
   wait(500ms)
 }
 

@@ -55,3 +55,8 @@ canvas {
 .wax-bare {
   fill: #f0dca4;
 }
+
+.stars {
+  color: var(--honey);
+  letter-spacing: 2px;
+}

@@ -6,6 +6,7 @@ import ../hand
 import ../paint/portrait
 import ../rules/apiary
 import ../rules/breed { Line, Stock }
+import ../trophies
 import ../words
 
 pub fn begin(stock: Stock, line: Line) {
@@ -30,6 +31,7 @@ pub view ApiaryDialog() {
         >
           <Plan stock={choice}/>
           <strong>{words.hive_name(choice)}</strong>
+          <Stars count={trophies.best_stars(choice)}/>
           <small>{words.hive_story(choice)}</small>
         </button>
       }
@@ -77,4 +79,10 @@ view Plan(stock: Stock) {
       />
     }
   </svg>
+}
+
+view Stars(count: Int) {
+  <span class="stars" role="img" aria-label="{count} of 3 stars">
+    {"★".repeat(count) + "☆".repeat(3 - count)}
+  </span>
 }

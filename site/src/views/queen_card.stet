@@ -1,6 +1,7 @@
 import icons { Icon }
 import ../game
 import ../rules/calendar { day_of }
+import ../rules/honors { Honor }
 import ../words { queen_name }
 
 pub view QueenCard() {
@@ -19,6 +20,11 @@ pub view QueenCard() {
         <Icon name={icons.lock_open}/>
         "Open the cage"
       </button>
+      <small class="goals">
+        for honor in [Honor.swift, Honor.unharmed] {
+          <div>"☆ {honor.goal(game.hive.colony.stock)}"</div>
+        }
+      </small>
     }
   </section>
 }

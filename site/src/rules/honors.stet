@@ -1,0 +1,37 @@
+// The three stars that an introduction can earn.
+import ./breed { Stock }
+import ./calendar { day_of }
+import ./chronicle { Chronicle }
+import ./hive { Hive }
+
+const safe_strength = 70
+
+pub type Honor = crowned | swift | unharmed
+
+table swift_day(stock: Stock) -> Int {
+  :cottage => 6
+  :orchard => 7
+  :forest  => 8
+  :soot    => 9
+}
+
+pub fn Honor.goal(self, stock: Stock) -> Text {
+  match self {
+    :crowned => "See her crowned"
+    :swift => "Release her by day {swift_day(stock)}"
+    :unharmed => "Keep her strength at {safe_strength}% or more"
+  }
+}
+
+pub fn Honor.is_earned(self, hive: Hive, record: Chronicle) -> Bool {
+  if hive.fate != :crowned { return false }
+  match self {
+    :crowned => true
+    :swift => hive.colony.released_at is some(tick) and day_of(tick) <= swift_day(hive.colony.stock)
+    :unharmed => record.lowest_strength >= safe_strength
+  }
+}
+
+pub fn stars_earned(hive: Hive, record: Chronicle) -> Int {
+  Honor.all.count(honor => honor.is_earned(hive, record))
+}

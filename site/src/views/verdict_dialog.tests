@@ -1,0 +1,74 @@
+import test_tabs { BrowserTab, becomes_true, css, wait }
+import ../playing { click_at, open_game, release_queen, text_of }
+import ../rules/point { Point }
+
+with test_tabs
+
+const stars_key = "queen-in-disguise.stars"
+
+fn numbers_in(text: Str) -> List<Int> {
+  text.replace(",", " ").words().list().filter_map(word => word.to_int())
+}
+
+// Does as the advice says: the cage in the middle, syrup beside it, and its comb to the guards.
+fn follow_the_advice(tab: BrowserTab) {
+  middle = Point { y: 68.0 }
+  click_at(tab, middle)
+  tab.click("Fast forward")
+  for _ in 0..4 {
+    tab.click("Syrup")
+    click_at(tab, middle + Point { x: 55.0 })
+    wait(1500ms)
+    tab.click("Comb")
+    click_at(tab, middle)
+    click_at(tab, Point { x: 237.0, y: 205.0 })
+  }
+}
+
+test "a keeper who follows the advice sees the queen crowned, and keeps the stars" {
+  set_time_limit(3m)
+  tab = open_game()
+  follow_the_advice(tab)
+  tab.click("Pause")
+  workers = numbers_in(text_of(tab, "span.elders"))[0]
+  release_queen(tab)
+
+  // At the normal pace this would take over two minutes.
+  expect becomes_true(70s, () => tab.is_visible("Long live Queen Aurelia"))
+  [release_day, accepting, total] =
+    numbers_in(text_of(tab, ".reception")) else panic("the sentence has another form")
+  expect release_day == 5 and total == workers and 3 * workers / 4 < accepting <= workers
+  expect tab.has_text(css(".ending"), "sweet and drowsy")
+
+  // The last doubters hurt her, which costs the third star.
+  expect 0 < numbers_in(text_of(tab, ".outcome").replace("%", " "))[0] < 70
+  expect text_of(tab, ".earned") == "★ See her crowned | ★ Release her by day 6"
+
+  tab.click("Look at the hive")
+  tab.click("Pause")
+  elders = numbers_in(text_of(tab, "span.elders"))[0]
+  daughters = numbers_in(text_of(tab, "span.daughters"))[0]
+  expect 3 * elders <= daughters < 4 * elders
+  expect tab.is_visible("Pace {(45 * elders + 25 * daughters) / (elders + daughters)}")
+
+  tab.click("Hives")
+  expect tab.attribute("The orchard box", "aria-pressed") == "true"
+  tab.reload()
+  tab.click("Hives")
+  expect text_of(tab, ".stars") == "★★☆ | ☆☆☆ | ☆☆☆ | ☆☆☆"
+}
+
+test "a loss is explained, keeps the stars from before, and can be tried again" {
+  tab = open_game()
+  tab.store(:local, stars_key, `{"cottage": 2, "soot": 99}`)
+  release_queen(tab)
+  expect becomes_true(10s, () => tab.is_visible("They have killed Aurelia"))
+  expect text_of(tab, ".reception")
+    == "When you opened her cage on day 1, 0 of 72 workers accepted her."
+  expect tab.count(css(".earned")) == 0
+
+  tab.click("Try again")
+  expect text_of(tab, ".strength") == "Strength 100%" and tab.is_enabled("Open the cage")
+  tab.click("Hives")
+  expect text_of(tab, ".stars") == "★★☆ | ☆☆☆ | ☆☆☆ | ★★★"
+}
