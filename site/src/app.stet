@@ -2,10 +2,12 @@ import widgets/dialog
 import widgets/toasts
 import widgets/tooltips
 import ./game
+import ./keys
 import ./views/advice_card { AdviceCard }
 import ./views/apiary_dialog { ApiaryDialog }
 import ./views/colony_card { ColonyCard }
 import ./views/glass_card { GlassCard }
+import ./views/help_dialog { HelpDialog }
 import ./views/queen_card { QueenCard }
 import ./views/stage { Stage }
 import ./views/tool_bar { ToolBar }
@@ -13,7 +15,7 @@ import ./views/top_bar { TopBar }
 import ./views/verdict_dialog { VerdictDialog }
 
 view Page() {
-  <main class="dark">
+  <main class="dark" on.keydown={keys.press(event)}>
     <TopBar/>
     <Stage/>
     <ToolBar/>
@@ -25,6 +27,7 @@ view Page() {
     </aside>
     if game.overlay == :apiary { <ApiaryDialog/> }
     if game.overlay == :verdict { <VerdictDialog/> }
+    if game.overlay == :help { <HelpDialog/> }
     <dialog.ConfirmDialog/>
     <toasts.ToastList/>
     <tooltips.Tooltips/>

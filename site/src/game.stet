@@ -22,7 +22,7 @@ pub table Pace | speed: F64 {
 }
 
 // A dialog that covers the hive. The clock stops while there is one.
-pub type Overlay = apiary | verdict
+pub type Overlay = apiary | verdict | help
 
 pub var hive = apiary.open_hive(:cottage, :golden, any_seed())
 pub var hives_opened = 1

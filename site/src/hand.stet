@@ -44,6 +44,12 @@ pub fn let_go() {
   @lifted_piece = none
 }
 
+task let_go_for_dialogs {
+  restart on game.overlay
+
+  let_go()
+}
+
 pub fn start_over() {
   let_go()
   @chosen_tool = :cage

@@ -17,6 +17,9 @@ pub view TopBar() {
       <PaceButton pace={:fast} label="Fast forward" icon={icons.fast_forward}/>
     </div>
     <button on.click={game.show(:apiary)}><Icon name={icons.house}/>"Hives"</button>
+    <button class="icon" aria-label="Help" data-tip="How to play" on.click={game.show(:help)}>
+      <Icon name={icons.book_open}/>
+    </button>
   </header>
 }
 

@@ -1,0 +1,29 @@
+import test_tabs { wait }
+import ./playing { cage_start, is_cage_at, open_game, point_at, text_of }
+import ./rules/point { Point }
+
+with test_tabs
+
+test "keys choose a tool and set the pace" {
+  tab = open_game()
+  for (key, button) in [
+    ("2", "Syrup"), ("3", "Comb"), ("4", "Glass"), ("1", "Cage"), ("p", "Play"),
+    ("f", "Fast forward"), ("p", "Pause"),
+  ] {
+    tab.press(key)
+    expect tab.attribute(button, "aria-pressed") == "true"
+  }
+}
+
+test "a drag is called off by Escape, by another tool or by a dialog" {
+  tab = open_game()
+  key = each("escape", "2", "?")
+  point_at(tab, cage_start)
+  tab.pointer_down()
+  point_at(tab, Point {})
+  tab.press(key)
+  tab.pointer_up()
+  if key == "?" { tab.click("Back to the bees") }
+  wait(500ms)
+  expect text_of(tab, ".moves") == "4 moves left" and is_cage_at(tab, cage_start)
+}
