@@ -34,7 +34,7 @@ pub var pace = Pace.waiting
 pub var between_ticks = 0.0
 pub var seconds_watched = 0.0
 
-live is_running =
+pub live is_running =
   @pace != :paused and @overlay is none and not open_cage.running and not @hive.is_lost()
 
 fn any_seed() -> Int { Random.below(1_000_000) }

@@ -1,5 +1,6 @@
 import icons { Icon }
 import ../game { Pace }
+import ../hum
 import ../rules/calendar { day, day_of }
 
 pub view TopBar() {
@@ -17,6 +18,15 @@ pub view TopBar() {
       <PaceButton pace={:fast} label="Fast forward" icon={icons.fast_forward}/>
     </div>
     <button on.click={game.show(:apiary)}><Icon name={icons.house}/>"Hives"</button>
+    <button
+      class="icon"
+      aria-label="Sound"
+      data-tip="Listen to the hive"
+      aria-pressed={hum.is_on}
+      on.click={hum.toggle()}
+    >
+      <Icon name={if hum.is_on { icons.volume_2 } else { icons.volume_x }}/>
+    </button>
     <button class="icon" aria-label="Help" data-tip="How to play" on.click={game.show(:help)}>
       <Icon name={icons.book_open}/>
     </button>

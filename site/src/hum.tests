@@ -1,0 +1,12 @@
+import test_tabs { wait }
+import ./playing { open_game }
+
+test "the hive is silent until the keeper asks to hear it" with test_tabs {
+  tab = open_game()
+  expect tab.attribute("Sound", "aria-pressed") == "false"
+  tab.click("Sound")
+  wait(2s)
+  expect tab.attribute("Sound", "aria-pressed") == "true"
+  tab.click("Sound")
+  expect tab.attribute("Sound", "aria-pressed") == "false"
+}
