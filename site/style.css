@@ -17,6 +17,11 @@
   --alarm: #ff7a5c;
 }
 
+button {
+  --secondary: var(--edge);
+}
+
+html,
 body {
   background: var(--night);
 }
@@ -132,4 +137,22 @@ dialog {
 dialog h2 {
   font-size: 1.45rem;
   letter-spacing: 0;
+}
+
+/* On a phone the advice comes first, and then the hive, which lies on its side. */
+@media (max-width: 52rem) {
+  main.dark {
+    grid-template: "top" "advice" "stage" "tools" / minmax(0, 1fr);
+    gap: 8px;
+    height: auto;
+    padding: 8px;
+  }
+
+  aside {
+    display: contents;
+  }
+
+  .toasts {
+    --toasts-inset: 0.5rem 0.5rem auto 0.5rem;
+  }
 }

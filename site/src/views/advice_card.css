@@ -19,3 +19,20 @@ p {
   font-size: 0.875rem;
   line-height: 1.35;
 }
+
+@media (max-width: 52rem) {
+  .advice {
+    grid-area: advice;
+    min-height: 5.8rem;
+    padding: 7px 12px;
+  }
+
+  h2 {
+    margin: 0;
+    font-size: 1.05rem;
+  }
+
+  p {
+    font-size: 0.82rem;
+  }
+}

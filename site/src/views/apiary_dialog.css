@@ -60,3 +60,9 @@ canvas {
   color: var(--honey);
   letter-spacing: 2px;
 }
+
+/* On a phone the dialog scrolls, and its buttons stay in view. */
+footer {
+  position: sticky;
+  bottom: 0;
+}

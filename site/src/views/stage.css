@@ -22,3 +22,9 @@ canvas {
 .holding-comb {
   cursor: grab;
 }
+
+@media (max-width: 52rem) {
+  .stage {
+    height: clamp(19rem, 100svh - 18.5rem, 130vw);
+  }
+}

@@ -51,3 +51,15 @@ small {
 .cells .full {
   --level: var(--honey);
 }
+
+@media (max-width: 52rem) {
+  .tools {
+    width: 100%;
+  }
+
+  .tool {
+    flex: 1;
+    gap: 4px;
+    padding-inline: 4px;
+  }
+}

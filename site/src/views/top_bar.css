@@ -31,3 +31,34 @@ h1 em {
   border-radius: 50%;
   background: conic-gradient(var(--honey) var(--turned), var(--edge) 0);
 }
+
+.segmented {
+  background: var(--edge);
+}
+
+.segmented button {
+  color: var(--cream);
+}
+
+.segmented [aria-pressed="true"] {
+  background: var(--honey);
+  color: var(--night);
+}
+
+@media (max-width: 40rem) {
+  header {
+    gap: 4px;
+  }
+
+  h1 {
+    width: 100%;
+    font-size: 1.3rem;
+  }
+
+  .day {
+    gap: 5px;
+    min-width: 0;
+    margin-inline-end: auto;
+    font-size: 1rem;
+  }
+}

@@ -17,7 +17,7 @@ pub view TopBar() {
       <PaceButton pace={:normal} label="Play" icon={icons.play}/>
       <PaceButton pace={:fast} label="Fast forward" icon={icons.fast_forward}/>
     </div>
-    <button on.click={game.show(:apiary)}><Icon name={icons.house}/>"Hives"</button>
+    <button aria-label="Hives" on.click={game.show(:apiary)}><Icon name={icons.house}/><span class="wide-only">"Hives"</span></button>
     <button
       class="icon"
       aria-label="Sound"
