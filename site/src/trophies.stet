@@ -1,11 +1,15 @@
 // The best result for each hive, which the browser keeps.
+import json { Json }
 import storage
 import ./rules/breed { Stock }
 
-live saved = storage.slot("queen-in-disguise.stars", Map<Text, Int>())
+data Trophies { stars: Map<Text, Int> = Map() }
+Trophies is Json
 
-pub fn best_stars(stock: Stock) -> Int { (@saved.value.get(stock.name) else 0).clamp(0, 3) }
+live saved = storage.slot("queen-in-disguise.stars", Trophies {})
+
+pub fn best_stars(stock: Stock) -> Int { (@saved.value.stars.get(stock.name) else 0).clamp(0, 3) }
 
 pub fn award(stock: Stock, stars: Int) {
-  if stars > best_stars(stock) { @saved.change(it => it[stock.name] = stars) }
+  if stars > best_stars(stock) { @saved.change(it => it.stars[stock.name] = stars) }
 }

@@ -60,7 +60,7 @@ test "a keeper who follows the advice sees the queen crowned, and keeps the star
 
 test "a loss is explained, keeps the stars from before, and can be tried again" {
   tab = open_game()
-  tab.store(:local, stars_key, `{"cottage": 2, "soot": 99}`)
+  tab.store(:local, stars_key, `{"stars": {"cottage": 2, "soot": 99}}`)
   release_queen(tab)
   expect becomes_true(10s, () => tab.is_visible("They have killed Aurelia"))
   expect text_of(tab, ".reception")
