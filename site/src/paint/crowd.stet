@@ -53,25 +53,26 @@ fn paint_halo(pen: Pen, at: Point, one: Worker) {
   pen.global_alpha = 1
 }
 
-pub fn paint_queen(pen: Pen, hive: Hive, at: Point, instant: Instant) {
-  is_caged = hive.colony.is_queen_caged()
-  if is_caged {
-    cage.paint_cage_floor(pen, at)
-  } else {
-    brush.glow(pen, at, 58.0, "#fffbe6e0", "#fffbe600")
-  }
-
+// A caged queen paces round on the spot.
+pub fn paint_caged_queen(pen: Pen, hive: Hive, at: Point, seconds: F64) {
+  cage.paint_cage_floor(pen, at)
   pen.save()
   pen.translate(at.x, at.y)
-  pen.rotate(
-    if is_caged { 2.0 * (0.3 * instant.seconds).sin() - 0.7 } else { hive.queen.stride.heading }
-  )
-  gait = if is_caged {
-    0.5 * (8.0 * instant.seconds).sin()
-  } else {
-    gait_of(hive.queen.stride, instant.seconds)
-  }
+  pen.rotate(2.0 * (0.3 * seconds).sin() - 0.7)
+  bee.paint_queen(pen, hive.colony.line, 0.5 * (8.0 * seconds).sin(), seconds)
+  pen.restore()
+}
 
-  bee.paint_queen(pen, hive.colony.line, gait, instant.seconds)
+// A free queen walks in a pool of light, so that she can be found in a crowd.
+pub fn paint_free_queen(pen: Pen, hive: Hive, instant: Instant) {
+  walker = hive.queen.stride
+  at = place_of(walker, instant)
+  light = if hive.fate == :slain { "#1c1008" } else { "#fffbe6" }
+  brush.glow(pen, at, 50.0, light, "{light}20")
+  brush.ring(pen, at, 50.0, 2.0, light)
+  pen.save()
+  pen.translate(at.x, at.y)
+  pen.rotate(walker.heading)
+  bee.paint_queen(pen, hive.colony.line, gait_of(walker, instant.seconds), instant.seconds)
   pen.restore()
 }

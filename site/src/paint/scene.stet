@@ -93,9 +93,23 @@ fn paint_frame(pen: Pen, scenery: Scenery, shown: Movables) {
     }
   }
 
-  crowd.paint_queen(pen, hive, shown.cage, now)
-  sparks.paint_sparks(pen, hive, now)
-  if hive.colony.is_queen_caged() { cage.paint_cage(pen, shown.cage) }
+  paint_court(pen, shown.cage, now)
+}
+
+fn paint_court(pen: Pen, cage_at: Point, now: crowd.Instant) {
+  if game.hive.colony.is_queen_caged() {
+    crowd.paint_caged_queen(pen, game.hive, cage_at, now.seconds)
+    if game.pace == :waiting {
+      cage.paint_beacon(pen, cage_at, now.seconds)
+    } else {
+      sparks.paint_sparks(pen, game.hive, now)
+    }
+
+    cage.paint_cage(pen, cage_at)
+  } else {
+    crowd.paint_free_queen(pen, game.hive, now)
+    sparks.paint_sparks(pen, game.hive, now)
+  }
 }
 
 pub fn instant() -> crowd.Instant {

@@ -15,7 +15,7 @@ pub const most_bees = 120
 
 // The harm that a bee does in each tick that she touches the queen, or the mesh round her.
 table bite(posture: Posture, is_caged: Bool) -> Int {
-  :hostile | true  => 40
+  :hostile | true  => 32
   :hostile | false => 330
   :wary    | false => 110
   _        | _     => 0

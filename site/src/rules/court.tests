@@ -10,7 +10,7 @@ fn strength_lost(take opened: Hive) -> Int {
 
 test "the cage takes most of the sting out of an attack" {
   var opened = hive_with_bees_at([Point { x: 30.0 }, Point { y: 30.0 }, Point { x: 90.0 }])
-  expect strength_lost(opened) == 2 * 10
+  expect strength_lost(opened) == 2 * 8
   opened.colony.release_queen()
   expect strength_lost(opened) == 2 * 82
 }

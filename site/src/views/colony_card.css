@@ -9,10 +9,23 @@
   gap: 10px;
 }
 
+figure {
+  position: relative;
+  min-height: 4.5rem;
+  margin: 0;
+}
+
+figcaption {
+  position: absolute;
+  top: 0;
+  right: 6px;
+  margin: 0;
+}
+
 svg {
+  position: absolute;
   width: 100%;
   height: 100%;
-  min-height: 3rem;
   border-radius: 6px;
   background: var(--night);
 }
@@ -22,9 +35,16 @@ polygon {
 }
 
 line {
+  vector-effect: non-scaling-stroke;
+}
+
+.dawn {
+  stroke: var(--panel);
+}
+
+.release {
   stroke: var(--royal);
   stroke-dasharray: 3 3;
-  vector-effect: non-scaling-stroke;
 }
 
 .elders {

@@ -22,7 +22,7 @@ pub view ColonyCard() {
       <Trait label="Curiosity" level={@mood.curiosity}/>
       <Trait label="Pace" level={@mood.pace}/>
     </div>
-    <History/>
+    <figure><History/><figcaption><small>"Workers, day by day"</small></figcaption></figure>
     <small class="legend">
       <span class="elders">
         {(@census.workers - @census.daughters).with_noun("old worker", "old workers")}
@@ -51,10 +51,13 @@ view History() {
     role="img"
     aria-label="The number of workers, day by day"
   >
+    for dawn in 1..@span / day {
+      <line class="dawn" x1={dawn * day} x2={dawn * day} y1="0" y2={-most_bees}/>
+    }
     <polygon class="elders" points={area(@censuses, one => one.workers)}/>
     <polygon class="daughters" points={area(@censuses, one => one.daughters)}/>
     if game.hive.colony.released_at is some(tick) {
-      <line x1={tick} x2={tick} y1="0" y2={-most_bees}/>
+      <line class="release" x1={tick} x2={tick} y1="0" y2={-most_bees}/>
     }
   </svg>
 }

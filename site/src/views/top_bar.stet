@@ -17,7 +17,9 @@ pub view TopBar() {
       <PaceButton pace={:normal} label="Play" icon={icons.play}/>
       <PaceButton pace={:fast} label="Fast forward" icon={icons.fast_forward}/>
     </div>
-    <button aria-label="Hives" on.click={game.show(:apiary)}><Icon name={icons.house}/><span class="wide-only">"Hives"</span></button>
+    <button aria-label="Hives" on.click={game.show(:apiary)}>
+      <Icon name={icons.house}/><span class="wide-only">"Hives"</span>
+    </button>
     <button
       class="icon"
       aria-label="Sound"
