@@ -1,5 +1,6 @@
 // The hive that's open, and its clock.
 import widgets/dialog
+import ./hand
 import ./rules/apiary
 import ./rules/breed { Line, Stock }
 import ./rules/calendar { ticks_per_second }
@@ -34,8 +35,12 @@ pub var pace = Pace.waiting
 pub var between_ticks = 0.0
 pub var seconds_watched = 0.0
 
-pub live is_running =
-  @pace != :paused and @overlay is none and not open_cage.running and not @hive.is_lost()
+// The clock stops during a drag, or bees would take scent from a thing that's shown in the hand.
+pub live is_running = @pace != :paused
+  and not hand.is_carrying
+  and @overlay is none
+  and not open_cage.running
+  and not @hive.is_lost()
 
 fn any_seed() -> Int { Random.below(1_000_000) }
 

@@ -24,7 +24,7 @@ pub var place: Point? = none
 pub var lifted_piece: Size? = none
 
 pub live tool = if is_usable(@chosen_tool) { @chosen_tool } else { Tool.glass }
-pub live is_pressing = @press is not none
+pub live is_carrying = @press is not none and (@tool == :cage or @lifted_piece is not none)
 
 // If the bee under the glass has died, another takes her place.
 pub live examined = game.hive.colony.workers.first_where(bee => bee.birth.id == @examined_id)

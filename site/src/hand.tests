@@ -35,6 +35,19 @@ test "dragging the cage moves it, costs two moves and starts the clock" {
   expect text_of(tab, ".moves") == "3 moves left"
 }
 
+test "no time passes while the cage is in the air" {
+  tab = open_game()
+  tab.click("Fast forward")
+  point_at(tab, cage_start)
+  tab.pointer_down()
+  point_at(tab, top_right)
+  wait(3s)
+  expect text_of(tab, ".day") == "Day 1"
+  tab.pointer_up()
+  wait(3s)
+  expect text_of(tab, ".day") == "Day 2"
+}
+
 test "a click on the cage, or a drop off the comb, costs nothing" {
   tab = paused_game()
   click_at(tab, cage_start)

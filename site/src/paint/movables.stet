@@ -22,7 +22,7 @@ pub fn destinations() -> Movables {
     pieces: game.hive.comb.pieces.map(piece => piece.at),
   }
 
-  if hand.is_pressing and hand.place is some(at) {
+  if hand.is_carrying and hand.place is some(at) {
     if hand.tool == :cage { found.cage = at }
     if hand.lifted_piece is some(piece) { found.pieces[piece] = at }
   }
