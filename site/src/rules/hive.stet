@@ -54,3 +54,16 @@ pub fn Hive.is_vacant(self, cell: Size) -> Bool {
 pub fn Hive.worker_nearest(self, place: Point) -> Worker? {
   @colony.workers.min_by(bee => bee.stride.at.distance(place))
 }
+
+// No scent has changed in the comb, on the queen or on a worker, and nor has anyone's birth.
+pub spec fn smells_the_same(now: Hive, earlier: Hive) -> Bool {
+  now.comb.scents == earlier.comb.scents
+    and now.queen.coat == earlier.queen.coat
+    and now.colony.brood == earlier.colony.brood
+    and now.colony.workers.size == earlier.colony.workers.size
+    and every i, bee in now.colony.workers { is_same_bee(bee, earlier.colony.workers[i]) }
+}
+
+spec fn is_same_bee(now: Worker, earlier: Worker) -> Bool {
+  now.birth == earlier.birth and now.coat == earlier.coat and now.home == earlier.home
+}

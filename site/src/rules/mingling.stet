@@ -45,6 +45,7 @@ pub fn mingle(edit hive: Hive, meals: [Meeting]) {
   spec earlier = bodies_of(old hive)
   spec bees = (old hive).colony.workers.size
   spec drops = (old hive).syrup.size
+  claim hive.colony.workers.size == bees and hive.colony.brood == old hive.colony.brood
   claim every i, bee in hive.colony.workers {
     contact.came_by_contact(earlier, i, bee.coat)
       and identical(bee, (old hive).colony.workers[i].wearing(bee.coat))

@@ -2,7 +2,7 @@
 import math { tau }
 import random { Rng }
 import ./contact { Kind }
-import ./hive { Hive }
+import ./hive { Hive, smells_the_same }
 import ./point { Point, polar }
 import ./stride { Stride }
 import ./worker { Worker }
@@ -16,6 +16,8 @@ const hurry = 1.4
 pub const syrup_lure = 250.0
 
 pub fn move_workers(edit hive: Hive) {
+  claim smells_the_same(hive, old hive) and identical(hive.syrup, old hive.syrup)
+
   var rng = hive.rng
   places = hive.colony.workers.map(bee => bee.stride.at)
   for i in 0..places.size {
@@ -29,6 +31,8 @@ pub fn move_workers(edit hive: Hive) {
 
 // A free queen goes from one empty cell to the next.
 pub fn move_queen(edit hive: Hive) {
+  claim smells_the_same(hive, old hive) and identical(hive.syrup, old hive.syrup)
+
   if hive.colony.is_queen_caged() { return }
   var rng = hive.rng
   var next = Stride { ..hive.queen.stride, was: hive.queen.stride.at }
