@@ -52,3 +52,8 @@ test "on a phone the hive lies on its side, with its tools in view, and a tap po
   color = tab.color_at(css("#hive"), 80.0, 340.0)
   expect color.g > color.r + 40 and text_of(tab, ".moves") == "3 moves left"
 }
+
+test "nothing that a person does at random breaks the page" {
+  set_time_limit(3m)
+  open_game().run_random_steps(40)
+}

@@ -76,6 +76,7 @@ fn stained_cells(tab: BrowserTab, middle: Point) -> Int {
 }
 
 test "the comb from under the cage takes its stain along, by a drag or by two clicks" {
+  set_time_limit(2m)
   tab = open_game()
   tab.click("Play")
   wait(6s)

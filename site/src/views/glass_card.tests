@@ -8,12 +8,17 @@ fn bar(tab: BrowserTab, number: Int) -> Text {
   tab.name_of(css(".glass .bar:nth-of-type({number})"))
 }
 
+// Whether the portrait has a wingtip far out to the side.
+fn has_flared_wings(tab: BrowserTab) -> Bool {
+  tab.color_at(css(".glass canvas"), 72.0, 40.0).a > 0
+}
+
 test "at first a worker knows only the old hive, and is hostile" {
   tab = open_game()
   expect bar(tab, 1) == "She wears: 100% old hive, 0% syrup, 0% new queen"
   expect bar(tab, 2) == "Home, to her: 100% old hive, 0% syrup, 0% new queen"
   expect bar(tab, 3) == "The queen: 0% old hive, 0% syrup, 100% new queen"
-  expect text_of(tab, ".verdict") == "Hostile: would sting the queen"
+  expect text_of(tab, ".verdict") == "Hostile: would sting the queen" and has_flared_wings(tab)
   expect text_of(tab, ".mother") == "Daughter of the old queen"
 }
 
@@ -36,4 +41,16 @@ test "a bee by the cage wears the scent before she learns it, and then comes rou
   click_at(tab, cage_start + Point { x: 55.0 })
   tab.click("Fast forward")
   expect becomes_true(20s, () => text_of(tab, ".verdict") == "Calm: accepts the queen")
+  wait(250ms)
+  expect not has_flared_wings(tab)
+}
+
+test "the bee under the glass is a day older each day" {
+  tab = open_game()
+  first = text_of(tab, ".subject small:not(.mother)")
+  age = first.words().list()[1].to_int() else panic("the line has another form")
+  expect first.starts_with("Nurse") and 0 <= age < 10
+  tab.click("Fast forward")
+  wait(5250ms)
+  expect text_of(tab, ".subject small:not(.mother)") == "Nurse, {age + 2} days old"
 }

@@ -10,6 +10,11 @@ fn numbers_in(text: Str) -> List<Int> {
   text.replace(",", " ").words().list().filter_map(word => word.to_int())
 }
 
+fn latest_height(tab: BrowserTab, shape: Str) -> Int {
+  numbers = numbers_in(tab.attribute(css(shape), "points") else "")
+  -numbers[numbers.size - 3]
+}
+
 // Does as the advice says: the cage in the middle, syrup beside it, and its comb to the guards.
 fn follow_the_advice(tab: BrowserTab) {
   middle = Point { y: 68.0 }
@@ -50,6 +55,10 @@ test "a keeper who follows the advice sees the queen crowned, and keeps the star
   daughters = numbers_in(text_of(tab, "span.daughters"))[0]
   expect 3 * elders <= daughters < 4 * elders
   expect tab.is_visible("Pace {(45 * elders + 25 * daughters) / (elders + daughters)}")
+
+  // The chart is at most a quarter of a day behind, and she lays nine eggs a day.
+  expect daughters - 3 <= latest_height(tab, "polygon.daughters") <= daughters
+  expect latest_height(tab, "polygon.elders") > daughters + elders / 2
 
   tab.click("Hives")
   expect tab.attribute("The orchard box", "aria-pressed") == "true"
