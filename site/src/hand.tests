@@ -48,8 +48,9 @@ test "no time passes while the cage is in the air" {
   expect text_of(tab, ".day") == "Day 2"
 }
 
-test "a click on the cage, or a drop off the comb, costs nothing" {
+test "a right click, a click on the cage and a drop off the comb cost nothing" {
   tab = paused_game()
+  tab.right_click(css("#hive"))
   click_at(tab, cage_start)
   drag(tab, cage_start, Point { x: -420.0, y: -300.0 })
   expect tab.is_visible("That's off the comb.")

@@ -52,3 +52,8 @@ pub fn release_queen(tab: BrowserTab) {
   tab.click("Open the cage")
   tab.click("Release her")
 }
+
+// Whether the bee under the glass is painted with golden fur.
+pub fn is_portrait_golden(tab: BrowserTab) -> Bool {
+  tab.color_at(css(".glass canvas"), 49.0, 39.0).r > 200
+}

@@ -21,6 +21,7 @@ test "another hive starts afresh, even with a piece of the last one in hand" {
   expect tab.is_visible("Queen Selene") and tab.is_enabled("Open the cage")
   expect text_of(tab, ".mood") == "Fiery and steady" and text_of(tab, ".moves") == "4 moves left"
   expect tab.attribute("Cage", "aria-pressed") == "true"
+    and tab.is_visible("A stranger in the hive")
 
   // The oak has a dark hole where the cottage hive had comb.
   expect color_of(tab, Point { y: -30.0 }).r < 90

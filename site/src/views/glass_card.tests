@@ -1,5 +1,5 @@
 import test_tabs { BrowserTab, becomes_true, css, wait }
-import ../playing { cage_start, click_at, open_game, text_of }
+import ../playing { cage_start, click_at, is_portrait_golden, open_game, text_of }
 import ../rules/point { Point }
 
 with test_tabs
@@ -19,7 +19,7 @@ test "at first a worker knows only the old hive, and is hostile" {
   expect bar(tab, 2) == "Home, to her: 100% old hive, 0% syrup, 0% new queen"
   expect bar(tab, 3) == "The queen: 0% old hive, 0% syrup, 100% new queen"
   expect text_of(tab, ".verdict") == "Hostile: would sting the queen" and has_flared_wings(tab)
-  expect text_of(tab, ".mother") == "Daughter of the old queen"
+  expect text_of(tab, ".mother") == "Daughter of the old queen" and not is_portrait_golden(tab)
 }
 
 fn royal_percent(tab: BrowserTab, number: Int) -> Int {

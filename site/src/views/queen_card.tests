@@ -1,4 +1,4 @@
-import test_tabs { becomes_true, wait }
+import test_tabs { becomes_true, css, wait }
 import ../playing { cage_start, is_cage_at, open_game, release_queen, text_of }
 
 with test_tabs
@@ -15,6 +15,7 @@ test "the hive waits while the keeper decides, and she stays caged if they think
 test "a queen who's released too soon is killed" {
   tab = open_game()
   expect text_of(tab, ".strength") == "Strength 100%"
+  expect tab.bounding_box(css(".queen .bar span")) == tab.bounding_box(css(".queen .bar"))
   release_queen(tab)
   expect text_of(tab, ".released") == "Released on day 1" and tab.is_disabled("Cage")
   expect becomes_true(10s, () => text_of(tab, ".strength") == "Strength 0%")

@@ -1,5 +1,5 @@
 import test_tabs { BrowserTab, becomes_true, css, wait }
-import ../playing { click_at, open_game, release_queen, text_of }
+import ../playing { click_at, is_portrait_golden, open_game, release_queen, text_of }
 import ../rules/point { Point }
 
 with test_tabs
@@ -59,6 +59,12 @@ test "a keeper who follows the advice sees the queen crowned, and keeps the star
   // The chart is at most a quarter of a day behind, and she lays nine eggs a day.
   expect daughters - 3 <= latest_height(tab, "polygon.daughters") <= daughters
   expect latest_height(tab, "polygon.elders") > daughters + elders / 2
+
+  tab.click("Glass")
+  for x in -2..=2 {
+    click_at(tab, Point { x: 100.0 * F64(x) })
+    expect is_portrait_golden(tab) == (text_of(tab, ".mother") == "Daughter of Aurelia")
+  }
 
   tab.click("Hives")
   expect tab.attribute("The orchard box", "aria-pressed") == "true"
