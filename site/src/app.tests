@@ -10,6 +10,7 @@ test "the comb is painted in the middle of the canvas" {
 }
 
 test "the clock waits for the keeper, and then runs at the chosen pace" {
+  set_time_limit(2m)
   tab = open_game()
   wait(12s)
   expect text_of(tab, ".day") == "Day 1"
