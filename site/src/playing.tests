@@ -57,3 +57,9 @@ pub fn release_queen(tab: BrowserTab) {
 pub fn is_portrait_golden(tab: BrowserTab) -> Bool {
   tab.color_at(css(".glass canvas"), 49.0, 39.0).r > 200
 }
+
+// How much of a bar each of its parts fills, in percent.
+pub fn fills_of(tab: BrowserTab, bar: Str) -> List<Int> {
+  whole = tab.bounding_box(css(bar)).width
+  tab.bounding_boxes(css("{bar} span")).map(part => (100.0 * part.width / whole).round().to_int_clamped(0, 999))
+}

@@ -1,5 +1,5 @@
 import test_tabs { css, wait }
-import ../playing { open_game, text_of }
+import ../playing { fills_of, open_game, text_of }
 
 with test_tabs
 
@@ -7,6 +7,7 @@ test "the colony starts with the old queen's workers, and is counted four times 
   tab = open_game()
   expect text_of(tab, ".mood") == "Mild and steady"
   expect tab.texts(css(".traits small"))[1..] == ["Curiosity 50", "Pace 45"]
+  expect fills_of(tab, ".traits > :last-child .bar") == [45]
   expect text_of(tab, ".colony .legend > *") == "72 old workers | 0 daughters"
 
   tab.click("Play")

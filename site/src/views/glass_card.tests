@@ -1,5 +1,5 @@
 import test_tabs { BrowserTab, becomes_true, css, wait }
-import ../playing { cage_start, click_at, is_portrait_golden, open_game, text_of }
+import ../playing { cage_start, click_at, fills_of, is_portrait_golden, open_game, text_of }
 import ../rules/point { Point }
 
 with test_tabs
@@ -43,6 +43,12 @@ test "a bee by the cage wears the scent before she learns it, and then comes rou
   expect becomes_true(20s, () => text_of(tab, ".verdict") == "Calm: accepts the queen")
   wait(250ms)
   expect not has_flared_wings(tab)
+
+  // She wears all three notes by now, so each has a part of her bar.
+  tab.click("Pause")
+  wait(1s)
+  [hive, anise, royal] = fills_of(tab, ".glass .bar:nth-of-type(1)") else panic("a note is missing")
+  expect bar(tab, 1) == "She wears: {hive}% old hive, {anise}% syrup, {royal}% new queen"
 }
 
 test "the bee under the glass is a day older each day" {

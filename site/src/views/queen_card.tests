@@ -1,5 +1,5 @@
 import test_tabs { becomes_true, css, wait }
-import ../playing { cage_start, is_cage_at, open_game, release_queen, text_of }
+import ../playing { cage_start, fills_of, is_cage_at, open_game, release_queen, text_of }
 
 with test_tabs
 
@@ -20,4 +20,14 @@ test "a queen who's released too soon is killed" {
   expect text_of(tab, ".released") == "Released on day 1" and tab.is_disabled("Cage")
   expect becomes_true(10s, () => text_of(tab, ".strength") == "Strength 0%")
   expect not is_cage_at(tab, cage_start)
+}
+
+test "the queen's bar shrinks with her strength" {
+  tab = open_game()
+  release_queen(tab)
+  expect becomes_true(10s, () => fills_of(tab, ".queen .bar").sum() < 80)
+  tab.click("Pause")
+  wait(1s)
+  filled = fills_of(tab, ".queen .bar").sum()
+  expect 0 < filled < 80 and text_of(tab, ".strength") == "Strength {filled}%"
 }
