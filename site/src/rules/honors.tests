@@ -1,8 +1,8 @@
 import ./apiary
 import ./hive { Fate }
 
-fn stars(fate: Fate, released_at: Int, lowest_strength: Int) -> Int {
-  var opened = apiary.open_hive(:cottage, :golden, 1)
+fn stars(fate: Fate, released_at: Int, lowest_strength: Int, stock: Stock = :cottage) -> Int {
+  var opened = apiary.open_hive(stock, :golden, 1)
   for _ in 0..released_at { opened.colony.grow_older() }
   opened.colony.release_queen()
   opened.fate = fate
@@ -15,3 +15,12 @@ expect stars(:crowned, 1200, 70) == 2
 expect stars(:crowned, 1199, 69) == 2
 expect stars(:crowned, 1200, 69) == 1
 expect stars(:dwindled, 1199, 70) == 0
+expect stars(:slain, 1199, 70) == 0
+
+test "each hive gives its star for speed until the end of the day that it names" {
+  (stock, last_day) =
+    each((Stock.cottage, 6), (Stock.orchard, 7), (Stock.forest, 8), (Stock.soot, 9))
+  expect Honor.swift.goal(stock) == "Release her by day {last_day}"
+  expect stars(:crowned, 200 * last_day - 1, 70, stock: stock) == 3
+  expect stars(:crowned, 200 * last_day, 70, stock: stock) == 2
+}

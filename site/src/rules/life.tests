@@ -2,6 +2,8 @@
 import ./apiary
 import ./breed { Birth, Line, Stock }
 import ./calendar { day }
+import ./chronicle { Chronicle }
+import ./honors
 import ./keeper
 import ./point { Point }
 
@@ -44,6 +46,30 @@ test "a careful keeper can crown each queen in each hive" {
   introduce(edit opened)
   play_out(edit opened)
   expect opened.fate == :crowned
+}
+
+// The stars for tending her until the last tick of a day, and then opening the cage.
+fn stars_for_release_on(last_day: Int, take hive: Hive) -> Int {
+  var record = Chronicle(hive)
+  while hive.fate == :undecided {
+    if hive.colony.now == last_day * day - 1 { hive.colony.release_queen() }
+    if hive.colony.is_queen_caged() { tend(edit hive) }
+    tick(edit hive)
+    record.observe(hive)
+  }
+
+  honors.stars_earned(hive, record)
+}
+
+// This keeper earns all three in about seven games out of ten, so she gets five tries.
+test "three stars can be earned in each hive, with each queen" {
+  set_time_limit(2m)
+  (stock, last_day) =
+    each((Stock.cottage, 6), (Stock.orchard, 7), (Stock.forest, 8), (Stock.soot, 9))
+  line = each(Line.all)
+  expect [1, 2, 3, 4, 5].any(seed => {
+    stars_for_release_on(last_day, apiary.open_hive(stock, line, seed)) == 3
+  })
 }
 
 test "a queen who's released at once is killed, and then the hive stands still" {
