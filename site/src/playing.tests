@@ -61,5 +61,6 @@ pub fn is_portrait_golden(tab: BrowserTab) -> Bool {
 // How much of a bar each of its parts fills, in percent.
 pub fn fills_of(tab: BrowserTab, bar: Str) -> List<Int> {
   whole = tab.bounding_box(css(bar)).width
-  tab.bounding_boxes(css("{bar} span")).map(part => (100.0 * part.width / whole).round().to_int_clamped(0, 999))
+  tab.bounding_boxes(css("{bar} span"))
+    .map(part => (100.0 * part.width / whole).round().to_int_clamped(0, 999))
 }

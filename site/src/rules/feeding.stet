@@ -1,7 +1,7 @@
 // Hungry bees sip syrup, and fed ones share it mouth to mouth.
 import ./calendar { day }
 import ./contact { Meeting, are_touching }
-import ./hive { Hive, smells_the_same }
+import ./hive { Hive, smells_the_same, without_finished_syrup }
 import ./mingling { syrup_body, worker_body }
 import ./point { Point }
 import ./stride { Stride }
@@ -12,7 +12,7 @@ const meal_time = 16
 
 // Gives this tick's meals, with their diners numbered as in `mingling.bodies_of`.
 pub fn feed(edit hive: Hive) -> List<Meeting> {
-  claim smells_the_same(hive, old hive)
+  claim smells_the_same(hive, without_finished_syrup(old hive))
 
   // A drop stays for the tick of its last sip, so that that sip has a scent too.
   hive.syrup.retain(drop => drop.sips > 0)

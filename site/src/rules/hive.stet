@@ -55,9 +55,12 @@ pub fn Hive.worker_nearest(self, place: Point) -> Worker? {
   @colony.workers.min_by(bee => bee.stride.at.distance(place))
 }
 
-// No scent has changed in the comb, on the queen or on a worker, and nor has anyone's birth.
+// No scent has changed in the comb, in the syrup, on the queen or on a worker, and nor has anyone's
+// birth or job.
 pub spec fn smells_the_same(now: Hive, earlier: Hive) -> Bool {
   now.comb.scents == earlier.comb.scents
+    and now.syrup.size == earlier.syrup.size
+    and (every i, drop in now.syrup { drop.scent == earlier.syrup[i].scent })
     and now.queen.coat == earlier.queen.coat
     and now.colony.brood == earlier.colony.brood
     and now.colony.workers.size == earlier.colony.workers.size
@@ -65,5 +68,12 @@ pub spec fn smells_the_same(now: Hive, earlier: Hive) -> Bool {
 }
 
 spec fn is_same_bee(now: Worker, earlier: Worker) -> Bool {
-  now.birth == earlier.birth and now.coat == earlier.coat and now.home == earlier.home
+  now.birth == earlier.birth
+    and now.job == earlier.job
+    and now.coat == earlier.coat
+    and now.home == earlier.home
+}
+
+pub spec fn without_finished_syrup(hive: Hive) -> Hive {
+  Hive { ..hive, syrup: hive.syrup.filter(drop => drop.sips > 0) }
 }
