@@ -1,6 +1,6 @@
 // The first rule: scent spreads only through contact with bees, comb or food.
 import ./point { Point }
-import ./scent { Rate, Scent }
+import ./scent { Note, Rate, Scent }
 
 pub table Kind | radius: F64 {
   worker       | 17.0
@@ -45,7 +45,7 @@ pub fn are_touching(a: Body, b: Body) -> Bool {
 // don't touch does nothing, so no mistake in finding them can carry scent through the air.
 pub fn spread(bodies: [Body], meetings: [Meeting]) -> List<Scent> {
   claim result.size == bodies.size
-  claim every i in 0..bodies.size { came_by_contact(bodies, i, result[i]) }
+  claim every i in 0..bodies.size { came_by_contact(bodies, bodies[i], result[i]) }
 
   var scents = bodies.map(body => body.scent)
   for meeting in meetings {
@@ -56,16 +56,32 @@ pub fn spread(bodies: [Body], meetings: [Meeting]) -> List<Scent> {
   scents
 }
 
-// A body's scent changes only if it touches another. And it gains the queen's note only by touching
-// one that already had as much, so the note travels no further than one touch in a tick.
-pub spec fn came_by_contact(bodies: [Body], index: Int, now: Scent) -> Bool {
-  body = bodies.get(index) else return false
-  is_touched = any j in 0..bodies.size { j != index and are_touching(body, bodies[j]) }
-  has_source = any j in 0..bodies.size {
-    are_touching(body, bodies[j]) and bodies[j].scent.royal >= now.royal
+// A body gains a note only by touching one that already had as much, and loses it only by touching
+// one that had as little. So no note travels further than one touch in a tick.
+pub spec fn came_by_contact(bodies: [Body], body: Body, now: Scent) -> Bool {
+  note_came_by_contact(bodies, body, :hive, now.hive)
+    and note_came_by_contact(bodies, body, :royal, now.royal)
+    and note_came_by_contact(bodies, body, :anise, now.anise)
+}
+
+spec fn note_came_by_contact(bodies: [Body], body: Body, note: Note, now: Int) -> Bool {
+  had = body.scent.amount_of(note)
+  has_source = any other in bodies {
+    are_touching(body, other) and other.scent.amount_of(note) >= now
   }
 
-  (now == body.scent or is_touched) and (now.royal <= body.scent.royal or has_source)
+  has_sink = any other in bodies {
+    are_touching(body, other) and other.scent.amount_of(note) <= now
+  }
+
+  (now <= had or has_source) and (now >= had or has_sink)
+}
+
+// Whatever touches nothing else keeps its scent exactly.
+pub proof fn nothing_comes_through_the_air(bodies: [Body], body: Body, now: Scent) {
+  require came_by_contact(bodies, body, now)
+  require every other in bodies { identical(other, body) or not are_touching(body, other) }
+  claim now == body.scent
 }
 
 fn rub(bodies: [Body], taker: Size, giver: Size, is_meal: Bool, edit scents: List<Scent>) {

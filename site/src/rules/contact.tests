@@ -32,3 +32,28 @@ test "comb and syrup take scent from a bee and give it to one" {
   soaked = Body { ..thing, scent: scent.of_queen }
   expect royal_notes([soaked, bee(5.0, scent.of_hive)], [pair])[1] > 0
 }
+
+// A claim can't tell how far a touch should reach, so the distances are written out here.
+test "each kind of touch passes scent both ways, and reaches no further than it should" {
+  (one, other, reach) = each(
+    (Kind.worker, Kind.worker, 34.0),
+    (Kind.worker, Kind.queen, 39.0),
+    (Kind.worker, Kind.caged_queen, 61.0),
+    (Kind.worker, Kind.cell, 27.0),
+    (Kind.worker, Kind.syrup, 39.0),
+    (Kind.queen, Kind.cell, 32.0),
+    (Kind.queen, Kind.syrup, 44.0),
+    (Kind.caged_queen, Kind.cell, 54.0),
+    (Kind.caged_queen, Kind.syrup, 66.0),
+  )
+
+  for (giver, taker) in [(one, other), (other, one)] {
+    for angle in [0.0, 0.8, 1.6, 3.1, 4.7] {
+      scented = Body { kind: giver, at: Point {}, scent: scent.of_queen }
+      near = Body { kind: taker, at: point.polar(angle, reach - 0.1), scent: scent.of_hive }
+      far = Body { ..near, at: point.polar(angle, reach + 0.1) }
+      expect royal_notes([scented, near], [pair])[1] > 0
+      expect spread([scented, far], [pair]) == [scent.of_queen, scent.of_hive]
+    }
+  }
+}

@@ -1,5 +1,6 @@
 // Passes scent round the hive. Nothing else changes the scent of a worker, a cell or the syrup.
-import ./contact { Body, Kind, Meeting, are_touching }
+import ./comb { Comb }
+import ./contact { Body, Kind, Meeting, are_touching, came_by_contact }
 import ./hive { Hive }
 import ./syrup { Syrup }
 import ./worker { Worker }
@@ -15,13 +16,32 @@ pub fn queen_body(hive: Hive) -> Body {
   Body { kind, at: hive.queen.stride.at, scent: hive.queen.coat }
 }
 
+pub fn cell_body(wax: Comb, cell: Int) -> Body {
+  Body { kind: :cell, at: wax.place_of(cell), scent: wax.scents[cell] }
+}
+
 // All that carries a scent: the workers, then the queen, then the syrup, and last the cells.
 pub fn bodies_of(hive: Hive) -> List<Body> {
-  cells = List.filled_by(hive.comb.scents.size, cell => {
-    Body { kind: :cell, at: hive.comb.place_of(cell), scent: hive.comb.scents[cell] }
-  })
+  claim every body in result { is_really_there(body, hive) }
 
+  cells = List.filled_by(hive.comb.scents.size, cell => cell_body(hive.comb, cell))
   hive.colony.workers.map(worker_body) + [queen_body(hive)] + hive.syrup.map(syrup_body) + cells
+}
+
+// The hive has a thing of this kind, in this place and with this scent.
+spec fn is_really_there(body: Body, hive: Hive) -> Bool {
+  match body.kind {
+    :worker => any bee in hive.colony.workers {
+      identical(body.at, bee.stride.at) and body.scent == bee.coat
+    }
+    :syrup => any drop in hive.syrup { identical(body.at, drop.at) and body.scent == drop.scent }
+    :cell => any cell, held in hive.comb.scents {
+      identical(body.at, hive.comb.place_of(cell)) and body.scent == held
+    }
+    :queen | :caged_queen => identical(body.at, hive.queen.stride.at)
+      and body.scent == hive.queen.coat
+      and (body.kind == :caged_queen) == (hive.colony.released_at is none)
+  }
 }
 
 // Every pair of bodies that touch. The cells lie on a grid, so they're looked up by place.
@@ -42,19 +62,23 @@ pub fn find_meetings(hive: Hive, bodies: [Body]) -> List<Meeting> {
 }
 
 pub fn mingle(edit hive: Hive, meals: [Meeting]) {
-  spec earlier = bodies_of(old hive)
-  spec bees = (old hive).colony.workers.size
-  spec drops = (old hive).syrup.size
-  claim hive.colony.workers.size == bees and hive.colony.brood == old hive.colony.brood
+  spec earlier = old hive
+  spec around = bodies_of(earlier)
+  claim hive.colony.workers.size == earlier.colony.workers.size
+    and hive.colony.brood == earlier.colony.brood
   claim every i, bee in hive.colony.workers {
-    contact.came_by_contact(earlier, i, bee.coat)
-      and identical(bee, (old hive).colony.workers[i].wearing(bee.coat))
+    came_by_contact(around, worker_body(earlier.colony.workers[i]), bee.coat)
+      and identical(bee, earlier.colony.workers[i].wearing(bee.coat))
   }
 
-  claim contact.came_by_contact(earlier, bees, hive.queen.coat)
-  claim every i, drop in hive.syrup { contact.came_by_contact(earlier, bees + 1 + i, drop.scent) }
+  claim came_by_contact(around, queen_body(earlier), hive.queen.coat)
+  claim hive.syrup.size == earlier.syrup.size and hive.comb.scents.size == earlier.comb.scents.size
+  claim every i, drop in hive.syrup {
+    came_by_contact(around, syrup_body(earlier.syrup[i]), drop.scent)
+  }
+
   claim every i, held in hive.comb.scents {
-    contact.came_by_contact(earlier, bees + 1 + drops + i, held)
+    came_by_contact(around, cell_body(earlier.comb, i), held)
   }
 
   bodies = bodies_of(hive)

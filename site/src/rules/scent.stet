@@ -12,6 +12,16 @@ pub type Rate = Int where 0 <= it <= whole_rate
 // the keeper's syrup.
 pub data Scent { hive: Amount = 0, royal: Amount = 0, anise: Amount = 0 }
 
+pub type Note = hive | royal | anise
+
+pub spec fn Scent.amount_of(self, note: Note) -> Int {
+  match note {
+    :hive => @hive
+    :royal => @royal
+    :anise => @anise
+  }
+}
+
 pub const of_hive = Scent { hive: pure }
 pub const of_queen = Scent { royal: pure }
 pub const of_syrup = Scent { anise: pure }
