@@ -1,13 +1,29 @@
 // One tick in the life of the hive.
+import ./colony { is_fresh_from }
+import ./contact { Meeting, came_by_contact }
 import ./court
 import ./feeding
-import ./hive { Fate, Hive }
-import ./mingling
+import ./hive { Fate, Hive, smells_the_same, without_finished_syrup }
+import ./mingling { bodies_of, cell_body, queen_body, syrup_body, worker_body }
+import ./scent { Scent }
 import ./walking
 
 pub const fewest_workers = 16
 
 pub fn tick(edit hive: Hive) {
+  // Scent moves only by contact. `met` is the hive at the moment that it passes, when everything
+  // stands where this tick leaves it, and still smells as the last tick left it.
+  spec met = stirred(old hive)
+  claim if (old hive).is_lost() {
+    identical(hive, old hive)
+  } else {
+    smells_the_same(met, without_finished_syrup(old hive))
+      and workers_follow(hive, met)
+      and queen_follows(hive, met)
+      and syrup_follows(hive, met)
+      and comb_follows(hive, met)
+  }
+
   // Nobody's mother ever changes. Each worker has the birth of a worker or an egg from before.
   claim every bee in hive.colony.workers {
     (any elder in (old hive).colony.workers { elder.birth == bee.birth })
@@ -15,8 +31,6 @@ pub fn tick(edit hive: Hive) {
   }
 
   if hive.is_lost() { return }
-  hive.colony.grow_older()
-  hive.save_a_tick()
   bustle(edit hive)
   hive.colony.turn_over(hive.comb, hive.doors)
   court.lay(edit hive)
@@ -24,16 +38,33 @@ pub fn tick(edit hive: Hive) {
 }
 
 fn bustle(edit hive: Hive) {
+  spec met = stirred(old hive)
+  claim queen_follows(hive, met)
+  claim syrup_follows(hive, met)
+  claim comb_follows(hive, met)
   claim hive.colony.brood == old hive.colony.brood
   claim hive.colony.workers.size == old hive.colony.workers.size
   claim every i, bee in hive.colony.workers { bee.birth == (old hive).colony.workers[i].birth }
 
-  walking.move_workers(edit hive)
-  walking.move_queen(edit hive)
-  meals = feeding.feed(edit hive)
+  meals = stir(edit hive)
   mingling.mingle(edit hive, meals)
   hive.queen.renew_scent(hive.colony.line)
   court.attend(edit hive)
+}
+
+// All that happens in a tick before scent passes. It gives the tick's meals.
+fn stir(edit hive: Hive) -> List<Meeting> {
+  hive.colony.grow_older()
+  hive.save_a_tick()
+  walking.move_workers(edit hive)
+  walking.move_queen(edit hive)
+  feeding.feed(edit hive)
+}
+
+// Only the claims call this, since they can't call a function that edits.
+fn stirred(take hive: Hive) -> Hive {
+  _ = stir(edit hive)
+  hive
 }
 
 // The queen is crowned once three workers in four are her daughters.
@@ -41,4 +72,38 @@ fn fate_of(hive: Hive) -> Fate {
   if hive.queen.strength == 0 { return :slain }
   if hive.colony.workers.size < fewest_workers { return :dwindled }
   if 4 * hive.daughter_count() >= 3 * hive.colony.workers.size { :crowned } else { hive.fate }
+}
+
+// Each worker has taken her coat from what she touched, and has learned from that coat alone. Or
+// else she has just emerged, and knows only her cell.
+spec fn workers_follow(now: Hive, met: Hive) -> Bool {
+  every bee in now.colony.workers {
+    (any elder in met.colony.workers {
+      came_by_contact(bodies_of(met), worker_body(elder), bee.coat)
+        and identical(bee, elder.wearing(bee.coat))
+    }) or (any young in met.colony.brood { is_fresh_from(bee, young, now.comb) })
+  }
+}
+
+// The queen has taken her coat from what she touched, and then from her own glands.
+spec fn queen_follows(now: Hive, met: Hive) -> Bool {
+  identical(now.queen.stride.at, met.queen.stride.at) and any rubbed: Scent {
+    came_by_contact(bodies_of(met), queen_body(met), rubbed)
+      and now.queen.coat == rubbed.toward(scent.of_queen, met.colony.line.potency)
+  }
+}
+
+spec fn syrup_follows(now: Hive, met: Hive) -> Bool {
+  now.syrup.size == met.syrup.size and every i, drop in now.syrup {
+    identical(drop.at, met.syrup[i].at)
+      and came_by_contact(bodies_of(met), syrup_body(met.syrup[i]), drop.scent)
+  }
+}
+
+spec fn comb_follows(now: Hive, met: Hive) -> Bool {
+  identical(now.comb.pieces, met.comb.pieces)
+    and now.comb.scents.size == met.comb.scents.size
+    and every cell, held in now.comb.scents {
+      came_by_contact(bodies_of(met), cell_body(met.comb, cell), held)
+    }
 }

@@ -6,6 +6,8 @@ import ./chronicle { Chronicle }
 import ./honors
 import ./keeper
 import ./point { Point }
+import ./stride { Stride }
+import ./syrup { Syrup }
 
 // The site that has the most doubters round it.
 fn trouble_spot(hive: Hive) -> Point {
@@ -112,4 +114,15 @@ test "through a whole succession, each bee keeps the birth that she had as an eg
   }
 
   expect opened.fate == :crowned
+}
+
+test "a queen and a spoonful that nothing touches trade no scent with the hive" {
+  var opened = apiary.open_hive(:cottage, :golden, 1)
+  opened.queen.stride = Stride(Point { y: 520.0 })
+  opened.syrup.push(Syrup { at: Point { x: 70.0, y: 520.0 } })
+  for _ in 0..3 * day { tick(edit opened) }
+
+  expect opened.queen.coat == scent.of_queen and opened.syrup[0].scent == scent.of_syrup
+  expect opened.comb.scents.all(held => held == scent.of_hive)
+  expect opened.colony.workers.all(bee => bee.coat == scent.of_hive and bee.home == scent.of_hive)
 }

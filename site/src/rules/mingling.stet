@@ -75,6 +75,7 @@ pub fn mingle(edit hive: Hive, meals: [Meeting]) {
   claim hive.syrup.size == earlier.syrup.size and hive.comb.scents.size == earlier.comb.scents.size
   claim every i, drop in hive.syrup {
     came_by_contact(around, syrup_body(earlier.syrup[i]), drop.scent)
+      and identical(drop.at, earlier.syrup[i].at)
   }
 
   claim every i, held in hive.comb.scents {
