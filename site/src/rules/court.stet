@@ -31,12 +31,26 @@ pub fn treatment(hive: Hive, bee: Worker) -> Int {
   claim if result < 0 { is_attending(hive, bee) and not bee.accepts(hive.queen.coat) }
   claim (result > 0) == (is_attending(hive, bee) and bee.accepts(hive.queen.coat))
 
+  // The mesh keeps off a wary bee, but not a hostile one.
+  spec posture = hive.posture_of(bee)
+  claim if is_attending(hive, bee) {
+    (result < 0) == (posture == :hostile or (posture == :wary and not hive.colony.is_queen_caged()))
+  }
+
   if not is_attending(hive, bee) { return 0 }
   if bee.accepts(hive.queen.coat) { return grooming }
   -bite(hive.posture_of(bee), hive.colony.is_queen_caged()) / hive.colony.line.hardiness
 }
 
 pub fn attend(edit hive: Hive) {
+  claim if hive.queen.strength < old hive.queen.strength {
+    any bee in hive.colony.workers { is_attending(hive, bee) and not bee.accepts(hive.queen.coat) }
+  }
+
+  claim if hive.queen.strength > old hive.queen.strength {
+    any bee in hive.colony.workers { is_attending(hive, bee) and bee.accepts(hive.queen.coat) }
+  }
+
   change = hive.colony.workers.sum(bee => treatment(hive, bee))
   hive.queen.strength = (hive.queen.strength + change).clamp(0, queen.full_strength)
 }

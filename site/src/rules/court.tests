@@ -21,6 +21,25 @@ test "bees who accept the queen nurse her" {
   expect strength_lost(opened) == -2 * 3
 }
 
+test "a wary bee nips a free queen, but not a caged one" {
+  var opened = hive_with_bees_at([Point { x: 30.0 }])
+  opened.queen.coat = scent.of_hive.toward(scent.of_queen, 4000)
+  expect opened.posture_of(opened.colony.workers[0]) == :wary
+  expect strength_lost(opened) == 0
+  opened.colony.release_queen()
+  expect strength_lost(opened) == 27
+}
+
+test "one doubter still bites when all of her sisters have come round" {
+  var opened = hive_with_bees_at([Point { x: 30.0 }, Point { y: 30.0 }, Point { x: -30.0 }])
+  var coats = List.filled(opened.colony.workers.size, scent.of_queen)
+  coats[1] = scent.of_hive
+  for _ in 0..500 { opened.colony.wear(coats) }
+
+  opened.colony.release_queen()
+  expect opened.accepting_count() == 71 and strength_lost(opened) == 82 - 2 * 3
+}
+
 test "a queen who stays in one place fills each empty cell under her just once" {
   var opened = hive_with_bees_at([])
   opened.comb.fillings.fill(:empty)

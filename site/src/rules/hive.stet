@@ -37,7 +37,18 @@ pub fn Hive.save_a_tick(edit self) { @saved_ticks = min(@saved_ticks + 1, most_s
 
 pub fn Hive.posture_of(self, bee: Worker) -> Posture { bee.posture(@queen.coat) }
 
-pub fn Hive.accepting_count(self) -> Size { @colony.workers.count(bee => bee.accepts(@queen.coat)) }
+// A worker's sisters have no say in her posture, and nor has the cage or the day.
+pub proof fn each_bee_judges_alone(one: Hive, other: Hive, bee: Worker) {
+  require one.queen.coat == other.queen.coat
+  claim one.posture_of(bee) == other.posture_of(bee)
+  claim one.posture_of(bee).is_accepting == bee.accepts(one.queen.coat)
+}
+
+pub fn Hive.accepting_count(self) -> Size {
+  claim result == @colony.workers.count(bee => @posture_of(bee).is_accepting)
+
+  @colony.workers.count(bee => bee.accepts(@queen.coat))
+}
 
 pub fn Hive.is_lost(self) -> Bool { @fate is :slain | :dwindled }
 

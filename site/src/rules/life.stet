@@ -24,6 +24,10 @@ pub fn tick(edit hive: Hive) {
       and comb_follows(hive, met)
   }
 
+  // Only a worker who touches the queen can change her strength, and her verdict decides which way.
+  claim if hive.queen.strength < old hive.queen.strength { was_judged(hive, met, false) }
+  claim if hive.queen.strength > old hive.queen.strength { was_judged(hive, met, true) }
+
   // Nobody's mother ever changes. Each worker has the birth of a worker or an egg from before.
   claim every bee in hive.colony.workers {
     (any elder in (old hive).colony.workers { elder.birth == bee.birth })
@@ -42,6 +46,8 @@ fn bustle(edit hive: Hive) {
   claim queen_follows(hive, met)
   claim syrup_follows(hive, met)
   claim comb_follows(hive, met)
+  claim if hive.queen.strength < old hive.queen.strength { was_judged(hive, met, false) }
+  claim if hive.queen.strength > old hive.queen.strength { was_judged(hive, met, true) }
   claim hive.colony.brood == old hive.colony.brood
   claim hive.colony.workers.size == old hive.colony.workers.size
   claim every i, bee in hive.colony.workers { bee.birth == (old hive).colony.workers[i].birth }
@@ -106,4 +112,14 @@ spec fn comb_follows(now: Hive, met: Hive) -> Bool {
     and every cell, held in now.comb.scents {
       came_by_contact(bodies_of(met), cell_body(met.comb, cell), held)
     }
+}
+
+// A worker who touched the queen gave this verdict, by all that she has learned up to this tick.
+spec fn was_judged(now: Hive, met: Hive, is_accepted: Bool) -> Bool {
+  any bee in met.colony.workers {
+    court.is_attending(met, bee) and any coat: Scent {
+      came_by_contact(bodies_of(met), worker_body(bee), coat)
+        and bee.wearing(coat).accepts(now.queen.coat) == is_accepted
+    }
+  }
 }

@@ -1,7 +1,7 @@
 // The second rule: each worker accepts or rejects the queen using her own learned scent.
 import ./breed { Birth }
 import ./point { Point }
-import ./scent { Rate, Scent }
+import ./scent { Note, Rate, Scent }
 import ./stride { Stride }
 
 // Nurses keep to the brood, guards to the door, and house bees to their own corner.
@@ -52,10 +52,18 @@ pub fn Worker.posture(self, queen: Scent) -> Posture {
 // This worker after a tick in a new coat. She slowly comes to think that home smells as she does.
 pub fn Worker.wearing(self, coat: Scent) -> Worker {
   claim identical(result, Worker { ..self, coat, home: result.home })
-  claim min(@home.royal, coat.royal) <= result.home.royal <= max(@home.royal, coat.royal)
-  claim (result.home.royal - @home.royal).abs() <= scent.pure / 50
+  claim every note: Note {
+    is_slow_step(@home.amount_of(note), result.home.amount_of(note), coat.amount_of(note))
+  }
 
   Worker { ..self, coat, home: @home.toward(coat, @learning_rate()) }
+}
+
+// A note moves only toward its goal, and by at most 2%. It does move unless it's within 1%.
+spec fn is_slow_step(from: Int, to: Int, goal: Int) -> Bool {
+  min(from, goal) <= to <= max(from, goal)
+    and (to - from).abs() <= scent.pure / 50
+    and (to != from or (goal - from).abs() < scent.pure / 100)
 }
 
 fn Worker.learning_rate(self) -> Rate {
