@@ -23,6 +23,12 @@ pub type Colony {
   claim every bee in @workers { is_rightful(bee.birth, @stock, @line, @released_at, @now) }
   claim every young in @brood { is_rightful(young.birth, @stock, @line, @released_at, @now) }
   claim (@released_at else @now) <= @now
+  // No two bees share an id, so the glass can't pass from one to another.
+  claim every bee in @workers { bee.birth.id < @next_id }
+  claim every young in @brood { young.birth.id < @next_id }
+  claim every id: Int {
+    @workers.count(bee => bee.birth.id == id) + @brood.count(young => young.birth.id == id) <= 1
+  }
 
 // An egg is the new queen's if it was laid after her release, and otherwise it's the old queen's.
 spec fn is_rightful(birth: Birth, stock: Stock, line: Line, released_at: Int?, now: Int) -> Bool {
@@ -94,15 +100,39 @@ pub fn Colony.turn_over(edit self, comb: Comb, doors: [Point]) {
     }
   }
 
+  claim everyone_lives_on(self, old self)
   claim @now == old @now and @released_at == old @released_at
 
   now = @now
   @workers.retain(bee => now < bee.birth.dies_at())
-  for young in @brood {
+  for at, young in @brood {
+    invariant every id: Int {
+      @workers.count(bee => bee.birth.id == id)
+        <= (old @workers).count(bee => bee.birth.id == id)
+          + @brood[..at].count(one => one.birth.id == id and one.birth.emerges_at() <= now)
+    }
+
     if young.birth.emerges_at() <= now { @workers.push(emerge(young, comb, doors)) }
   }
 
   @brood.retain(young => now < young.birth.emerges_at())
+}
+
+// A worker stays until her time is up, and brood stays until it becomes a worker.
+pub spec fn everyone_lives_on(later: Colony, earlier: Colony) -> Bool {
+  workers_stay = every elder in earlier.workers {
+    later.now >= elder.birth.dies_at() or any bee in later.workers { bee.birth == elder.birth }
+  }
+
+  brood_grows_up = every young in earlier.brood {
+    if later.now < young.birth.emerges_at() {
+      later.brood.has(young)
+    } else {
+      any bee in later.workers { bee.birth == young.birth }
+    }
+  }
+
+  workers_stay and brood_grows_up
 }
 
 pub spec fn is_fresh_from(bee: Worker, young: Brood, comb: Comb) -> Bool {

@@ -58,6 +58,7 @@ pub fn attend(edit hive: Hive) {
 // A free queen lays in an empty cell that she's standing on.
 pub fn lay(edit hive: Hive) {
   claim identical(hive.colony.workers, old hive.colony.workers)
+  claim every young in old hive.colony.brood { hive.colony.brood.has(young) }
 
   colony = hive.colony
   if colony.is_queen_caged() or colony.now < hive.queen.next_egg_at { return }

@@ -1,5 +1,6 @@
 // One tick in the life of the hive.
-import ./colony { is_fresh_from }
+import ./breed { Birth }
+import ./colony { Colony, everyone_lives_on, is_fresh_from }
 import ./contact { Meeting, came_by_contact }
 import ./court
 import ./feeding
@@ -33,6 +34,16 @@ pub fn tick(edit hive: Hive) {
     (any elder in (old hive).colony.workers { elder.birth == bee.birth })
       or (any young in (old hive).colony.brood { young.birth == bee.birth })
   }
+
+  // Nobody vanishes before her time, and the only new brood is an egg that the free queen has just
+  // laid.
+  claim (old hive).is_lost() or everyone_lives_on(hive.colony, (old hive).colony)
+  claim every young in hive.colony.brood {
+    (old hive).colony.brood.has(young) or is_just_laid(young.birth, hive.colony)
+  }
+
+  // Only the keeper opens the cage.
+  claim hive.colony.released_at == old hive.colony.released_at
 
   if hive.is_lost() { return }
   bustle(edit hive)
@@ -122,4 +133,8 @@ spec fn was_judged(now: Hive, met: Hive, is_accepted: Bool) -> Bool {
         and bee.wearing(coat).accepts(now.queen.coat) == is_accepted
     }
   }
+}
+
+spec fn is_just_laid(birth: Birth, bees: Colony) -> Bool {
+  not bees.is_queen_caged() and birth.mother == :new_queen(bees.line) and birth.laid_at == bees.now
 }

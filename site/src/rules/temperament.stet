@@ -4,6 +4,10 @@ import ./worker { Worker }
 pub data Temperament { gentleness: Int, curiosity: Int, pace: Int }
 
 pub fn temperament_of(workers: [Worker]) -> Temperament {
+  claim is_average(result.gentleness, workers.map(bee => Int(bee.birth.traits().gentleness)))
+  claim is_average(result.curiosity, workers.map(bee => Int(bee.birth.traits().curiosity)))
+  claim is_average(result.pace, workers.map(bee => Int(bee.birth.traits().pace)))
+
   traits = workers.map(bee => bee.birth.traits())
   count = max(traits.size, 1)
   Temperament {
@@ -11,6 +15,10 @@ pub fn temperament_of(workers: [Worker]) -> Temperament {
     curiosity: traits.sum(one => one.curiosity) / count,
     pace: traits.sum(one => one.pace) / count,
   }
+}
+
+spec fn is_average(level: Int, levels: [Int]) -> Bool {
+  levels.is_empty() or level == levels.sum() / levels.size
 }
 
 pub fn Temperament.in_words(self) -> Text {
