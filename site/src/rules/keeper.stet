@@ -25,9 +25,14 @@ pub fn make(edit hive: Hive, move: Move) {
   // The keeper's hands carry no scent, and change no bee.
   claim identical(hive.colony, old hive.colony) and hive.queen.coat == old hive.queen.coat
   claim hive.comb.scents == old hive.comb.scents
+  claim hive.queen.strength == old hive.queen.strength and hive.fate == old hive.fate
   claim every i, drop in hive.syrup {
     drop.scent == ((old hive.syrup).get(i)?.scent else scent.of_syrup)
   }
+
+  // A lost hive takes no more moves, and a free queen can't be picked up.
+  claim if (old hive).is_lost() { fails }
+  claim if not hive.colony.is_queen_caged() { identical(hive.queen, old hive.queen) }
 
   claim if fails {
     identical(hive, old hive)

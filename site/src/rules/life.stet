@@ -45,6 +45,16 @@ pub fn tick(edit hive: Hive) {
   // Only the keeper opens the cage.
   claim hive.colony.released_at == old hive.colony.released_at
 
+  // A hive is lost or won just as README.md says. A crown is kept for as long as the hive lives.
+  claim if not (old hive).is_lost() {
+    (hive.fate == :slain) == (hive.queen.strength == 0)
+      and hive.is_lost() == (hive.queen.strength == 0 or hive.colony.workers.size < 16)
+  }
+
+  claim if not hive.is_lost() {
+    (hive.fate == :crowned) == (old hive.fate == :crowned or are_three_in_four_hers(hive.colony))
+  }
+
   if hive.is_lost() { return }
   bustle(edit hive)
   hive.colony.turn_over(hive.comb, hive.doors)
@@ -137,4 +147,8 @@ spec fn was_judged(now: Hive, met: Hive, is_accepted: Bool) -> Bool {
 
 spec fn is_just_laid(birth: Birth, bees: Colony) -> Bool {
   not bees.is_queen_caged() and birth.mother == :new_queen(bees.line) and birth.laid_at == bees.now
+}
+
+spec fn are_three_in_four_hers(bees: Colony) -> Bool {
+  4 * bees.workers.count(bee => bee.birth.mother is :new_queen(_)) >= 3 * bees.workers.size
 }

@@ -15,7 +15,11 @@ pub data Queen {
 }
 
 // This rounds up, so that a living queen never shows 0.
-pub fn Queen.strength_percent(self) -> Int { (100 * @strength).ceil_div(full_strength) }
+pub fn Queen.strength_percent(self) -> Int {
+  claim 0 <= result <= 100 and (result == 0) == (@strength == 0)
+
+  (100 * @strength).ceil_div(full_strength)
+}
 
 // Her glands are the only source of the royal note.
 pub fn Queen.renew_scent(edit self, line: Line) {
