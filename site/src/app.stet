@@ -3,6 +3,9 @@ import widgets/toasts
 import widgets/tooltips
 import ./game
 import ./keys
+import ./rules/apiary
+import ./rules/colony { Colony }
+import ./rules/life
 import ./views/advice_card { AdviceCard }
 import ./views/apiary_dialog { ApiaryDialog }
 import ./views/colony_card { ColonyCard }
@@ -13,6 +16,14 @@ import ./views/stage { Stage }
 import ./views/tool_bar { ToolBar }
 import ./views/top_bar { TopBar }
 import ./views/verdict_dialog { VerdictDialog }
+
+// The cage can't be shut again, so nothing opens it without asking.
+claim before Colony.release_queen(_) { dialog.confirm returned true }
+
+// Workers learn and the queen lays only in a tick, and the late queen's eggs come only with a hive.
+claim never uses Colony.wear except [life.tick]
+claim never uses Colony.lay_egg except [life.tick]
+claim never uses Colony.inherit_egg except [apiary.open_hive]
 
 view Page() {
   <main class="dark" on.keydown={keys.press(event)}>
