@@ -3,6 +3,7 @@ import widgets/toasts
 import widgets/tooltips
 import ./game
 import ./keys
+import ./luck { Luck, RandomLuck }
 import ./rules/apiary
 import ./rules/colony { Colony }
 import ./rules/life
@@ -16,6 +17,8 @@ import ./views/stage { Stage }
 import ./views/tool_bar { ToolBar }
 import ./views/top_bar { TopBar }
 import ./views/verdict_dialog { VerdictDialog }
+
+with Luck = RandomLuck {}
 
 // The cage can't be shut again, so nothing opens it without asking.
 claim before Colony.release_queen(_) { dialog.confirm returned true }

@@ -1,6 +1,7 @@
 // The hive that's open, and its clock.
 import widgets/dialog
 import ./hand
+import ./luck { Luck }
 import ./rules/apiary
 import ./rules/breed { Line, Stock }
 import ./rules/calendar { ticks_per_second }
@@ -25,7 +26,7 @@ pub table Pace | speed: F64 {
 // A dialog that covers the hive. The clock stops while there is one.
 pub type Overlay = apiary | verdict | help
 
-pub var hive = apiary.open_hive(:cottage, :golden, any_seed())
+pub var hive = apiary.open_hive(:cottage, :golden, Luck.seed())
 pub var hives_opened = 1
 pub var overlay: Overlay? = none
 pub var record = Chronicle(@hive)
@@ -42,10 +43,8 @@ pub live is_running = @pace != :paused
   and not open_cage.running
   and not @hive.is_lost()
 
-fn any_seed() -> Int { Random.below(1_000_000) }
-
 pub fn open(stock: Stock, line: Line) {
-  @hive = apiary.open_hive(stock, line, any_seed())
+  @hive = apiary.open_hive(stock, line, Luck.seed())
   @hives_opened += 1
   @record = Chronicle(@hive)
   @pace = :waiting

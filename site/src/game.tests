@@ -1,0 +1,58 @@
+import test_tabs { css }
+import ./luck { Luck }
+import ./playing { cage_start, click_at, open_game, text_of }
+import ./rules/calendar { day }
+import ./rules/point { Point }
+import ./rules/scent { Scent }
+import ./rules/worker { Posture }
+import ./twin { KnownLuck, Twin }
+
+fn percent(amount: Int) -> Int { (amount + 5000) / 10_000 }
+
+fn in_words(blend: Scent) -> Text {
+  "{percent(blend.hive)}% old hive, {percent(blend.anise)}% syrup, {percent(blend.royal)}% new queen"
+}
+
+// The claims are about the rules, and the page could still write to its hive behind their back.
+test "the page's game is the one that the rules play, as the glass shows"
+    with test_tabs, Luck = KnownLuck() {
+  set_time_limit(2m)
+  var both = Twin()
+  both.pour()
+  both.run(day)
+  both.swap(cage_start, Point { x: 237.0, y: 205.0 })
+  both.pour()
+  both.run(2 * day)
+
+  tab = both.tab
+  expect text_of(tab, ".strength") == "Strength {both.hive.queen.strength_percent()}%"
+  tab.click("Glass")
+  for (posture, verdict) in [
+    (Posture.hostile, "Hostile: would sting the queen"),
+    (Posture.wary, "Wary: would nip the queen"),
+    (Posture.calm, "Calm: accepts the queen"),
+    (Posture.devoted, "Devoted: adores the queen"),
+  ] {
+    bee = both.hive.colony.workers.first_where(one => one.posture(both.hive.queen.coat) == posture)
+      else panic("this game should have a bee in each posture")
+    click_at(tab, bee.stride.at)
+    expect text_of(tab, ".verdict") == verdict
+    expect [1, 2, 3].map(row => tab.name_of(css(".glass .bar:nth-of-type({row})"))) == [
+      "She wears: {in_words(bee.coat)}",
+      "Home, to her: {in_words(bee.home)}",
+      "The queen: {in_words(both.hive.queen.coat)}",
+    ]
+  }
+}
+
+test "each new game has other bees" with test_tabs {
+  tab = open_game()
+  var ages = Set<Text>()
+  for _ in 0..4 {
+    tab.click("Hives")
+    tab.click("Begin")
+    ages.add(text_of(tab, ".subject small:not(.mother)"))
+  }
+
+  expect ages.size > 1
+}

@@ -1,0 +1,71 @@
+// Plays one game twice over: on the page, and by the rules alone. Both start from one seed and take
+// the same ticks, so a test knows where each bee on the canvas is, and what she thinks.
+import test_tabs { BrowserTab, css, open_tab, wait }
+import ./luck { Luck }
+import ./playing { click_at, release_queen, text_of }
+import ./rules/apiary
+import ./rules/hive { Hive }
+import ./rules/keeper
+import ./rules/life
+import ./rules/point { Point }
+
+const known_seed = 8
+
+// At fast forward, with four frames a second.
+const ticks_per_frame = 20
+
+pub shared type KnownLuck {}
+
+pub fn KnownLuck.new() -> KnownLuck { KnownLuck {} }
+
+pub KnownLuck is Luck {
+  fn seed(self) -> Int { known_seed }
+}
+
+pub data Twin { tab: BrowserTab, hive: Hive }
+
+// The test has to provide a KnownLuck. The page stays paused between steps.
+pub fn Twin.new() -> Twin {
+  tab = open_tab("/")
+  tab.click("Pause")
+  tab.resize(1000, 640)
+  tab.set_frame_rate(4)
+  wait(500ms)
+  Twin { tab, hive: apiary.open_hive(:cottage, :golden, known_seed) }
+}
+
+pub fn Twin.run(edit self, ticks: Int) {
+  require ticks % ticks_per_frame == 0
+
+  @tab.click("Fast forward")
+  wait(250ms * (ticks / ticks_per_frame))
+  @tab.click("Pause")
+  wait(250ms)
+  for _ in 0..ticks { life.tick(edit @hive) }
+
+  // The two clocks agree. A day is 200 ticks.
+  expect text_of(@tab, ".day") == "Day {@hive.colony.now / 200 + 1}"
+  expect @tab.attribute(css(".dial"), "style") == "--turned: {@hive.colony.now % 200 / 2}%;"
+}
+
+// Pours syrup just right of the cage. It uses the keys, since a pointer is rounded to a pixel.
+pub fn Twin.pour(edit self) {
+  @tab.click("Syrup")
+  @tab.focus(css("#hive"))
+  for key in ["right", "right", "enter", "tab"] { @tab.press(key) }
+  step = Point { x: 30.0 }
+  keeper.make(edit @hive, :offer_syrup(@hive.queen.stride.at + step + step))
+}
+
+pub fn Twin.swap(edit self, from: Point, to: Point) {
+  @tab.click("Comb")
+  click_at(@tab, from)
+  click_at(@tab, to)
+  keeper.make(edit @hive, :swap_comb(from, to))
+}
+
+pub fn Twin.release(edit self) {
+  release_queen(@tab)
+  @tab.click("Pause")
+  @hive.colony.release_queen()
+}
