@@ -22,6 +22,8 @@ fn gait_of(walker: Stride, seconds: F64) -> F64 {
 }
 
 pub fn figure_of(hive: Hive, one: Worker, instant: Instant) -> bee.Figure {
+  claim is_likeness(result, one, hive)
+
   time = instant.seconds + 1.7 * F64(one.birth.id)
   bee.Figure {
     mother: one.birth.mother,
@@ -32,7 +34,20 @@ pub fn figure_of(hive: Hive, one: Worker, instant: Instant) -> bee.Figure {
   }
 }
 
+spec fn is_likeness(figure: bee.Figure, one: Worker, hive: Hive) -> Bool {
+  figure.mother == one.birth.mother
+    and figure.posture == one.posture(hive.queen.coat)
+    and figure.is_fed == (one.crop > 0)
+}
+
 pub fn paint_workers(pen: Pen, hive: Hive, instant: Instant) {
+  // Each worker is painted in turn, with her own posture and her own mother's colors.
+  claim bee.paint_worker.calls.size == hive.colony.workers.size
+  claim before bee.paint_worker(_, figure) {
+    hive.colony.workers.get(bee.paint_worker.calls.size) is some(one)
+      and is_likeness(figure, one, hive)
+  }
+
   for one in hive.colony.workers { paint_halo(pen, place_of(one.stride, instant), one) }
   for one in hive.colony.workers {
     at = place_of(one.stride, instant)

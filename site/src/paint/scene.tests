@@ -1,0 +1,116 @@
+// Reads the canvas as a keeper would, and compares it with what the rules say is in the hive.
+import test_tabs { BrowserTab, TestColor, wait }
+import ../luck { Luck }
+import ../playing { cage_start, color_of }
+import ../rules/breed { Mother }
+import ../rules/calendar { day }
+import ../rules/hive { Hive }
+import ../rules/worker { Posture, Worker }
+import ../twin { KnownLuck, Twin }
+
+const old_mother = Mother.old_queen(:cottage)
+const new_mother = Mother.new_queen(:golden)
+
+fn is_about(color: TestColor, r: Int, g: Int, b: Int) -> Bool {
+  (color.r - r).abs() + (color.g - g).abs() + (color.b - b).abs() < 20
+}
+
+// The color this far ahead of a bee, and this far to her side. Just as a tick ends, she's painted
+// at the start of her step.
+fn color_on(tab: BrowserTab, one: Worker, ahead: F64, aside: F64) -> TestColor {
+  forward = point.polar(one.stride.heading, 1.0)
+  color_of(tab, one.stride.was + forward * ahead + Point { x: -forward.y, y: forward.x } * aside)
+}
+
+fn mother_shown(tab: BrowserTab, one: Worker) -> Mother? {
+  fur = color_on(tab, one, 3.0, 3.0)
+  if is_about(fur, 84, 57, 31) { return old_mother }
+  if is_about(fur, 237, 169, 22) { new_mother } else { none }
+}
+
+fn posture_shown(tab: BrowserTab, one: Worker) -> Posture? {
+  flared_wing = color_on(tab, one, 1.9, 20.0)
+  sting = color_on(tab, one, -22.0, -13.0)
+  if flared_wing.r > flared_wing.g + 80 and is_about(sting, 179, 23, 11) { return :hostile }
+
+  // Folded wings veil her back, which has little blue of its own. A vein may cross either spot.
+  if [2.0, 4.0].any(aside => color_on(tab, one, -7.5, aside).b > 80) {
+    ripple = color_on(tab, one, -26.7, 0.0)
+    return if min(ripple.g, ripple.b) > 210 { :devoted } else { :calm }
+  }
+
+  raised_wing = color_on(tab, one, -8.4, 14.8)
+  if raised_wing.g > 175 and raised_wing.b > 160 { :wary } else { none }
+}
+
+// Whether a place is well away from the queen, from the syrup and from the bee under the glass.
+fn is_in_the_open(hive: Hive, place: Point) -> Bool {
+  examined = hive.colony.workers.first_where(one => one.birth.id == 1) else hive.colony.workers[0]
+  covers = [hive.queen.stride.at, examined.stride.at] + hive.syrup.map(drop => drop.at)
+  not covers.any(cover => cover.is_within(80.0, place))
+}
+
+fn bees_near(hive: Hive, place: Point) -> Int {
+  hive.colony.workers.count(one => one.stride.was.is_within(55.0, place))
+}
+
+// Checks each bee who stands apart from the rest, and gives what was seen.
+fn check_workers(both: Twin) -> List<(Mother, Posture)> {
+  var seen = List<(Mother, Posture)>()
+  for one in both.hive.colony.workers {
+    if bees_near(both.hive, one.stride.was) > 1 or not is_in_the_open(both.hive, one.stride.was) {
+      continue
+    }
+
+    posture = one.posture(both.hive.queen.coat)
+    expect mother_shown(both.tab, one) == one.birth.mother
+    expect posture_shown(both.tab, one) == posture
+    seen.push((one.birth.mother, posture))
+  }
+
+  seen
+}
+
+// Checks each capped cell that no bee is near, and gives the mothers that were seen.
+fn check_caps(both: Twin) -> List<Mother> {
+  var seen = List<Mother>()
+  for young in both.hive.colony.brood {
+    place = both.hive.comb.place_of(young.cell)
+    if both.hive.colony.now < young.birth.laid_at + 4 * day { continue }
+    if bees_near(both.hive, place) > 0 or not is_in_the_open(both.hive, place) { continue }
+    cap = color_of(both.tab, place)
+    expect cap.b < 70 and (cap.r > 220) == (young.birth.mother == new_mother)
+    seen.push(young.birth.mother)
+  }
+
+  seen
+}
+
+test "the hive shows each bee's posture and mother, from the first frame to the succession"
+    with test_tabs, Luck = KnownLuck() {
+  set_time_limit(5m)
+  var both = Twin()
+  var bees = List<(Mother, Posture)>(), caps = List<Mother>()
+  for days in 0..=15 {
+    if days is 0 | 2 | 3 | 5 | 15 {
+      // A sting or a ripple is too fine for the small window that keeps the game quick.
+      both.tab.resize(1300, 900, pixel_ratio: 2.0)
+      wait(500ms)
+      bees.append(check_workers(both))
+      caps.append(check_caps(both))
+      both.tab.resize(1000, 640)
+    }
+
+    if days < 6 {
+      both.pour()
+      both.swap(cage_start, Point { x: 237.0, y: 205.0 })
+    }
+
+    if days == 6 { both.release() }
+    if days < 15 { both.run(day) }
+  }
+
+  for posture in Posture.all { expect bees.has((old_mother, posture)) }
+  expect bees.any(((mother, _)) => mother == new_mother)
+  expect caps.has(old_mother) and caps.has(new_mother)
+}
