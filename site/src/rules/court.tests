@@ -55,3 +55,18 @@ test "a queen who stays in one place fills each empty cell under her just once" 
   expect opened.colony.brood.filter(young => young.birth.is_daughter()).map(young => young.cell)
     == [18, 19, 25]
 }
+
+test "a queen with room to lay takes 22 ticks over an egg, and stops when there are 120 bees" {
+  var opened = hive_with_bees_at([])
+  opened.comb.fillings.fill(:empty)
+  opened.colony.release_queen()
+  for tick in 0..2000 {
+    opened.queen.stride.at = opened.comb.place_of(tick % opened.comb.fillings.size)
+    opened.colony.grow_older()
+    lay(edit opened)
+  }
+
+  eggs = opened.colony.brood.filter(young => young.birth.is_daughter())
+  expect eggs[..3].map(young => young.birth.laid_at) == [1, 23, 45]
+  expect opened.colony.workers.size + opened.colony.brood.size == 120
+}

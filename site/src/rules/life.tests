@@ -6,6 +6,7 @@ import ./chronicle { Chronicle }
 import ./honors
 import ./keeper
 import ./point { Point }
+import ./staging { hive_with_bees_at }
 import ./stride { Stride }
 import ./syrup { Syrup }
 
@@ -125,4 +126,12 @@ test "a queen and a spoonful that nothing touches trade no scent with the hive" 
   expect opened.queen.coat == scent.of_queen and opened.syrup[0].scent == scent.of_syrup
   expect opened.comb.scents.all(held => held == scent.of_hive)
   expect opened.colony.workers.all(bee => bee.coat == scent.of_hive and bee.home == scent.of_hive)
+}
+
+// A touch alone would pass 2.5% of it.
+test "a bee who sips in a tick takes on a third of the syrup's scent" {
+  var opened = hive_with_bees_at([Point { x: 320.0 }])
+  opened.syrup.push(Syrup { at: opened.colony.workers[0].stride.at })
+  tick(edit opened)
+  expect 350_000 < opened.colony.workers[0].coat.anise < 400_000
 }

@@ -47,6 +47,11 @@ pub fn Scent.distance(self, other: Scent) -> Int {
   claim result >= 0
   claim if self == other { result == 0 }
 
+  // No note goes unnoticed.
+  claim every note: Note {
+    result >= (@amount_of(note) - other.amount_of(note)).abs() / 2
+  }
+
   ((@hive - other.hive).abs() + (@royal - other.royal).abs() + (@anise - other.anise).abs()) / 2
 }
 

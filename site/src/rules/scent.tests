@@ -3,6 +3,7 @@ expect of_hive.toward(of_syrup, 0) == of_hive
 expect of_hive.toward(of_syrup, whole_rate) == of_syrup
 
 expect of_hive.distance(of_queen) == pure
+expect of_hive.distance(of_syrup) == pure
 expect of_hive.distance(Scent { hive: 750_000, royal: 250_000 }) == 250_000
 
 test "anise on both sides disguises a stranger" {

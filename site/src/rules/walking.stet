@@ -1,6 +1,7 @@
 // Where the bees choose to go. Walking changes nothing but their strides.
 import math { tau }
 import random { Rng }
+import ./calendar { day }
 import ./contact { Kind }
 import ./hive { Hive, smells_the_same }
 import ./point { Point, polar }
@@ -87,6 +88,12 @@ fn craving(hive: Hive, bee: Worker) -> Point? {
 
 // A bee who rejects the queen goes after her, once there's no cage in the way.
 fn quarry(hive: Hive, bee: Worker) -> Point? {
+  // Her own verdict decides it. For two days she comes from anywhere, and then only from nearby.
+  spec is_near = bee.stride.at.is_within(queen_sight, hive.queen.stride.at)
+  spec has_noticed =
+    hive.colony.released_at is some(release) and (hive.colony.now < release + 2 * day or is_near)
+  claim (result is not none) == (has_noticed and not bee.accepts(hive.queen.coat))
+
   if hive.colony.is_queen_caged() or bee.accepts(hive.queen.coat) { return none }
   queen_at = hive.queen.stride.at
   if hive.is_holding_audience() or bee.stride.at.is_within(queen_sight, queen_at) {

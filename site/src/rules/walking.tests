@@ -1,5 +1,6 @@
 import ./apiary
 import ./breed { Stock }
+import ./scent
 
 // A cage in sight would draw bees from their work.
 fn undisturbed(stock: Stock) -> Hive {
@@ -35,4 +36,17 @@ test "nurses follow their brood when it's moved" {
   nursery = opened.cavity.sites[11]
   nurses = opened.colony.workers.filter(bee => bee.job == :nurse)
   expect nurses.all(bee => bee.stride.at.is_within(120.0, nursery))
+}
+
+test "doubters come from all over the hive for a queen who's just been freed, and friends don't" {
+  var opened = apiary.open_hive(:cottage, :golden, 2)
+  is_disguised = each(true, false)
+  if is_disguised { opened.queen.coat = scent.of_hive }
+  opened.colony.release_queen()
+  for _ in 0..400 { move_workers(edit opened) }
+
+  // The guards' door is at the far end of the hive.
+  guards = opened.colony.workers.filter(bee => bee.job == :guard)
+  arrivals = guards.count(bee => bee.stride.at.is_within(200.0, opened.queen.stride.at))
+  expect arrivals == if is_disguised { 0 } else { 12 }
 }
