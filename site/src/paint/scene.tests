@@ -1,7 +1,7 @@
 // Reads the canvas as a keeper would, and compares it with what the rules say is in the hive.
-import test_tabs { BrowserTab, TestColor, wait }
+import test_tabs { BrowserTab, TestColor, css, wait }
 import ../luck { Luck }
-import ../playing { cage_start, color_of }
+import ../playing { cage_start, color_of, open_game, text_of }
 import ../rules/breed { Mother }
 import ../rules/calendar { day }
 import ../rules/hive { Hive }
@@ -28,18 +28,19 @@ fn mother_shown(tab: BrowserTab, one: Worker) -> Mother? {
   if is_about(fur, 237, 169, 22) { new_mother } else { none }
 }
 
-fn posture_shown(tab: BrowserTab, one: Worker) -> Posture? {
-  flared_wing = color_on(tab, one, 1.9, 20.0)
-  sting = color_on(tab, one, -22.0, -13.0)
+// `look` gives the color so far ahead of a bee, and so far to her side.
+fn posture_shown(look: fn(F64, F64) -> TestColor) -> Posture? {
+  flared_wing = look(1.9, 20.0)
+  sting = look(-22.0, -13.0)
   if flared_wing.r > flared_wing.g + 80 and is_about(sting, 179, 23, 11) { return :hostile }
 
   // Folded wings veil her back, which has little blue of its own. A vein may cross either spot.
-  if [2.0, 4.0].any(aside => color_on(tab, one, -7.5, aside).b > 80) {
-    ripple = color_on(tab, one, -26.7, 0.0)
+  if [2.0, 4.0].any(aside => look(-7.5, aside).b > 80) {
+    ripple = look(-26.7, 0.0)
     return if min(ripple.g, ripple.b) > 210 { :devoted } else { :calm }
   }
 
-  raised_wing = color_on(tab, one, -8.4, 14.8)
+  raised_wing = look(-8.4, 14.8)
   if raised_wing.g > 175 and raised_wing.b > 160 { :wary } else { none }
 }
 
@@ -64,7 +65,7 @@ fn check_workers(both: Twin) -> List<(Mother, Posture)> {
 
     posture = one.posture(both.hive.queen.coat)
     expect mother_shown(both.tab, one) == one.birth.mother
-    expect posture_shown(both.tab, one) == posture
+    expect posture_shown((ahead, aside) => color_on(both.tab, one, ahead, aside)) == posture
     seen.push((one.birth.mother, posture))
   }
 
@@ -98,6 +99,7 @@ test "the hive shows each bee's posture and mother, from the first frame to the 
       wait(500ms)
       bees.append(check_workers(both))
       caps.append(check_caps(both))
+      if days == 15 { break }
       both.tab.resize(1000, 640)
     }
 
@@ -107,10 +109,30 @@ test "the hive shows each bee's posture and mother, from the first frame to the 
     }
 
     if days == 6 { both.release() }
-    if days < 15 { both.run(day) }
+    both.run(day)
   }
 
+  // The free queen can be found by her spot of violet paint.
+  queen = both.hive.queen.stride
+  expect is_about(color_of(both.tab, queen.was + point.polar(queen.heading, 13.75)), 155, 92, 246)
+
+  // If a change to the rules leaves one of these unseen, look on more days.
   for posture in Posture.all { expect bees.has((old_mother, posture)) }
   expect bees.any(((mother, _)) => mother == new_mother)
   expect caps.has(old_mother) and caps.has(new_mother)
+}
+
+test "the guide shows each posture over its own name" with test_tabs {
+  tab = open_game()
+  for i, posture in Posture.all {
+    entry = ".postures li:nth-child({i + 1})"
+    picture = css("{entry} canvas")
+
+    // She faces up, in a picture that's 66 units across.
+    unit = tab.bounding_box(picture).width / 66.0
+    shown = posture_shown(
+      (ahead, aside) => tab.color_at(picture, (33.0 + aside) * unit, (31.0 - ahead) * unit)
+    )
+    expect shown == posture and text_of(tab, entry) == posture.name
+  }
 }
