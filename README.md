@@ -31,31 +31,51 @@ stars for each hive, but not a game in progress.
 ## The rules, and how they're kept
 
 **Scent spreads only through contact with bees, comb or food.**
-- Proved: when scent is passed round, a bee, a cell or a drop changes only if it touches something,
-  and gains the queen's note only by touching something that already had as much. Walking and feeding
-  change no scent on a bee or in the comb. The keeper's moves change none at all, and fresh syrup
-  smells only of anise. A new bee knows just the scent of her cell.
-- Only tested: what counts as touching, that every touch is found, and that scent does pass.
-- The queen's glands renew her own coat, and are the only source of her note.
+- Proved of a whole tick: a worker, the queen, a cell or a drop gains a note only by touching
+  something that already had as much, and loses one only by touching something that had as little. So
+  whatever touches nothing keeps its scent. The one exception is that the queen's glands renew her own
+  coat. A new bee knows just the scent of her cell.
+- Proved too: walking, feeding and the keeper's moves change no scent, and fresh syrup smells only of
+  anise.
+- Only tested: how far a touch reaches, where things stand and how they move, that every touch is
+  found, that scent does pass and how fast, and that a new hive has none of her scent.
 
 **Each worker accepts or rejects the queen using her own learned scent.**
 - Proved: a worker's verdict on a scent depends only on her idea of home, her birth and her job, and
-  her posture always agrees with it. When she learns, the queen's note in her idea of home moves only
-  toward what she wears, by at most 2% in a tick. She accepts a queen who smells just like home, and
-  rejects an undisguised one while she knows only the old hive. She can hurt the queen only while
-  she rejects her and touches her, or her cage.
-- Only tested: how fast she learns, adding the bites up, and that the glass paints the posture.
+  her posture always agrees with it. In a tick, each note in her idea of home moves only toward what
+  she wears, by at most 2%, and it does move unless it's within 1%. She accepts a queen who smells
+  just like home, and rejects an undisguised one while she knows only the old hive.
+- Proved of a whole tick: the queen is hurt only if a worker who rejects her touches her or her cage,
+  and recovers only if one who accepts her does.
+- Only tested: how much strangeness a worker forgives, just how fast she learns, what the bites add
+  up to, and that doubters do come for a free queen.
 
 **Only eggs laid after her release carry her traits, and existing workers keep their mother.**
-- Proved: an egg or a worker is the new queen's just if it was laid after the release. After each
-  tick, every worker has the birth of a worker or an egg from before it. A bee has her mother's
-  curiosity and pace, and her gentleness within 8 points.
-- Only tested: that no bee's id passes to another in a whole succession, that the queen does lay, and
-  that the temperament follows the workers.
+- Proved: an egg or a worker is the new queen's just if it was laid after the release, and no two
+  share an id. A bee has her mother's curiosity and pace, and her gentleness within 8 points. The
+  temperament's three numbers are the workers' averages.
+- Proved of a whole tick: every worker has the birth of a worker or an egg from before it, nobody
+  vanishes before her time, and the only new brood is what the free queen has just laid.
+- Only tested: that the queen does lay, where and how often. Each mother's own traits, and the words
+  for a temperament, are tested for only some of them.
 
-The rest is tested too, and not proved: that each hive can be won with each queen, the stars, the
-controls, and the figures that the page shows. The tests check the pictures at a few pixels, and
-check only the switch of the sound.
+**A keeper can trust what the page shows.**
+- Proved: each worker is handed to the painter once, with her own posture and her own mother. A tick
+  wins or loses a hive just as "How to play" says. The cage opens only after the keeper has said yes.
+- Only tested: the paint itself. One test plays 15 days in the cottage hive with the golden queen, on
+  the page and by the rules alone. On five of them it reads the wings and fur of each bee who stands
+  apart from the rest, and the caps of the brood. The other pictures are checked at a few pixels.
+- Only tested, in the same way: that the page changes its hive only by the rules. No claim stops it
+  from writing to a scent directly.
+
+The rest is tested too, and not proved: that each hive can be won with each queen, and with three
+stars, the controls, and the figures and bars that the page shows. Nothing checks the halos, the
+sparks, the eggs and grubs, or the colors of the other two queens' daughters, and only the switch of
+the sound is tested.
+
+A claim says nothing of a call that panics. Indexes and sums that aren't proved safe are checked at
+run time. The claims about the painter and the keeper's yes rest on Stet's experimental model of a
+page.
 
 ## Choices where the brief is silent
 
@@ -70,7 +90,8 @@ check only the switch of the sound.
 ## The code
 
 In site/src, rules/ has the simulation and its claims, with no vars or views. game.stet has the
-clock, hand.stet has the gestures, paint/ draws on the canvas, and views/ has the markup.
+clock, hand.stet has the gestures, paint/ draws on the canvas, and views/ has the markup. A hive's
+seed comes from luck.stet, so that twin.tests can play one game on the page and beside it.
 
 The page uses Stet's look, icons, dialog, toasts, tooltips and shortcuts. It leaves out
 extra/sortable, which reorders rows of markup, while the comb is swapped on a canvas. It also leaves
