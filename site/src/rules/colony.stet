@@ -85,6 +85,10 @@ pub fn Colony.lay_egg(edit self, cell: Size, quirk: Quirk) {
   @next_id += 1
 }
 
+pub spec fn is_just_laid(birth: Birth, bees: Colony) -> Bool {
+  not bees.is_queen_caged() and birth.mother == :new_queen(bees.line) and birth.laid_at == bees.now
+}
+
 // Brood that's ready emerges, and workers whose time is up die.
 pub fn Colony.turn_over(edit self, comb: Comb, doors: [Point]) {
   // Every worker is one who was here already, untouched, or has come from a cell with the birth
@@ -101,6 +105,7 @@ pub fn Colony.turn_over(edit self, comb: Comb, doors: [Point]) {
   }
 
   claim everyone_lives_on(self, old self)
+  claim every young in @brood { (old @brood).has(young) }
   claim @now == old @now and @released_at == old @released_at
 
   now = @now

@@ -1,5 +1,6 @@
 // What the workers do to the queen, and what she does once she's free.
 import ./breed
+import ./colony { is_just_laid }
 import ./contact { are_touching }
 import ./hive { Hive }
 import ./mingling { queen_body, worker_body }
@@ -59,6 +60,9 @@ pub fn attend(edit hive: Hive) {
 pub fn lay(edit hive: Hive) {
   claim identical(hive.colony.workers, old hive.colony.workers)
   claim every young in old hive.colony.brood { hive.colony.brood.has(young) }
+  claim every young in hive.colony.brood {
+    (old hive).colony.brood.has(young) or is_just_laid(young.birth, hive.colony)
+  }
 
   colony = hive.colony
   if colony.is_queen_caged() or colony.now < hive.queen.next_egg_at { return }

@@ -1,6 +1,5 @@
 // One tick in the life of the hive.
-import ./breed { Birth }
-import ./colony { Colony, everyone_lives_on, is_fresh_from }
+import ./colony { Colony, everyone_lives_on, is_fresh_from, is_just_laid }
 import ./contact { Meeting, came_by_contact }
 import ./court
 import ./feeding
@@ -143,10 +142,6 @@ spec fn was_judged(now: Hive, met: Hive, is_accepted: Bool) -> Bool {
         and bee.wearing(coat).accepts(now.queen.coat) == is_accepted
     }
   }
-}
-
-spec fn is_just_laid(birth: Birth, bees: Colony) -> Bool {
-  not bees.is_queen_caged() and birth.mother == :new_queen(bees.line) and birth.laid_at == bees.now
 }
 
 spec fn are_three_in_four_hers(bees: Colony) -> Bool {
