@@ -2,14 +2,11 @@
 import widgets/dialog
 import ./hand
 import ./luck { Luck }
-import ./rules/apiary
 import ./rules/breed { Line, Stock }
 import ./rules/calendar { ticks_per_second }
-import ./rules/chronicle { Chronicle, census_of }
 import ./rules/honors
+import ./rules/introduction { Introduction }
 import ./rules/keeper { Move }
-import ./rules/life
-import ./rules/walking
 import ./trophies
 
 // A hidden tab gets no frames, so a longer gap than this counts as this many milliseconds.
@@ -26,10 +23,12 @@ pub table Pace | speed: F64 {
 // A dialog that covers the hive. The clock stops while there is one.
 pub type Overlay = apiary | verdict | help
 
-pub var hive = apiary.open_hive(:cottage, :golden, Luck.seed())
+var current = Introduction(:cottage, :golden, Luck.seed())
+pub live hive = @current.hive
+pub live record = @current.record
+
 pub var hives_opened = 1
 pub var overlay: Overlay? = none
-pub var record = Chronicle(@hive)
 pub var pace = Pace.waiting
 
 // How far the clock has gone toward the next tick, from 0 to 1.
@@ -44,9 +43,8 @@ pub live is_running = @pace != :paused
   and not @hive.is_lost()
 
 pub fn open(stock: Stock, line: Line) {
-  @hive = apiary.open_hive(stock, line, Luck.seed())
+  @current = Introduction(stock, line, Luck.seed())
   @hives_opened += 1
-  @record = Chronicle(@hive)
   @pace = :waiting
   @overlay = none
 }
@@ -55,8 +53,7 @@ pub fn show(chosen: Overlay?) { @overlay = chosen }
 pub fn set_pace(chosen: Pace) { @pace = chosen }
 
 pub fn make(move: Move) {
-  keeper.make(edit @hive, move)
-  @record.moves.push(move)
+  @current.make(move)
   if @pace == :waiting { @pace = :normal }
 }
 
@@ -72,8 +69,7 @@ pub action open_cage() {
   )
 
   if not is_sure { return }
-  @hive.colony.release_queen()
-  @record.at_release = census_of(@hive)
+  @current.release_queen()
   @pace = :normal
 }
 
@@ -93,14 +89,13 @@ fn advance(seconds: F64) {
   @between_ticks += seconds * @pace.speed * F64(ticks_per_second)
   while @between_ticks >= 1.0 {
     @between_ticks -= 1.0
-    if @pace == :waiting { walking.move_workers(edit @hive) } else { tick() }
+    if @pace == :waiting { @current.mill_about() } else { tick() }
   }
 }
 
 fn tick() {
   (earlier_fate, was_in_audience) = (@hive.fate, @hive.is_holding_audience())
-  life.tick(edit @hive)
-  @record.observe(@hive)
+  @current.tick()
 
   // Once she has met the hive, there's little to do but watch.
   if was_in_audience and not @hive.is_holding_audience() { @pace = :fast }

@@ -1,0 +1,51 @@
+// One game. The page keeps one of these, and can change its hive only by the methods here.
+import ./apiary
+import ./breed { Line, Stock }
+import ./chronicle { Chronicle, census_of }
+import ./hive { Hive, smells_the_same }
+import ./keeper { Move }
+import ./life
+import ./scent
+import ./walking
+
+pub type Introduction { pub readonly hive: Hive, pub readonly record: Chronicle }
+  // Nothing but a tick moves scent, teaches a worker or changes who lives in the hive.
+  claim every method except [tick] { no_scent_has_passed(@hive, (old self).hive) }
+
+spec fn no_scent_has_passed(now: Hive, earlier: Hive) -> Bool {
+  smells_the_same(Hive { ..now, syrup: earlier.syrup }, earlier) and every i, drop in now.syrup {
+    drop.scent == (earlier.syrup.get(i)?.scent else scent.of_syrup)
+  }
+}
+
+pub fn Introduction.new(stock: Stock, line: Line, seed: Int) -> Introduction {
+  opened = apiary.open_hive(stock, line, seed)
+  Introduction { record: Chronicle(opened), hive: opened }
+}
+
+// The bees walk about, but no time passes.
+pub fn Introduction.mill_about(edit self) { walking.move_workers(edit @hive) }
+
+pub fn Introduction.make(edit self, move: Move) {
+  keeper.make(edit @hive, move)
+  @record.moves.push(move)
+}
+
+pub fn Introduction.release_queen(edit self) {
+  @hive.colony.release_queen()
+  @record.at_release = census_of(@hive)
+}
+
+pub fn Introduction.tick(edit self) {
+  // So all that's claimed of `life.tick` holds of the page's hive.
+  claim identical(@hive, a_tick_later(old @hive))
+
+  life.tick(edit @hive)
+  @record.observe(@hive)
+}
+
+// Only the claim calls this, since it can't call a function that edits.
+fn a_tick_later(take hive: Hive) -> Hive {
+  life.tick(edit hive)
+  hive
+}
