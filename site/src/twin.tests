@@ -14,12 +14,12 @@ const known_seed = 8
 // At fast forward, with four frames a second.
 const ticks_per_frame = 20
 
-pub shared type KnownLuck {}
+pub shared type KnownLuck { chosen: Int }
 
-pub fn KnownLuck.new() -> KnownLuck { KnownLuck {} }
+pub fn KnownLuck.new(chosen: Int = known_seed) -> KnownLuck { KnownLuck { chosen } }
 
 pub KnownLuck is Luck {
-  fn seed(self) -> Int { known_seed }
+  fn seed(self) -> Int { @chosen }
 }
 
 pub data Twin { tab: BrowserTab, hive: Hive }

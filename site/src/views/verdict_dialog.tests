@@ -1,6 +1,8 @@
 import test_tabs { BrowserTab, becomes_true, css, wait }
+import ../luck { Luck }
 import ../playing { click_at, is_portrait_golden, open_game, release_queen, text_of }
 import ../rules/point { Point }
+import ../twin { KnownLuck }
 
 with test_tabs
 
@@ -86,4 +88,28 @@ test "a loss is explained, keeps the stars from before, and can be tried again" 
   expect text_of(tab, ".strength") == "Strength 100%" and tab.is_enabled("Open the cage")
   tab.click("Hives")
   expect text_of(tab, ".stars") == "★★☆ | ☆☆☆ | ☆☆☆ | ★★★"
+}
+
+// About one game in a thousand ends like this one. If the rules are retuned, look for another among
+// untended hives whose cage is opened late.
+test "a queen who's killed just after her crowning keeps the star that she earned"
+    with Luck = KnownLuck(chosen: 4) {
+  set_time_limit(4m)
+  tab = open_game()
+  tab.click("Hives")
+  tab.click("The old chimney")
+  tab.click("Selene")
+  tab.click("Begin")
+  tab.click("Fast forward")
+  wait(34_250ms)
+  tab.click("Play")
+  wait(500ms)
+  release_queen(tab)
+
+  expect becomes_true(60s, () => tab.is_visible("Long live Queen Selene"))
+  expect text_of(tab, ".earned") == "★ See her crowned"
+  tab.click("Look at the hive")
+  expect becomes_true(5s, () => tab.is_visible("They have killed Selene"))
+  expect tab.stored(:local, stars_key) == `{"stars":{"soot":1}}`
+  expect text_of(tab, ".earned") == "★ See her crowned"
 }
