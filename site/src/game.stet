@@ -4,7 +4,6 @@ import ./hand
 import ./luck { Luck }
 import ./rules/breed { Line, Stock }
 import ./rules/calendar { ticks_per_second }
-import ./rules/honors
 import ./rules/introduction { Introduction }
 import ./rules/keeper { Move }
 import ./trophies
@@ -26,6 +25,7 @@ pub type Overlay = apiary | verdict | help
 var current = Introduction(:cottage, :golden, Luck.seed())
 pub live hive = @current.hive
 pub live record = @current.record
+pub live honors = @current.honors()
 
 pub var hives_opened = 1
 pub var overlay: Overlay? = none
@@ -100,7 +100,7 @@ fn tick() {
   // Once she has met the hive, there's little to do but watch.
   if was_in_audience and not @hive.is_holding_audience() { @pace = :fast }
   if @hive.fate != earlier_fate {
-    trophies.award(@hive.colony.stock, honors.stars_earned(@hive, @record))
+    trophies.award(@hive.colony.stock, @honors.size)
     @overlay = :verdict
     @pace = :normal
   }

@@ -3,6 +3,7 @@ import ./apiary
 import ./breed { Line, Stock }
 import ./chronicle { Chronicle, census_of }
 import ./hive { Hive, smells_the_same }
+import ./honors { Honor }
 import ./keeper { Move }
 import ./life
 import ./scent
@@ -11,6 +12,10 @@ import ./walking
 pub type Introduction { pub readonly hive: Hive, pub readonly record: Chronicle }
   // Nothing but a tick moves scent, teaches a worker or changes who lives in the hive.
   claim every method except [tick] { no_scent_has_passed(@hive, (old self).hive) }
+  // A star that's been earned is never taken back, whatever becomes of the hive.
+  claim every method {
+    every honor in (old self).honors() { @honors().has(honor) }
+  }
 
 spec fn no_scent_has_passed(now: Hive, earlier: Hive) -> Bool {
   smells_the_same(Hive { ..now, syrup: earlier.syrup }, earlier) and every i, drop in now.syrup {
@@ -21,6 +26,10 @@ spec fn no_scent_has_passed(now: Hive, earlier: Hive) -> Bool {
 pub fn Introduction.new(stock: Stock, line: Line, seed: Int) -> Introduction {
   opened = apiary.open_hive(stock, line, seed)
   Introduction { record: Chronicle(opened), hive: opened }
+}
+
+pub fn Introduction.honors(self) -> List<Honor> {
+  Honor.all.filter(honor => honor.is_earned(@hive, @record))
 }
 
 // The bees walk about, but no time passes.

@@ -28,7 +28,7 @@ pub view VerdictDialog() {
     <p class="reception">{reception()}</p>
     <ul>
       for honor in Honor.all {
-        is_earned = honor.is_earned(game.hive, game.record)
+        is_earned = game.honors.has(honor)
         <li class.earned={is_earned}>
           <span role="img" aria-label={if is_earned { "Earned" } else { "Missed" }}>
             if is_earned { "★ " } else { "☆ " }
