@@ -25,7 +25,7 @@ pub type Overlay = apiary | verdict | help
 var current = Introduction(:cottage, :golden, Luck.seed())
 pub live hive = @current.hive
 pub live record = @current.record
-pub live honors = @current.honors()
+pub live honors = @current.honors
 
 pub var hives_opened = 1
 pub var overlay: Overlay? = none

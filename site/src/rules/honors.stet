@@ -23,7 +23,7 @@ pub fn Honor.goal(self, stock: Stock) -> Text {
   }
 }
 
-pub fn Honor.is_earned(self, hive: Hive, record: Chronicle) -> Bool {
+fn Honor.is_earned(self, hive: Hive, record: Chronicle) -> Bool {
   if hive.fate != :crowned { return false }
   match self {
     :crowned => true
@@ -32,6 +32,7 @@ pub fn Honor.is_earned(self, hive: Hive, record: Chronicle) -> Bool {
   }
 }
 
-pub fn stars_earned(hive: Hive, record: Chronicle) -> Int {
-  Honor.all.count(honor => honor.is_earned(hive, record))
+// What the keeper earns if the introduction ends now.
+pub fn earned(hive: Hive, record: Chronicle) -> List<Honor> {
+  Honor.all.filter(honor => honor.is_earned(hive, record))
 }

@@ -6,7 +6,7 @@ fn stars(fate: Fate, released_at: Int, lowest_strength: Int, stock: Stock = :cot
   for _ in 0..released_at { opened.colony.grow_older() }
   opened.colony.release_queen()
   opened.fate = fate
-  stars_earned(opened, Chronicle { ..Chronicle(opened), lowest_strength })
+  earned(opened, Chronicle { ..Chronicle(opened), lowest_strength }).size
 }
 
 // Day 6 ends with tick 1199.

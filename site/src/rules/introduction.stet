@@ -9,12 +9,19 @@ import ./life
 import ./scent
 import ./walking
 
-pub type Introduction { pub readonly hive: Hive, pub readonly record: Chronicle }
+pub type Introduction {
+  pub readonly hive: Hive,
+  pub readonly record: Chronicle,
+  pub readonly honors: List<Honor> = [],
+}
   // Nothing but a tick moves scent, teaches a worker or changes who lives in the hive.
   claim every method except [tick] { no_scent_has_passed(@hive, (old self).hive) }
+  // Stars come with the crown, and not before.
+  claim if @hive.fate == :undecided { @honors.is_empty() }
+  claim if @hive.fate == :crowned { @honors.has(:crowned) }
   // A star that's been earned is never taken back, whatever becomes of the hive.
   claim every method {
-    every honor in (old self).honors() { @honors().has(honor) }
+    every honor in (old self).honors { @honors.has(honor) }
   }
 
 spec fn no_scent_has_passed(now: Hive, earlier: Hive) -> Bool {
@@ -26,10 +33,6 @@ spec fn no_scent_has_passed(now: Hive, earlier: Hive) -> Bool {
 pub fn Introduction.new(stock: Stock, line: Line, seed: Int) -> Introduction {
   opened = apiary.open_hive(stock, line, seed)
   Introduction { record: Chronicle(opened), hive: opened }
-}
-
-pub fn Introduction.honors(self) -> List<Honor> {
-  Honor.all.filter(honor => honor.is_earned(@hive, @record))
 }
 
 // The bees walk about, but no time passes.
@@ -49,8 +52,13 @@ pub fn Introduction.tick(edit self) {
   // So all that's claimed of `life.tick` holds of the page's hive.
   claim identical(@hive, a_tick_later(old @hive))
 
+  // The stars are settled in the tick that crowns her.
+  claim @honors == old @honors or (old @hive.fate == :undecided and @hive.fate == :crowned)
+
+  was_undecided = @hive.fate == :undecided
   life.tick(edit @hive)
   @record.observe(@hive)
+  if was_undecided { @honors = honors.earned(@hive, @record) }
 }
 
 // Only the claim calls this, since it can't call a function that edits.

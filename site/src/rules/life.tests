@@ -61,7 +61,7 @@ fn stars_for_release_on(last_day: Int, take hive: Hive) -> Int {
     record.observe(hive)
   }
 
-  honors.stars_earned(hive, record)
+  honors.earned(hive, record).size
 }
 
 // This keeper earns all three in about seven games out of ten, so she gets five tries.
