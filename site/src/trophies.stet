@@ -3,13 +3,24 @@ import json { Json }
 import storage
 import ./rules/breed { Stock }
 
-data Trophies { stars: Map<Text, Int> = Map() }
+type Trophies { stars: Map<Text, Int> = Map() }
+  // No hive ever loses a star.
+  claim every method {
+    every name, had in old @stars { (@stars.get(name) else 0) >= had }
+  }
+
 Trophies is Json
+
+fn Trophies.enter(edit self, stock: Stock, stars: Int) {
+  claim (@stars.get(stock.name) else 0) >= stars
+
+  @stars[stock.name] = stars
+}
 
 live saved = storage.slot("queen-in-disguise.stars", Trophies {})
 
 pub fn best_stars(stock: Stock) -> Int { (@saved.value.stars.get(stock.name) else 0).clamp(0, 3) }
 
 pub fn award(stock: Stock, stars: Int) {
-  if stars > best_stars(stock) { @saved.change(it => it.stars[stock.name] = stars) }
+  if stars > best_stars(stock) { @saved.change(it => it.enter(stock, stars)) }
 }
