@@ -24,6 +24,10 @@ pub fn color_of(tab: BrowserTab, place: Point) -> TestColor {
 
 pub fn text_of(tab: BrowserTab, selector: Str) -> Text { tab.texts(css(selector)).join(" | ") }
 
+pub fn numbers_in(text: Str) -> List<Int> {
+  text.replace(",", " ").words().list().filter_map(word => word.to_int())
+}
+
 pub const cage_start = Point { x: -158.0, y: -205.0 }
 
 pub fn point_at(tab: BrowserTab, place: Point) {

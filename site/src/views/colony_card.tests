@@ -1,5 +1,7 @@
-import test_tabs { css, wait }
-import ../playing { fills_of, open_game, text_of }
+import test_tabs { becomes_true, css, wait }
+import ../luck { Luck }
+import ../playing { fills_of, numbers_in, open_game, release_queen, text_of }
+import ../twin { KnownLuck }
 
 with test_tabs
 
@@ -14,4 +16,25 @@ test "the colony starts with the old queen's workers, and is counted four times 
   wait(6s)
   expect tab.attribute(css("polygon.daughters"), "points") == "0,0 0,0 50,0 100,0 100,0"
   expect (tab.attribute(css("polygon.elders"), "points") else "").starts_with("0,0 0,-72 50,-7")
+}
+
+test "the chart keeps up with a hive that's watched long after the crowning"
+    with Luck = KnownLuck(chosen: 1) {
+  set_time_limit(5m)
+  tab = open_game()
+  tab.click("Fast forward")
+  wait(26s)
+  release_queen(tab)
+  expect becomes_true(70s, () => tab.is_visible("Long live Queen Aurelia"))
+  tab.click("Look at the hive")
+  tab.click("Fast forward")
+  expect becomes_true(60s, () => text_of(tab, ".day") == "Day 41")
+
+  // Day 41 begins with tick 8000. The chart's right edge is at today's count.
+  outline = numbers_in(tab.attribute(css("polygon.daughters"), "points") else "")
+  daughters = numbers_in(text_of(tab, "span.daughters"))[0]
+  expect outline[outline.size - 4] == 8000
+  expect (outline[outline.size - 3] + daughters).abs() <= 1
+  expect tab.attribute(css("figure svg"), "viewBox") == "{outline[0]} -120 {8000 - outline[0]} 120"
+  expect outline[..3] == [outline[0], 0, outline[0]]
 }

@@ -1,16 +1,12 @@
 import test_tabs { BrowserTab, becomes_true, css, wait }
 import ../luck { Luck }
-import ../playing { click_at, is_portrait_golden, open_game, release_queen, text_of }
+import ../playing { click_at, is_portrait_golden, numbers_in, open_game, release_queen, text_of }
 import ../rules/point { Point }
 import ../twin { KnownLuck }
 
 with test_tabs
 
 const stars_key = "queen-in-disguise.stars"
-
-fn numbers_in(text: Str) -> List<Int> {
-  text.replace(",", " ").words().list().filter_map(word => word.to_int())
-}
 
 fn latest_height(tab: BrowserTab, shape: Str) -> Int {
   numbers = numbers_in(tab.attribute(css(shape), "points") else "")
