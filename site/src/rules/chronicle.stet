@@ -31,6 +31,10 @@ pub fn Chronicle.new(hive: Hive) -> Chronicle { Chronicle { censuses: [census_of
 
 // Call this after each tick.
 pub fn Chronicle.observe(edit self, hive: Hive) {
+  // The record never falls a quarter of a day behind, and never grows without limit.
+  claim @censuses.last() is some(latest) and hive.colony.now - latest.tick < day / 4
+  claim @censuses.size <= max(old @censuses.size, 121)
+
   @lowest_strength = min(@lowest_strength, hive.queen.strength_percent())
   now = hive.colony.now
   is_due = now >= @censuses.size * census_interval
