@@ -5,8 +5,8 @@ import ./keeper { Move }
 
 const census_interval = day / 4
 
-// The hive can be watched for ever, but by this time it has stopped changing.
-const last_census = 30 * day
+// The hive can be watched for ever, so only the latest 30 days are kept.
+const most_censuses = 30 * day / census_interval + 1
 
 pub data Census { tick: Int, workers: Int, daughters: Int, accepting: Int }
 
@@ -33,10 +33,10 @@ pub fn Chronicle.new(hive: Hive) -> Chronicle { Chronicle { censuses: [census_of
 pub fn Chronicle.observe(edit self, hive: Hive) {
   // The record never falls a quarter of a day behind, and never grows without limit.
   claim @censuses.last() is some(latest) and hive.colony.now - latest.tick < day / 4
-  claim @censuses.size <= max(old @censuses.size, 121)
+  claim @censuses.size <= max(old @censuses.size, most_censuses)
 
   @lowest_strength = min(@lowest_strength, hive.queen.strength_percent())
-  now = hive.colony.now
-  is_due = now >= @censuses.size * census_interval
-  if is_due and now <= last_census { @censuses.push(census_of(hive)) }
+  if @censuses.last() is some(latest) and hive.colony.now < latest.tick + census_interval { return }
+  @censuses.push(census_of(hive))
+  if @censuses.size > most_censuses { _ = @censuses.remove(0) }
 }

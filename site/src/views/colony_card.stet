@@ -43,15 +43,16 @@ view Trait(label: Str, level: Int) {
 // The chart's units are ticks across and bees up.
 view History() {
   live censuses = game.record.censuses
-  live span = max(20 * day, @censuses.last()?.tick else 0)
+  live start = @censuses.first()?.tick else 0
+  live end = max(20 * day, @censuses.last()?.tick else 0)
 
   <svg
-    viewBox="0 -{most_bees} {@span} {most_bees}"
+    viewBox="{@start} -{most_bees} {@end - @start} {most_bees}"
     preserveAspectRatio="none"
     role="img"
     aria-label="The number of workers, day by day"
   >
-    for dawn in 1..@span / day {
+    for dawn in @start / day + 1..=@end / day {
       <line class="dawn" x1={dawn * day} x2={dawn * day} y1="0" y2={-most_bees}/>
     }
     <polygon class="elders" points={area(@censuses, one => one.workers)}/>
@@ -64,5 +65,5 @@ view History() {
 
 fn area(censuses: [Census], count: fn(Census) -> Int) -> Text {
   outline = censuses.map(one => "{one.tick},{-count(one)}").join(" ")
-  "0,0 {outline} {censuses.last()?.tick else 0},0"
+  "{censuses.first()?.tick else 0},0 {outline} {censuses.last()?.tick else 0},0"
 }
