@@ -129,3 +129,12 @@ test "the cage can be moved by the keyboard" {
   wait(500ms)
   expect is_cage_at(tab, cage_start + Point { x: 150.0 })
 }
+
+test "the arrow keys stop the hand at the comb's edge, where it still shows and works" {
+  tab = paused_game()
+  tab.click("Syrup")
+  tab.focus(css("#hive"))
+  for _ in 0..3 { tab.press("left") }
+  tab.press("enter")
+  expect text_of(tab, ".moves") == "3 moves left"
+}
