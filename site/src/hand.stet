@@ -87,7 +87,7 @@ pub fn release_at(at: Point, pointer: Int) {
 }
 
 pub fn nudge(step: Point) {
-  @place = game.hive.cavity.keep_inside((@place else game.hive.queen.stride.at) + step)
+  @place = keeper.reach_for(game.hive, (@place else game.hive.queen.stride.at) + step)
 }
 
 pub fn tap() {

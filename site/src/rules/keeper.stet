@@ -65,3 +65,6 @@ pub fn resting_place(hive: Hive, place: Point) -> Point? {
   _ = try hive.comb.piece_at(place)
   hive.cavity.keep_inside(place, margin: 10.0)
 }
+
+// Where the hand stops if it's steered toward this place.
+pub fn reach_for(hive: Hive, place: Point) -> Point { hive.cavity.keep_inside(place) }

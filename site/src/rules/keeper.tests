@@ -1,4 +1,5 @@
 import ./apiary
+import ./breed { Stock }
 import ./life
 
 const on_comb = Point { x: 10.0, y: 60.0 }
@@ -40,4 +41,32 @@ test "syrup that's poured right on the cage can still be reached" {
   make(edit opened, :offer_syrup(opened.queen.stride.at))
   for _ in 0..400 { life.tick(edit opened) }
   expect opened.syrup.is_empty()
+}
+
+test "wherever the hand is steered, it stops where a tool can be used" {
+  opened = apiary.open_hive(each(Stock.all), :golden, 1)
+  for x in -480..480 by 7 {
+    for y in -350..350 by 7 {
+      expect resting_place(opened, reach_for(opened, Point { x: F64(x), y: F64(y) })) is not none
+    }
+  }
+}
+
+// Steps are as long as an arrow key's.
+test "the hand can be steered to every piece of comb" {
+  opened = apiary.open_hive(each(Stock.all), :golden, 1)
+  var reached: List<Point> = [opened.queen.stride.at]
+  var next = 0
+  while next < reached.size {
+    for quarter in 0..4 {
+      step = point.polar((90.0 * F64(quarter)).to_radians(), 30.0)
+      place = reach_for(opened, reached[next] + step)
+      if not reached.any(seen => seen.is_within(15.0, place)) { reached.push(place) }
+    }
+
+    next += 1
+  }
+
+  pieces = Set.of(reached.filter_map(place => opened.comb.piece_at(place)))
+  expect pieces.size == opened.comb.pieces.size
 }
