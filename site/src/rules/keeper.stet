@@ -66,5 +66,12 @@ pub fn resting_place(hive: Hive, place: Point) -> Point? {
   hive.cavity.keep_inside(place, margin: 10.0)
 }
 
-// Where the hand stops if it's steered toward this place.
-pub fn reach_for(hive: Hive, place: Point) -> Point { hive.cavity.keep_inside(place) }
+// Where the hand stops if it's steered toward this place. A bee can stand a little beyond the
+// comb's ragged edge, so the hand has to come further in than she would.
+pub fn reach_for(hive: Hive, place: Point) -> Point {
+  if hive.comb.piece_at(place) is none {
+    hive.cavity.keep_inside(place, margin: 13.0)
+  } else {
+    place
+  }
+}
