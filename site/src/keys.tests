@@ -27,3 +27,12 @@ test "a drag is called off by Escape, by another tool or by a dialog" {
   wait(500ms)
   expect text_of(tab, ".moves") == "4 moves left" and is_cage_at(tab, cage_start)
 }
+
+test "the game stays paused while P is held" {
+  tab = open_game()
+  tab.click("Play")
+  tab.key_down("p")
+  tab.key_repeat("p")
+  tab.key_up("p")
+  expect tab.attribute("Pause", "aria-pressed") == "true"
+}
