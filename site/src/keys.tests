@@ -36,3 +36,12 @@ test "the game stays paused while P is held" {
   tab.key_up("p")
   expect tab.attribute("Pause", "aria-pressed") == "true"
 }
+
+test "holding any shortcut's key does no more than pressing it" {
+  tab = open_game()
+  key = each(commands.map(command => command.keys))
+  tab.key_down(key)
+  pressed = tab.screen()
+  tab.key_repeat(key)
+  expect tab.screen() == pressed
+}
