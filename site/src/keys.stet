@@ -20,6 +20,7 @@ var listener = shortcuts.Listener()
 
 pub fn press(key: KeyEvent) {
   shortcut = @listener.press(key, commands) else return
+  if key.repeat { return }
   match shortcut {
     :take_tool(tool) => hand.choose(tool)
     :pause => game.set_pace(if game.pace is :paused | :waiting { :normal } else { :paused })
