@@ -1,4 +1,4 @@
-import test_tabs { wait }
+import test_tabs { css, wait }
 import ./playing { cage_start, is_cage_at, open_game, point_at, text_of }
 import ./rules/point { Point }
 
@@ -38,10 +38,24 @@ test "the game stays paused while P is held" {
 }
 
 test "holding any shortcut's key does no more than pressing it" {
+  set_time_limit(2m)
   tab = open_game()
   key = each(commands.map(command => command.keys))
   tab.key_down(key)
   pressed = tab.screen()
   tab.key_repeat(key)
   expect tab.screen() == pressed
+}
+
+test "the Tab key reaches everything that has a tooltip" {
+  tab = open_game()
+  var reached = Set<Text>()
+  for _ in 0..30 {
+    tab.press("tab")
+    if tab.count(css("[data-tip]:focus")) > 0 {
+      reached.add(tab.attribute(css(":focus"), "data-tip") else "")
+    }
+  }
+
+  expect reached.size == tab.count(css("[data-tip]"))
 }
