@@ -7,7 +7,7 @@ import ../words
 pub view PostureGuide() {
   <ul class="postures" aria-label="Postures">
     for posture in Posture.all {
-      <li data-tip={words.posture_signs(posture)}>
+      <li tabindex="0" data-tip={words.posture_signs(posture)}>
         <canvas
           class="portrait"
           width="140"
