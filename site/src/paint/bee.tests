@@ -1,0 +1,17 @@
+import codec
+
+fn contrast(one: Str, other: Str) -> Int {
+  first = codec.from_hex(one[1..]) else panic("a color isn't in hex")
+  second = codec.from_hex(other[1..]) else panic("a color isn't in hex")
+  [0, 1, 2].sum(channel => (Int(first[channel]) - Int(second[channel])).abs())
+}
+
+test "each queen's daughters can be told from the old workers, and from another queen's" {
+  mothers = [Mother.old_queen(:cottage)] + Line.all.map(line => Mother.new_queen(line))
+  for i, one in mothers {
+    for other in mothers[..i] {
+      expect contrast(livery_of(one).fur, livery_of(other).fur) > 100
+      expect contrast(livery_of(one).band, livery_of(other).band) > 100
+    }
+  }
+}
