@@ -26,6 +26,9 @@ pub const of_hive = Scent { hive: pure }
 pub const of_queen = Scent { royal: pure }
 pub const of_syrup = Scent { anise: pure }
 
+// The other claims take fresh syrup as it's given here, so it mustn't bring her scent from outside.
+claim of_syrup.hive == 0 and of_syrup.royal == 0
+
 pub fn Scent.toward(self, other: Scent, rate: Rate) -> Scent {
   Scent {
     hive: blend(@hive, other.hive, rate),
