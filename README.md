@@ -22,7 +22,8 @@ It's written in Stet, whose pages are experimental. It has been tried only in Ch
 
 Spread wings reject her, and folded wings accept her. You earn a move each half day, and the cage
 opens only once. She's crowned when three workers in four are her daughters. The hive is lost if her
-strength runs out, or if fewer than 16 workers are left.
+strength runs out, or if fewer than 16 workers are left. That can happen even after she's crowned,
+but you keep the stars that you earned then.
 
 P pauses and F fast-forwards, and the game speeds up by itself two days after her release. With the
 focus on the hive, the arrow keys and Enter stand in for the pointer. The browser keeps your best
@@ -36,7 +37,7 @@ stars for each hive, but not a game in progress.
   whatever touches nothing keeps its scent. The one exception is that the queen's glands renew her own
   coat. A new bee knows just the scent of her cell.
 - Proved too: walking, feeding and the keeper's moves change no scent, and fresh syrup smells only of
-  anise.
+  anise. On the page, nothing but a tick moves scent.
 - Only tested: how far a touch reaches, where things stand and how they move, that every touch is
   found, that scent does pass and how fast, and that a new hive has none of her scent.
 
@@ -56,22 +57,23 @@ stars for each hive, but not a game in progress.
   temperament's three numbers are the workers' averages.
 - Proved of a whole tick: every worker has the birth of a worker or an egg from before it, nobody
   vanishes before her time, and the only new brood is what the free queen has just laid.
-- Only tested: that the queen does lay, where and how often. Each mother's own traits, and the words
-  for a temperament, are tested for only some of them.
+- Only tested: that the queen does lay, where and how often, when a bee hatches and when she dies,
+  and each mother's own temperament.
 
 **A keeper can trust what the page shows.**
 - Proved: each worker is handed to the painter once, with her own posture and her own mother. A tick
   wins or loses a hive just as "How to play" says. The cage opens only after the keeper has said yes.
+- Proved: stars are earned only as she's crowned, and are never taken back. Entering a win among the
+  saved stars never lowers a hive's best.
 - Only tested: the paint itself. One test plays 15 days in the cottage hive with the golden queen, on
   the page and by the rules alone. On five of them it reads the wings and fur of each bee who stands
   apart from the rest, and the caps of the brood. The other pictures are checked at a few pixels.
-- Only tested, in the same way: that the page changes its hive only by the rules. No claim stops it
-  from writing to a scent directly.
+- Only tested: that the stars for speed and strength are judged rightly, and that the page shows and
+  saves the stars that were earned.
 
 The rest is tested too, and not proved: that each hive can be won with each queen, and with three
 stars, the controls, and the figures and bars that the page shows. Nothing checks the halos, the
-sparks, the eggs and grubs, or the colors of the other two queens' daughters, and only the switch of
-the sound is tested.
+sparks, or the eggs and grubs, and only the switch of the sound is tested.
 
 A claim says nothing of a call that panics. Indexes and sums that aren't proved safe are checked at
 run time. The claims about the painter and the keeper's yes rest on Stet's experimental model of a
@@ -80,18 +82,20 @@ page.
 ## Choices where the brief is silent
 
 - A posture shows how a bee would greet the queen now, wherever she's standing. The page gives no
-  count of them until the game is over.
+  count of them until the game is over, though the hum sweetens as more of them accept her.
 - What touches the queen rubs off on her, and that's her disguise.
 - Her note clings: it rubs off a thing five times more slowly than it rubs on.
 - She pipes when she's released, so for two days every doubter comes for her. That carries no scent.
 - A daughter judges like anyone else. If her cell hardly smelled of her mother, she starts out
   rejecting her.
+- A crowned hive can be watched for ever. Its chart shows the latest 30 days.
 
 ## The code
 
-In site/src, rules/ has the simulation and its claims, with no vars or views. game.stet has the
-clock, hand.stet has the gestures, paint/ draws on the canvas, and views/ has the markup. A hive's
-seed comes from luck.stet, so that twin.tests can play one game on the page and beside it.
+In site/src, rules/ has the simulation and its claims, with no vars or views. The page can change its
+hive only through rules/introduction.stet. game.stet has the clock, hand.stet has the gestures, paint/
+draws on the canvas, and views/ has the markup. A hive's seed comes from luck.stet, so that
+twin.tests can play one game on the page and beside it.
 
 The page uses Stet's look, icons, dialog, toasts, tooltips and shortcuts. It leaves out
 extra/sortable, which reorders rows of markup, while the comb is swapped on a canvas. It also leaves

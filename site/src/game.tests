@@ -13,7 +13,7 @@ fn in_words(blend: Scent) -> Text {
   "{percent(blend.hive)}% old hive, {percent(blend.anise)}% syrup, {percent(blend.royal)}% new queen"
 }
 
-// The claims are about the rules, and the page could still write to its hive behind their back.
+// No claim says that the page passes on the keeper's moves, or that the glass shows what's there.
 test "the page's game is the one that the rules play, as the glass shows"
     with test_tabs, Luck = KnownLuck() {
   set_time_limit(2m)
