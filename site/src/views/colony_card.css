@@ -18,8 +18,11 @@ figure {
 figcaption {
   position: absolute;
   top: 0;
-  right: 6px;
+  right: 0;
   margin: 0;
+  padding-inline: 6px;
+  border-radius: 0 6px;
+  background: var(--night);
 }
 
 svg {
