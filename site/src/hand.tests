@@ -1,4 +1,4 @@
-import test_tabs { BrowserTab, css, wait }
+import test_tabs { BrowserTab, TestColor, css, wait }
 import ./playing {
   cage_start, click_at, color_of, is_cage_at, open_game, pixel_of, point_at, text_of,
 }
@@ -137,4 +137,60 @@ test "the arrow keys stop the hand at the comb's edge, where it still shows and 
   for _ in 0..3 { tab.press("left") }
   tab.press("enter")
   expect text_of(tab, ".moves") == "3 moves left"
+}
+
+const already_there = "The cage is already there."
+
+fn beside_cage(units: F64) -> Point { cage_start + Point { x: units } }
+
+fn notices(tab: BrowserTab) -> List<Text> {
+  tab.texts(css(".toasts [data-kind]")).map(text => text.replace(" ×", ""))
+}
+
+// Whether a white ring shows just outside the rim of a cage in this place.
+fn is_highlighted(tab: BrowserTab, place: Point) -> Bool {
+  [0.4, 2.0, 3.5, 5.1].all(angle => color_of(tab, place + point.polar(angle, 49.0)).b > 230)
+}
+
+// The colors where a second cage in this place would have the far side of its rim. A preview is
+// faint, so it's found by comparing these in a paused hive.
+fn far_rim(tab: BrowserTab, place: Point) -> List<TestColor> {
+  outward = cage_start.angle_to(place)
+  [-0.2, 0.2].map(turn => color_of(tab, place + point.polar(outward + turn, 41.0)))
+}
+
+test "one arrow key leaves the hand on the cage, and a second takes it clear" {
+  tab = paused_game()
+  wait(500ms)
+  (near, far) = (beside_cage(30.0), beside_cage(60.0))
+  (bare_near, bare_far) = (far_rim(tab, near), far_rim(tab, far))
+  expect not is_highlighted(tab, cage_start)
+
+  tab.focus(css("#hive"))
+  tab.press("right")
+  wait(500ms)
+  expect far_rim(tab, near) == bare_near and is_highlighted(tab, cage_start)
+  tab.press("enter")
+  expect notices(tab) == [already_there] and text_of(tab, ".moves") == "4 moves left"
+
+  tab.press("right")
+  wait(500ms)
+  expect far_rim(tab, far) != bare_far and not is_highlighted(tab, cage_start)
+  tab.press("enter")
+  wait(500ms)
+  expect is_cage_at(tab, far) and text_of(tab, ".moves") == "2 moves left"
+}
+
+test "a short drag goes back, and the page says why" {
+  tab = paused_game()
+  drag(tab, cage_start, beside_cage(40.0))
+  expect notices(tab) == [already_there]
+  expect is_cage_at(tab, cage_start) and text_of(tab, ".moves") == "4 moves left"
+}
+
+test "a click that slips over the cage's rim is free and silent" {
+  tab = paused_game()
+  drag(tab, beside_cage(42.0), beside_cage(46.0))
+  expect text_of(tab, ".moves") == "4 moves left" and is_cage_at(tab, cage_start)
+  expect notices(tab) == []
 }
