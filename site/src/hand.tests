@@ -147,9 +147,9 @@ fn notices(tab: BrowserTab) -> List<Text> {
   tab.texts(css(".toasts [data-kind]")).map(text => text.replace(" ×", ""))
 }
 
-// Whether a white ring shows just outside the rim of a cage in this place.
+// Whether a white ring shows round a cage in this place. A cage in the hand may cover half of it.
 fn is_highlighted(tab: BrowserTab, place: Point) -> Bool {
-  [0.4, 2.0, 3.5, 5.1].all(angle => color_of(tab, place + point.polar(angle, 49.0)).b > 230)
+  [0.4, 2.0, 3.5, 5.1].any(angle => color_of(tab, place + point.polar(angle, 53.0)).b > 240)
 }
 
 // The colors where a second cage in this place would have the far side of its rim. A preview is
@@ -193,4 +193,91 @@ test "a click that slips over the cage's rim is free and silent" {
   drag(tab, beside_cage(42.0), beside_cage(46.0))
   expect text_of(tab, ".moves") == "4 moves left" and is_cage_at(tab, cage_start)
   expect notices(tab) == []
+}
+
+type Outcome = clicked | refused | moved
+
+// What should come of a press along this path. The cage's radius is 44, and half a cell is 13.
+fn outcome_of(path: [Point]) -> Outcome {
+  is_steady = path.all(place => place.distance(path[0]) < 13.0)
+  if path[0].distance(cage_start) <= 44.0 and is_steady { return :clicked }
+  if path[path.size - 1].distance(cage_start) <= 44.0 { :refused } else { :moved }
+}
+
+// Presses at the start of the path, follows it and lets go. It leaves the page as it found it.
+fn check_press(tab: BrowserTab, path: [Point]) {
+  end = path[path.size - 1]
+  wait(250ms)
+  bare = far_rim(tab, end)
+  point_at(tab, path[0])
+  tab.pointer_down()
+  for place in path[1..] { point_at(tab, place) }
+  wait(250ms)
+  (was_shown, was_highlighted) = (far_rim(tab, end) != bare, is_highlighted(tab, cage_start))
+  tab.pointer_up()
+  tab.hover(css("h1"))
+  wait(250ms)
+
+  // A cage that's shown in the hand goes there, or the page says why not. Nothing else happens.
+  has_moved = is_cage_at(tab, end)
+  expect was_shown == (has_moved or not notices(tab).is_empty())
+  expect was_highlighted != has_moved and is_cage_at(tab, cage_start) != has_moved
+
+  expected = outcome_of(path)
+  expect has_moved == (expected == :moved)
+  expect notices(tab) == if expected == :refused { [already_there] } else { [] }
+  expect text_of(tab, ".moves") == if has_moved { "2 moves left" } else { "4 moves left" }
+
+  if expected == :refused { tab.click("Dismiss") }
+  if has_moved {
+    tab.reload()
+    tab.click("Pause")
+  }
+}
+
+// The pointer is rounded to a pixel, so each distance keeps 3 units clear of the two limits.
+test "the cage goes where it's shown or the page says why not, for any press near its rim" {
+  set_time_limit(3m)
+  start = each(25.0, 31.0, 41.0, 47.0)
+  tab = paused_game()
+  var angle = start
+  for slip in [0.0, -6.0, 6.0, 10.0, 16.0, 28.0] {
+    for detour in [0.0, 16.0] {
+      angle += 2.4
+      from = cage_start + point.polar(angle, start)
+      check_press(tab, [
+        from,
+        from + point.polar(angle + 1.6, detour),
+        from + point.polar(angle, slip),
+      ])
+    }
+  }
+}
+
+test "a dragged cage lands where it's shown, even if an arrow key is pressed on the way" {
+  tab = paused_game()
+  point_at(tab, cage_start)
+  tab.pointer_down()
+  point_at(tab, top_right)
+  tab.press("down")
+  wait(250ms)
+  expect is_cage_at(tab, top_right)
+  tab.pointer_up()
+  wait(250ms)
+  expect is_cage_at(tab, top_right)
+}
+
+test "the hand shows on the cage, even over the comb's edge and with no moves left" {
+  tab = paused_game()
+  edge = beside_cage(-75.0)
+  click_at(tab, top_right)
+  click_at(tab, edge)
+  expect text_of(tab, ".moves") == "0 moves left"
+
+  point_at(tab, edge)
+  tab.pointer_down()
+  point_at(tab, edge + Point { x: -38.0 })
+  tab.pointer_up()
+  wait(250ms)
+  expect notices(tab) == [already_there] and is_highlighted(tab, edge)
 }

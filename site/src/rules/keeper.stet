@@ -1,4 +1,5 @@
 // What the keeper can do to a hive.
+import ./contact { Kind }
 import ./hive { Hive, ticks_per_move }
 import ./point { Point }
 import ./scent
@@ -33,6 +34,12 @@ pub fn make(edit hive: Hive, move: Move) {
   // A lost hive takes no more moves, and a free queen can't be picked up.
   claim if (old hive).is_lost() { fails }
   claim if not hive.colony.is_queen_caged() { identical(hive.queen, old hive.queen) }
+
+  // The cage goes to the resting place that its preview shows, and never from inside its own rim.
+  claim if succeeds and move is :move_cage(to) {
+    identical(some(hive.queen.stride.at), resting_place(old hive, to))
+      and not to.is_within(Kind.caged_queen.radius, old hive.queen.stride.at)
+  }
 
   claim if fails {
     identical(hive, old hive)
