@@ -20,14 +20,19 @@ It's written in Stet, whose pages are experimental. It has been tried only in Ch
 | Comb | 3 | Drag one piece onto another, or click both. Violet comb holds her scent. |
 | Glass | 4 | Click a bee, to see what she smells of and what she takes for home. |
 
+Letting the cage go inside its present place is free, and moves nothing. While the hand is there the
+cage is highlighted, and a drag or an Enter that ends there says "The cage is already there." A press
+that begins on the cage and never strays half a cell is a click, even if it slips over the rim. That's
+free and silent.
+
 Spread wings reject her, and folded wings accept her. You earn a move each half day, and the cage
 opens only once. She's crowned when three workers in four are her daughters. The hive is lost if her
 strength runs out, or if fewer than 16 workers are left. That can happen even after she's crowned,
 but you keep the stars that you earned then.
 
 P pauses and F fast-forwards, and the game speeds up by itself two days after her release. With the
-focus on the hive, the arrow keys and Enter stand in for the pointer. The browser keeps your best
-stars for each hive, but not a game in progress.
+focus on the hive, the arrow keys and Enter stand in for the pointer, unless that's down. The browser
+keeps your best stars for each hive, but not a game in progress.
 
 ## The rules, and how they're kept
 
@@ -70,6 +75,12 @@ stars for each hive, but not a game in progress.
   apart from the rest, and the caps of the brood. The other pictures are checked at a few pixels.
 - Only tested: that the stars for speed and strength are judged rightly, and that the page shows and
   saves the stars that were earned.
+
+**The cage goes where its preview shows, or the page says why not.**
+- Proved: a cage move is either refused, and changes nothing, or puts the cage at the resting place
+  for the hand's spot. It's always refused from inside the cage's rim.
+- Only tested: that the preview is painted at that resting place, that a fair move is taken, that a
+  refusal is shown, and what counts as a click.
 
 The rest is tested too, and not proved: that each hive can be won with each queen, and with three
 stars, the controls, and the figures and bars that the page shows. Nothing checks the halos, the

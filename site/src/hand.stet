@@ -1,7 +1,7 @@
 // The keeper's hand: which tool it holds, where it is, and the gesture that it's in the middle of.
 import widgets/toasts
 import ./game
-import ./rules/contact { Kind }
+import ./rules/comb { cell_width }
 import ./rules/keeper { Move }
 import ./rules/point { Point }
 
@@ -13,7 +13,13 @@ pub table Tool | label: Str | cost: Int {
 }
 
 // A pointer that's down. `has_lifted` is whether this very press picked up the piece of comb.
-data Press { pointer: Int, has_lifted: Bool }
+// `cage_click` is where it came down on the cage, for as long as it counts as a click.
+data Press { pointer: Int, has_lifted: Bool, cage_click: Point? }
+
+// Once a press has strayed half a cell it's a drag, even if it comes back.
+fn Press.follow(edit self, at: Point) {
+  if @cage_click is some(start) and start.distance(at) >= cell_width / 2.0 { @cage_click = none }
+}
 
 const keyboard_pointer = -1
 
@@ -25,6 +31,11 @@ pub var lifted_piece: Size? = none
 
 pub live tool = if is_usable(@chosen_tool) { @chosen_tool } else { Tool.glass }
 pub live is_carrying = @press is not none and (@tool == :cage or @lifted_piece is not none)
+pub live is_clicking_cage = @press is some(held) and held.cage_click is not none
+
+// Whether letting go here would leave the cage where it is.
+pub live is_on_cage = @tool == :cage
+  and (@is_clicking_cage or (@place is some(at) and keeper.is_on_cage(game.hive, at)))
 
 // If the bee under the glass has died, another takes her place.
 pub live examined = game.hive.colony.workers.first_where(bee => bee.birth.id == @examined_id)
@@ -60,11 +71,13 @@ pub fn withdraw() {
   if @press is none { @place = none }
 }
 
-// A second finger is ignored while the first is down.
+// While one pointer is down, the others and the keyboard are ignored.
 fn is_bystander(pointer: Int) -> Bool { @press is some(held) and held.pointer != pointer }
 
 pub fn move_to(at: Point, pointer: Int) {
-  if not is_bystander(pointer) { @place = at }
+  if is_bystander(pointer) { return }
+  @place = at
+  if edit @press is some(held) { held.follow(at) }
 }
 
 pub fn press_at(at: Point, pointer: Int) {
@@ -72,14 +85,16 @@ pub fn press_at(at: Point, pointer: Int) {
   @place = at
   has_lifted = @tool == :comb and @lifted_piece is none
   if has_lifted { @lifted_piece = game.hive.comb.piece_at(at) }
-  @press = Press { pointer, has_lifted }
+  is_click = @tool == :cage and keeper.is_on_cage(game.hive, at) and pointer != keyboard_pointer
+  @press = Press { pointer, has_lifted, cage_click: if is_click { at } else { none } }
 }
 
 pub fn release_at(at: Point, pointer: Int) {
   if is_bystander(pointer) { return }
-  held = @press.take() else return
+  var held = @press.take() else return
+  held.follow(at)
   match @tool {
-    :cage => put_cage_down(at)
+    :cage => if held.cage_click is none { attempt(:move_cage(at)) }
     :syrup => attempt(:offer_syrup(at))
     :comb => put_comb_down(at, held.has_lifted)
     :glass => if game.hive.worker_nearest(at) is some(bee) { @examined_id = bee.birth.id }
@@ -87,20 +102,14 @@ pub fn release_at(at: Point, pointer: Int) {
 }
 
 pub fn nudge(step: Point) {
-  @place = keeper.reach_for(game.hive, (@place else game.hive.queen.stride.at) + step)
+  from = @place else game.hive.queen.stride.at
+  move_to(keeper.reach_for(game.hive, from + step), keyboard_pointer)
 }
 
 pub fn tap() {
   at = @place else return
   press_at(at, keyboard_pointer)
   release_at(at, keyboard_pointer)
-}
-
-// A click on the cage itself leaves it be, and costs nothing.
-fn put_cage_down(at: Point) {
-  if not at.is_within(Kind.caged_queen.radius, game.hive.queen.stride.at) {
-    attempt(:move_cage(at))
-  }
 }
 
 // A piece can be dragged onto another, or picked up by one click and put down by the next.

@@ -147,9 +147,11 @@ fn notices(tab: BrowserTab) -> List<Text> {
   tab.texts(css(".toasts [data-kind]")).map(text => text.replace(" ×", ""))
 }
 
-// Whether a white ring shows round a cage in this place. A cage in the hand may cover half of it.
+// Whether a white ring shows round a cage in this place. Sparks, or a cage in the hand, may cover
+// over half of it.
 fn is_highlighted(tab: BrowserTab, place: Point) -> Bool {
-  [0.4, 2.0, 3.5, 5.1].any(angle => color_of(tab, place + point.polar(angle, 53.0)).b > 240)
+  ring = List.filled_by(8, i => place + point.polar((45.0 * F64(i)).to_radians(), 53.0))
+  ring.count(spot => color_of(tab, spot).b > 240) >= 3
 }
 
 // The colors where a second cage in this place would have the far side of its rim. A preview is
@@ -280,4 +282,24 @@ test "the hand shows on the cage, even over the comb's edge and with no moves le
   tab.pointer_up()
   wait(250ms)
   expect notices(tab) == [already_there] and is_highlighted(tab, edge)
+}
+
+test "near the comb's edge, the cage is previewed further in, where it will land" {
+  tab = paused_game()
+  wait(500ms)
+  (aimed, landing) = (cage_start + Point { y: -89.0 }, cage_start + Point { y: -78.0 })
+  (bare_aimed, bare_landing) = (far_rim(tab, aimed), far_rim(tab, landing))
+  point_at(tab, aimed)
+  wait(250ms)
+  expect far_rim(tab, aimed) == bare_aimed and far_rim(tab, landing) != bare_landing
+  click_at(tab, aimed)
+  expect is_cage_at(tab, landing)
+}
+
+test "a press on the cage becomes a drag at just 13 units" {
+  var held = Press { pointer: 1, has_lifted: false, cage_click: Point {} }
+  held.follow(Point { x: 12.9 })
+  expect held.cage_click is not none
+  held.follow(Point { x: 5.0, y: 12.0 })
+  expect held.cage_click is none
 }

@@ -29,6 +29,12 @@ pub fn paint_cage(pen: Pen, at: Point) {
   }
 }
 
+// Shows that the hand is on the cage. The dark edge sets it apart from pale wax and the ripples.
+pub fn paint_highlight(pen: Pen, at: Point) {
+  ring(pen, at, radius + 12.0, 7.5, "#3a2410")
+  ring(pen, at, radius + 12.0, 5.0, "#ffffff")
+}
+
 // Ripples that draw the eye to the cage, until the keeper's first move.
 pub fn paint_beacon(pen: Pen, at: Point, seconds: F64) {
   for head_start in [0.0, 0.5] {

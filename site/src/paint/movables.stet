@@ -23,7 +23,7 @@ pub fn destinations() -> Movables {
   }
 
   if hand.is_carrying and hand.place is some(at) {
-    if hand.tool == :cage { found.cage = at }
+    if hand.tool == :cage and not hand.is_clicking_cage { found.cage = at }
     if hand.lifted_piece is some(piece) { found.pieces[piece] = at }
   }
 
@@ -43,6 +43,11 @@ pub fn Movables.is_aloft(self, piece: Int) -> Bool {
 
 // Shows what the tool would do where the hand is.
 pub fn paint_preview(pen: Pen) {
+  if hand.is_on_cage {
+    cage.paint_highlight(pen, game.hive.queen.stride.at)
+    return
+  }
+
   at = hand.place else return
   spot = keeper.resting_place(game.hive, at) else return
   pen.global_alpha = if game.hive.moves_left() >= hand.tool.cost { 0.75 } else { 0.25 }

@@ -19,6 +19,7 @@ pub table Refusal | message: Str {
   no_moves        | "Not enough moves. Another comes every half day."
   off_comb        | "That's off the comb."
   same_piece      | "Choose two different pieces of comb."
+  same_place      | "The cage is already there."
   cage_gone       | "The cage is gone, and she goes where she likes."
 }
 
@@ -47,6 +48,7 @@ pub fn make(edit hive: Hive, move: Move) {
     hive.moves_left() == old hive.moves_left() - move.cost()
   }
 
+  if move is :move_cage(to) and is_on_cage(hive, to) { fail Refusal.same_place }
   if hive.is_lost() { fail Refusal.hive_lost }
   if hive.moves_left() < move.cost() { fail Refusal.no_moves }
   match move {
@@ -65,6 +67,10 @@ pub fn make(edit hive: Hive, move: Move) {
   }
 
   hive.saved_ticks -= move.cost() * ticks_per_move
+}
+
+pub fn is_on_cage(hive: Hive, place: Point) -> Bool {
+  hive.colony.is_queen_caged() and place.is_within(Kind.caged_queen.radius, hive.queen.stride.at)
 }
 
 // Where a thing ends up if it's put down here, which is far enough in for bees to reach it.

@@ -22,6 +22,11 @@ test "a move that makes no sense is refused" {
   expect make(edit opened, :offer_syrup(outside)) fails Refusal.off_comb
   expect make(edit opened, :swap_comb(on_comb, outside)) fails Refusal.off_comb
   expect make(edit opened, :swap_comb(on_comb, on_comb)) fails Refusal.same_piece
+  expect make(
+    edit opened,
+    :move_cage(opened.queen.stride.at + Point { x: 43.9 }),
+  ) fails Refusal.same_place
+  expect make(edit opened, :move_cage(opened.queen.stride.at + Point { x: 44.1 })) succeeds
 }
 
 test "bees come to syrup, pass it on and finish it" {

@@ -21,7 +21,10 @@ fn trouble_spot(hive: Hive) -> Point {
 // Each day, pours syrup by the cage, and then gives the comb from under it to the doubters.
 fn tend(edit hive: Hive) {
   cage = hive.queen.stride.at
-  if hive.colony.now == 0 { keeper.make(edit hive, :move_cage(trouble_spot(hive))) }
+  if hive.colony.now == 0 and trouble_spot(hive) != cage {
+    keeper.make(edit hive, :move_cage(trouble_spot(hive)))
+  }
+
   if hive.colony.now % day == 1 {
     keeper.make(edit hive, :offer_syrup(cage + Point { x: 55.0 }))
   }
