@@ -1,4 +1,4 @@
-import test_tabs { wait }
+import test_tabs { BrowserTab, TestColor, css, wait }
 import ../playing { click_at, color_of, open_game, release_queen, text_of }
 import ../rules/point { Point }
 
@@ -37,4 +37,41 @@ test "looking at the other hives stops the clock, and changes nothing" {
   expect text_of(tab, ".day") == "Day 1" and tab.is_visible("Queen Aurelia")
   wait(3s)
   expect text_of(tab, ".day") == "Day 2"
+}
+
+const question = "Leave this hive?"
+
+fn begin_in_the_orchard(tab: BrowserTab) {
+  tab.click("Hives")
+  tab.click("The orchard box")
+  tab.click("Begin")
+}
+
+// All that the page says, and a row of the canvas that crosses many bees.
+fn view_of(tab: BrowserTab) -> (Text, List<TestColor>) {
+  wait(500ms)
+  (tab.screen(), List.filled_by(30, i => color_of(tab, Point { x: 20.0 * F64(i) - 300.0 })))
+}
+
+test "Begin asks before it drops a game on day 3, which is kept unless the keeper leaves it" {
+  set_time_limit(2m)
+  tab = open_game()
+  tab.click("Syrup")
+  click_at(tab, Point {})
+  tab.click("Fast forward")
+  wait(5s)
+  tab.click("Pause")
+  tab.hover(css("h1"))
+  expect text_of(tab, ".day") == "Day 3"
+  earlier = view_of(tab)
+
+  begin_in_the_orchard(tab)
+  expect tab.is_visible(question)
+  if each(true, false) { tab.click("Keep playing") } else { tab.press("escape") }
+  expect view_of(tab) == earlier
+
+  begin_in_the_orchard(tab)
+  tab.click("Leave it")
+  expect text_of(tab, ".mood") == "Mild and drowsy" and not tab.is_visible(question)
+  expect text_of(tab, ".day") == "Day 1" and text_of(tab, ".moves") == "4 moves left"
 }
