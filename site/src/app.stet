@@ -6,6 +6,7 @@ import ./keys
 import ./luck { Luck, RandomLuck }
 import ./rules/apiary
 import ./rules/colony { Colony }
+import ./rules/introduction { Introduction }
 import ./rules/life
 import ./views/advice_card { AdviceCard }
 import ./views/apiary_dialog { ApiaryDialog }
@@ -22,6 +23,13 @@ with Luck = RandomLuck {}
 
 // The cage can't be shut again, so nothing opens it without asking.
 claim before Colony.release_queen(_) { dialog.confirm returned true }
+
+// A game that's under way is replaced only after the keeper has said yes to leaving it.
+claim before game.open(_, _) {
+  game.is_under_way returned false or dialog.confirm("Leave this hive?") returned true
+}
+
+claim never uses Introduction.new except [game.open, game.current]
 
 // Workers learn and the queen lays only in a tick, and the late queen's eggs come only with a hive.
 claim never uses Colony.wear except [life.tick]

@@ -42,6 +42,8 @@ pub live is_running = @pace != :paused
   and not open_cage.running
   and not @hive.is_lost()
 
+fn is_under_way() -> Bool { @current.is_under_way() }
+
 pub fn open(stock: Stock, line: Line) {
   @current = Introduction(stock, line, Luck.seed())
   @hives_opened += 1

@@ -35,6 +35,11 @@ pub fn Introduction.new(stock: Stock, line: Line, seed: Int) -> Introduction {
   Introduction { record: Chronicle(opened), hive: opened }
 }
 
+// From the first tick or the first move, until the hive is won or lost.
+pub fn Introduction.is_under_way(self) -> Bool {
+  @hive.fate == :undecided and (@hive.colony.now > 0 or not @record.moves.is_empty())
+}
+
 // The bees walk about, but no time passes.
 pub fn Introduction.mill_about(edit self) { walking.move_workers(edit @hive) }
 

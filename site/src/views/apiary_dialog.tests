@@ -1,4 +1,4 @@
-import test_tabs { BrowserTab, TestColor, css, wait }
+import test_tabs { BrowserTab, TestColor, becomes_true, css, wait }
 import ../playing { click_at, color_of, open_game, release_queen, text_of }
 import ../rules/point { Point }
 
@@ -74,4 +74,49 @@ test "Begin asks before it drops a game on day 3, which is kept unless the keepe
   tab.click("Leave it")
   expect text_of(tab, ".mood") == "Mild and drowsy" and not tab.is_visible(question)
   expect text_of(tab, ".day") == "Day 1" and text_of(tab, ".moves") == "4 moves left"
+}
+
+// What has happened in a hive. verdict_dialog.tests has the crowning, which takes a while.
+table Story    | is_under_way: Bool {
+  milled_about | false
+  move_refused | false
+  move_made    | true
+  time_passed  | true
+  released     | true
+  lost         | false
+}
+
+fn play(tab: BrowserTab, story: Story) {
+  match story {
+    :milled_about => wait(10s)
+    :move_refused => click_at(tab, Point { x: -420.0, y: -300.0 })
+    :move_made => {
+      tab.click("Pause")
+      click_at(tab, Point {})
+    }
+    :time_passed => {
+      tab.click("Play")
+      wait(500ms)
+    }
+    :released => {
+      release_queen(tab)
+      wait(500ms)
+    }
+    :lost => {
+      release_queen(tab)
+      expect becomes_true(10s, () => tab.is_visible("They have killed Aurelia"))
+      tab.click("Look at the hive")
+    }
+  }
+}
+
+test "Begin asks just when a game is under way" {
+  set_time_limit(2m)
+  story = each(Story.all)
+  tab = open_game()
+  play(tab, story)
+  begin_in_the_orchard(tab)
+  expect tab.is_visible(question) == story.is_under_way
+  expect text_of(tab, ".mood")
+    == if story.is_under_way { "Mild and steady" } else { "Mild and drowsy" }
 }

@@ -66,6 +66,10 @@ test "a keeper who follows the advice sees the queen crowned, and keeps the star
 
   tab.click("Hives")
   expect tab.attribute("The orchard box", "aria-pressed") == "true"
+
+  // A game that's been won is left without a question.
+  tab.click("Begin")
+  expect text_of(tab, ".day") == "Day 1" and tab.is_enabled("Open the cage")
   tab.reload()
   tab.click("Hives")
   expect text_of(tab, ".stars") == "★★☆ | ☆☆☆ | ☆☆☆ | ☆☆☆"
