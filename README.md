@@ -31,8 +31,17 @@ strength runs out, or if fewer than 16 workers are left. That can happen even af
 but you keep the stars that you earned then.
 
 P pauses and F fast-forwards, and the game speeds up by itself two days after her release. With the
-focus on the hive, the arrow keys and Enter stand in for the pointer, unless that's down. The browser
-keeps your best stars for each hive, but not a game in progress.
+focus on the hive, the arrow keys and Enter stand in for the pointer, unless that's down.
+
+A game is under way once time has passed in it or a move has been made, until it's won or lost. While
+one is, Begin asks "Leave this hive?", and the clock waits for the answer. "Keep playing" or Escape
+returns to the hive just as it was.
+
+## Limits
+
+- The browser keeps your best stars for each hive, but not a game in progress. A reload ends that
+  without asking.
+- Two tabs that save their stars at the same instant can lose one of the wins.
 
 ## The rules, and how they're kept
 
@@ -81,6 +90,12 @@ keeps your best stars for each hive, but not a game in progress.
   for the hand's spot. It's always refused from inside the cage's rim.
 - Only tested: that the preview is painted at that resting place, that a fair move is taken, that a
   refusal is shown, and what counts as a click.
+
+**Begin never replaces a game under way without the keeper's yes.**
+- Proved: the page starts another game only after it has found that this one isn't under way, or has
+  had a yes to "Leave this hive?".
+- Only tested: which games count as under way, that Begin asks at no other time, and that the hive is
+  just as it was after a no.
 
 The rest is tested too, and not proved: that each hive can be won with each queen, and with three
 stars, the controls, and the figures and bars that the page shows. Nothing checks the halos, the

@@ -22,7 +22,7 @@ import ./views/verdict_dialog { VerdictDialog }
 with Luck = RandomLuck {}
 
 // The cage can't be shut again, so nothing opens it without asking.
-claim before Colony.release_queen(_) { dialog.confirm returned true }
+claim before Colony.release_queen(_) { dialog.confirm("Open the cage?") returned true }
 
 // A game that's under way is replaced only after the keeper has said yes to leaving it.
 claim before game.open(_, _) {

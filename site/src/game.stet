@@ -40,15 +40,37 @@ pub live is_running = @pace != :paused
   and not hand.is_carrying
   and @overlay is none
   and not open_cage.running
+  and not begin.running
   and not @hive.is_lost()
 
 fn is_under_way() -> Bool { @current.is_under_way() }
 
-pub fn open(stock: Stock, line: Line) {
+// The question takes the place of the dialog that asked for a new game, so a no returns to the
+// hive.
+pub action begin(stock: Stock, line: Line) {
+  skip if running
+
+  @overlay = none
+  if is_under_way() {
+    is_sure = await dialog.confirm(
+      "Leave this hive?",
+      detail: "This game is under way, and won't be saved.",
+      accept: "Leave it",
+      decline: "Keep playing",
+      is_destructive: true,
+    )
+
+    if not is_sure { return }
+  }
+
+  open(stock, line)
+}
+
+fn open(stock: Stock, line: Line) {
+  hand.start_over()
   @current = Introduction(stock, line, Luck.seed())
   @hives_opened += 1
   @pace = :waiting
-  @overlay = none
 }
 
 pub fn show(chosen: Overlay?) { @overlay = chosen }

@@ -2,17 +2,11 @@
 import browser
 import widgets/dialog
 import ../game
-import ../hand
 import ../paint/portrait
 import ../rules/apiary
 import ../rules/breed { Line, Stock }
 import ../trophies
 import ../words
-
-pub fn begin(stock: Stock, line: Line) {
-  hand.start_over()
-  game.open(stock, line)
-}
 
 pub view ApiaryDialog() {
   var stock = suggested_hive()
@@ -59,7 +53,7 @@ pub view ApiaryDialog() {
     </div>
     <footer>
       <button on.click={game.show(none)}>"Back to this hive"</button>
-      <button class="primary" on.click={begin(@stock, @line)}>"Begin"</button>
+      <button class="primary" on.click={game.begin(@stock, @line)}>"Begin"</button>
     </footer>
   </dialog.Dialog>
 }

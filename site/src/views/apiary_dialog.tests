@@ -17,6 +17,7 @@ test "another hive starts afresh, even with a piece of the last one in hand" {
   tab.click("The hollow oak")
   tab.click("Selene")
   tab.click("Begin")
+  tab.click("Leave it")
   wait(500ms)
   expect tab.is_visible("Queen Selene") and tab.is_enabled("Open the cage")
   expect text_of(tab, ".mood") == "Fiery and steady" and text_of(tab, ".moves") == "4 moves left"
@@ -119,4 +120,20 @@ test "Begin asks just when a game is under way" {
   expect tab.is_visible(question) == story.is_under_way
   expect text_of(tab, ".mood")
     == if story.is_under_way { "Mild and steady" } else { "Mild and drowsy" }
+}
+
+test "no time passes during the question, and Enter on Begin twice over keeps the game" {
+  tab = open_game()
+  tab.click("Fast forward")
+  wait(1s)
+  tab.click("Hives")
+  dial = tab.attribute(css(".dial"), "style")
+  tab.press_in("Begin", "enter")
+  wait(10s)
+  expect tab.is_visible(question) and tab.is_focused("Keep playing")
+  tab.press("enter")
+  expect text_of(tab, ".day") == "Day 1" and tab.attribute(css(".dial"), "style") == dial
+  expect tab.is_focused("Hives")
+  wait(2s)
+  expect text_of(tab, ".day") == "Day 2"
 }

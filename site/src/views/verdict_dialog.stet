@@ -7,7 +7,6 @@ import ../rules/calendar { day_of }
 import ../rules/honors { Honor }
 import ../rules/temperament { temperament_of }
 import ../words { queen_name }
-import ./apiary_dialog { begin }
 
 pub view VerdictDialog() {
   live stock = game.hive.colony.stock
@@ -42,7 +41,7 @@ pub view VerdictDialog() {
       if @is_won {
         <button class="primary" autofocus on.click={game.show(:apiary)}>"Next hive"</button>
       } else {
-        <button class="primary" autofocus on.click={begin(@stock, @line)}>"Try again"</button>
+        <button class="primary" autofocus on.click={game.begin(@stock, @line)}>"Try again"</button>
       }
     </footer>
   </dialog.AlertDialog>
