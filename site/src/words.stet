@@ -1,5 +1,5 @@
 // What the page calls things.
-import ./rules/breed { Line, Mother, Stock }
+import ./rules/breed { Line, Mother, Name, Stock }
 import ./rules/worker { Job, Posture }
 
 const flowers = """
@@ -11,7 +11,11 @@ const flowers = """
   """
 const worker_names: List<Text> = flowers.words().list().map(name => "{name}")
 
-pub fn worker_name(id: Int) -> Text { worker_names[id % worker_names.size] }
+pub fn worker_name(name: Name) -> Text { worker_names[name] }
+
+// Each name has a flower of its own.
+claim worker_names.size == breed.name_count
+claim every i, flower in worker_names { not worker_names[..i].has(flower) }
 
 pub table queen_name(line: Line) -> Str {
   :golden => "Aurelia"

@@ -4,7 +4,7 @@ import ./rules/hive { Hive }
 import ./rules/life
 
 fn names_in(hive: Hive) -> Set<Text> {
-  Set.of(hive.colony.workers.map(bee => worker_name(bee.birth.id)))
+  Set.of(hive.colony.workers.map(bee => worker_name(bee.birth.name)))
 }
 
 test "a new hive's 72 workers have 72 names" {
@@ -21,7 +21,7 @@ test "until day 60 of a crowned hive, the workers' names all differ, and none ch
     if opened.colony.now % (day / 10) != 0 { continue }
     expect names_in(opened).size == opened.colony.workers.size
     for bee in opened.colony.workers {
-      name = worker_name(bee.birth.id)
+      name = worker_name(bee.birth.name)
       expect first_names.get_or_insert(bee.birth.id, name) == name
     }
   }

@@ -48,8 +48,12 @@ pub type Quirk = Int where -8 <= it <= 8
 
 pub fn any_quirk(edit rng: Rng) -> Quirk { rng.below(17) - 8 }
 
+// A worker's name, by its place in the list that words.stet has.
+pub const name_count = 59
+pub type Name = Int where 0 <= it < name_count
+
 // All that's settled when an egg is laid. The bee keeps this record for life.
-pub data Birth { id: Int, mother: Mother, laid_at: Int, quirk: Quirk = 0 }
+pub data Birth { id: Int, mother: Mother, laid_at: Int, quirk: Quirk = 0, name: Name = 0 }
 
 pub fn Birth.is_daughter(self) -> Bool { @mother is :new_queen(_) }
 pub fn Birth.emerges_at(self) -> Int { @laid_at + brood_time }

@@ -1,6 +1,6 @@
 // The third rule: only eggs laid after the queen's release carry her traits, and existing workers
 // keep their original mother.
-import ./breed { Birth, Line, Mother, Quirk, Stock }
+import ./breed { Birth, Line, Mother, Name, Quirk, Stock, name_count }
 import ./comb { Comb }
 import ./point { Point }
 import ./scent { Scent }
@@ -28,6 +28,11 @@ pub type Colony {
   claim every young in @brood { young.birth.id < @next_id }
   claim every id: Int {
     @workers.count(bee => bee.birth.id == id) + @brood.count(young => young.birth.id == id) <= 1
+  }
+  // Nor do two share a name. An egg has hers already, so that it's still free when she emerges.
+  claim every name: Int {
+    @workers.count(bee => bee.birth.name == name) + @brood.count(young => young.birth.name == name)
+      <= 1
   }
 
 // An egg is the new queen's if it was laid after her release, and otherwise it's the old queen's.
@@ -66,10 +71,19 @@ pub fn Colony.release_queen(edit self) {
   if @is_queen_caged() { @released_at = @now }
 }
 
+fn Colony.next_name(self) -> Name { @next_id % name_count }
+
 // Adds an egg that the late queen laid `age` ticks ago. None turn up once the cage is open.
 pub fn Colony.inherit_egg(edit self, cell: Size, age: Size, quirk: Quirk) {
   if not @is_queen_caged() { return }
-  birth = Birth { id: @next_id, mother: :old_queen(@stock), laid_at: @now - age, quirk }
+  birth = Birth {
+    id: @next_id,
+    mother: :old_queen(@stock),
+    laid_at: @now - age,
+    quirk,
+    name: @next_name(),
+  }
+
   @brood.push(Brood { birth, cell })
   @next_id += 1
 }
@@ -80,7 +94,14 @@ pub fn Colony.lay_egg(edit self, cell: Size, quirk: Quirk) {
   claim @brood.size == old @brood.size + (if (@released_at else @now) < @now { 1 } else { 0 })
 
   if @now <= (@released_at else @now) { return }
-  birth = Birth { id: @next_id, mother: :new_queen(@line), laid_at: @now, quirk }
+  birth = Birth {
+    id: @next_id,
+    mother: :new_queen(@line),
+    laid_at: @now,
+    quirk,
+    name: @next_name(),
+  }
+
   @brood.push(Brood { birth, cell })
   @next_id += 1
 }
@@ -115,6 +136,12 @@ pub fn Colony.turn_over(edit self, comb: Comb, doors: [Point]) {
       @workers.count(bee => bee.birth.id == id)
         <= (old @workers).count(bee => bee.birth.id == id)
           + @brood[..at].count(one => one.birth.id == id and one.birth.emerges_at() <= now)
+    }
+
+    invariant every name: Int {
+      @workers.count(bee => bee.birth.name == name)
+        <= (old @workers).count(bee => bee.birth.name == name)
+          + @brood[..at].count(one => one.birth.name == name and one.birth.emerges_at() <= now)
     }
 
     if young.birth.emerges_at() <= now { @workers.push(emerge(young, comb, doors)) }

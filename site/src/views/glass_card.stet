@@ -24,7 +24,7 @@ pub view GlassCard() {
         on.mount={await follow(element)}
       ></canvas>
       <div>
-        <h2>{words.worker_name(bee.birth.id)}</h2>
+        <h2>{words.worker_name(bee.birth.name)}</h2>
         <p class="verdict" class.accepting={posture.is_accepting}>{words.verdict(posture)}</p>
         <small>"{words.job_name(bee.job)}, {age.with_noun("day", "days")} old"</small>
         <small class="mother">"Daughter of {words.mother_name(bee.birth.mother)}"</small>
