@@ -97,6 +97,12 @@ returns to the hive just as it was.
 - Only tested: which games count as under way, that Begin asks at no other time, and that the hive is
   just as it was after a no.
 
+**No two living workers share a name.**
+- Proved: no two bees in a hive have one name, counting its brood, and no name is in the list twice.
+  A name is part of a bee's birth, so she keeps it for life.
+- Only tested: that the glass shows her own name, and that one is always free for an egg. There are
+  160 names, and the queen stops laying at 120 bees. If none were free, the tick would panic.
+
 The rest is tested too, and not proved: that each hive can be won with each queen, and with three
 stars, the controls, and the figures and bars that the page shows. Nothing checks the halos, the
 sparks, or the eggs and grubs, and only the switch of the sound is tested.
@@ -114,6 +120,7 @@ page.
 - She pipes when she's released, so for two days every doubter comes for her. That carries no scent.
 - A daughter judges like anyone else. If her cell hardly smelled of her mother, she starts out
   rejecting her.
+- A dead bee's name is used again, when its turn comes round.
 - A crowned hive can be watched for ever. Its chart shows the latest 30 days.
 
 ## The code

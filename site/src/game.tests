@@ -6,6 +6,7 @@ import ./rules/point { Point }
 import ./rules/scent { Scent }
 import ./rules/worker { Posture }
 import ./twin { KnownLuck, Twin }
+import ./words
 
 fn percent(amount: Int) -> Int { (amount + 5000) / 10_000 }
 
@@ -37,6 +38,7 @@ test "the page's game is the one that the rules play, as the glass shows"
       else panic("this game should have a bee in each posture")
     click_at(tab, bee.stride.at)
     expect text_of(tab, ".verdict") == verdict
+    expect text_of(tab, ".subject h2") == words.worker_name(bee.birth.name)
     expect [1, 2, 3].map(row => tab.name_of(css(".glass .bar:nth-of-type({row})"))) == [
       "She wears: {in_words(bee.coat)}",
       "Home, to her: {in_words(bee.home)}",

@@ -8,6 +8,14 @@ const flowers = """
   Lilac Linden Lupin Mallow Maple Marigold Medlar Mint Myrtle Nettle Olive Pansy Peony Poppy
   Primrose Quince Rosemary Rowan Rue Saffron Sage Sloe Sorrel Tansy Teasel Thistle Thyme Vetch
   Viola Willow Yarrow
+  Acacia Acorn Alder Almond Alyssum Amaranth Anemone Angelica Apple Apricot Arnica Ash Aspen
+  Azalea Balsam Barley Beech Begonia Bergamot Birch Blossom Bluebell Bracken Bramble Calla
+  Camellia Caraway Cassia Cedar Chervil Chestnut Cicely Clary Clematis Clove Cosmos Currant
+  Cypress Daphne Dill Elm Erica Fern Fig Foxglove Freesia Fuchsia Gardenia Gentian Ginger Harebell
+  Hawthorn Hibiscus Honesty Hyacinth Indigo Jonquil Juniper Larch Larkspur Lavender Lily Lobelia
+  Lotus Lovage Magnolia Marjoram Melilot Mimosa Moss Mulberry Nigella Nutmeg Orchid Parsley Peach
+  Pear Petunia Phlox Pippin Plum Posy Reed Rose Salvia Senna Sesame Snowdrop Spruce Sumac Tamarisk
+  Thrift Trefoil Tulip Valerian Verbena Veronica Violet Wisteria Woodruff Zinnia
   """
 const worker_names: List<Text> = flowers.words().list().map(name => "{name}")
 

@@ -1,5 +1,6 @@
 import ./rules/apiary
 import ./rules/calendar { day }
+import ./rules/court
 import ./rules/hive { Hive }
 import ./rules/life
 
@@ -27,4 +28,11 @@ test "until day 60 of a crowned hive, the workers' names all differ, and none ch
   }
 
   expect opened.fate == :crowned and first_names.size > 250
+}
+
+test "there's a short, plain name for every bee that a hive can hold" {
+  expect worker_names.size > court.most_bees
+  expect worker_names.all(
+    name => name.size <= 8 and name.bytes.all(c => c is 'A'..='Z' | 'a'..='z')
+  )
 }

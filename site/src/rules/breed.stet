@@ -48,8 +48,9 @@ pub type Quirk = Int where -8 <= it <= 8
 
 pub fn any_quirk(edit rng: Rng) -> Quirk { rng.below(17) - 8 }
 
-// A worker's name, by its place in the list that words.stet has.
-pub const name_count = 59
+// A worker's name, by its place in the list that words.stet has. There are more names than a
+// hive ever has bees.
+pub const name_count = 160
 pub type Name = Int where 0 <= it < name_count
 
 // All that's settled when an egg is laid. The bee keeps this record for life.

@@ -71,7 +71,17 @@ pub fn Colony.release_queen(edit self) {
   if @is_queen_caged() { @released_at = @now }
 }
 
-fn Colony.next_name(self) -> Name { @next_id % name_count }
+// Names are given in turn, so that a dead bee's has a rest. Those that are in use are passed over.
+fn Colony.next_name(self) -> Name {
+  for skipped in 0..name_count {
+    name = (@next_id + skipped) % name_count
+    is_taken =
+      @workers.any(bee => bee.birth.name == name) or @brood.any(young => young.birth.name == name)
+    if not is_taken { return name }
+  }
+
+  panic("the hive has more bees than names")
+}
 
 // Adds an egg that the late queen laid `age` ticks ago. None turn up once the cage is open.
 pub fn Colony.inherit_egg(edit self, cell: Size, age: Size, quirk: Quirk) {

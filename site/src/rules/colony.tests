@@ -49,3 +49,17 @@ test "a daughter from a cell that never smelled of her mother rejects her" {
   colony.skip_to(7 * day)
   expect not colony.workers[0].accepts(scent.of_queen)
 }
+
+test "when the names come round again, those of living workers and of eggs are passed over" {
+  var colony = Colony(:forest, :golden)
+  colony.inherit_egg(0, 6 * day, 0)
+  for _ in 2..name_count { colony.inherit_egg(0, 25 * day, 0) }
+  colony.inherit_egg(1, 0, 0)
+  colony.skip_to(0)
+  colony.release_queen()
+  colony.skip_to(day)
+
+  for cell in 2..5 { colony.lay_egg(cell, 0) }
+  expect colony.workers.map(bee => Int(bee.birth.name)) == [0]
+  expect colony.brood.map(young => Int(young.birth.name)) == [name_count - 1, 1, 2, 3]
+}
