@@ -69,3 +69,13 @@ pub fn Twin.release(edit self) {
   @tab.click("Pause")
   @hive.colony.release_queen()
 }
+
+// The game as it is after half a day with no moves, in a window that's sharp enough for small
+// marks.
+pub fn after_half_a_day() -> Twin {
+  var both = Twin()
+  both.run(100)
+  both.tab.resize(1300, 900, pixel_ratio: 2.0)
+  wait(500ms)
+  both
+}

@@ -14,6 +14,14 @@ const star: List<Point> = List.filled_by(8, i => {
 })
 
 pub fn paint_sparks(pen: Pen, hive: Hive, instant: Instant) {
+  claim before paint_spark(_, at, _, color) {
+    if color == brush.royal_color {
+      marks_a_touch(at, hive, instant)
+    } else {
+      marks_a_bite(at, hive, instant)
+    }
+  }
+
   bees = hive.colony.workers
   bodies = bees.map(worker_body)
   for i, one in bees {
@@ -30,6 +38,29 @@ pub fn paint_sparks(pen: Pen, hive: Hive, instant: Instant) {
     if court.treatment(hive, one) < 0 {
       paint_spark(pen, at + polar(at.angle_to(hive.queen.stride.at), 9.0), 9.0 * twinkle, "#ff2d12")
     }
+  }
+}
+
+// The place is halfway between two workers who touch.
+spec fn marks_a_touch(place: Point, hive: Hive, instant: Instant) -> Bool {
+  any i, one in hive.colony.workers {
+    any j, other in hive.colony.workers {
+      i != j
+        and are_touching(worker_body(one), worker_body(other))
+        and identical(
+          place,
+          place_of(one.stride, instant).toward(place_of(other.stride, instant), 0.5),
+        )
+    }
+  }
+}
+
+// The place is on a worker who's hurting the queen, on the side that's toward her.
+spec fn marks_a_bite(place: Point, hive: Hive, instant: Instant) -> Bool {
+  any one in hive.colony.workers {
+    at = place_of(one.stride, instant)
+    court.treatment(hive, one) < 0
+      and identical(place, at + polar(at.angle_to(hive.queen.stride.at), 9.0))
   }
 }
 
