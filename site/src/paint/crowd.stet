@@ -48,6 +48,14 @@ pub fn paint_workers(pen: Pen, hive: Hive, instant: Instant) {
       and is_likeness(figure, one, hive)
   }
 
+  // So is her halo, in her own place.
+  claim paint_halo.calls.size == hive.colony.workers.size
+  claim before paint_halo(_, at, wearer) {
+    hive.colony.workers.get(paint_halo.calls.size) is some(one)
+      and identical(wearer, one)
+      and identical(at, place_of(one.stride, instant))
+  }
+
   for one in hive.colony.workers { paint_halo(pen, place_of(one.stride, instant), one) }
   for one in hive.colony.workers {
     at = place_of(one.stride, instant)
@@ -61,6 +69,13 @@ pub fn paint_workers(pen: Pen, hive: Hive, instant: Instant) {
 
 // A bee glows while she wears more of the queen's scent than she has learned.
 fn paint_halo(pen: Pen, at: Point, one: Worker) {
+  claim before brush.glow(_, middle, _, _, _) {
+    one.coat.royal > one.home.royal and identical(middle, at)
+  }
+
+  // Only a halo that would be too faint to see is left out.
+  claim one.coat.royal < one.home.royal + scent.pure / 25 or brush.glow called
+
   news = scent.share(one.coat.royal) - scent.share(one.home.royal)
   if news < 0.03 { return }
   pen.global_alpha = min(2.0 * news, 1.0)
