@@ -4,9 +4,10 @@ import ../luck { Luck }
 import ../playing { cage_start, color_of, open_game, text_of }
 import ../rules/breed { Mother }
 import ../rules/calendar { day }
+import ../rules/comb { cells_per_piece }
 import ../rules/hive { Hive }
 import ../rules/worker { Posture, Worker }
-import ../twin { KnownLuck, Twin }
+import ../twin { KnownLuck, Twin, after_half_a_day }
 
 const old_mother = Mother.old_queen(:cottage)
 const new_mother = Mother.new_queen(:golden)
@@ -87,11 +88,66 @@ fn check_caps(both: Twin) -> List<Mother> {
   seen
 }
 
+type Young = egg | grub
+
+// An egg is a white speck in the middle of its cell, and a grub curls round a dark middle.
+fn young_shown(tab: BrowserTab, middle: Point) -> Young? {
+  ring = List.filled_by(8, i => middle + point.polar((45.0 * F64(i)).to_radians(), 4.3))
+  is_curled = ring.count(spot => is_about(color_of(tab, spot), 255, 250, 240)) >= 5
+  is_speck = is_about(color_of(tab, middle), 255, 255, 255)
+  expect not (is_curled and is_speck)
+  if is_speck { :egg } else if is_curled { :grub } else { none }
+}
+
+// Where a cell is painted, unless a bee may be covering it. A piece is drawn a little small.
+fn bare_middle_of(hive: Hive, cell: Int) -> Point? {
+  middle = hive.comb.pieces[cell / cells_per_piece].at.toward(hive.comb.place_of(cell), 0.972)
+  is_covered = hive.queen.stride.was.is_within(60.0, middle)
+    or hive.colony.workers.any(one => one.stride.was.is_within(30.0, middle))
+  if is_covered { none } else { middle }
+}
+
+// Checks each egg and grub that no bee covers, and gives what was seen.
+fn check_young(both: Twin) -> List<(Mother, Young)> {
+  var seen = List<(Mother, Young)>()
+  for young in both.hive.colony.brood {
+    days = F64(both.hive.colony.now - young.birth.laid_at) / F64(day)
+    if days >= 3.5 { continue }
+    middle = bare_middle_of(both.hive, young.cell) else continue
+    expected: Young = if days < 1.2 { :egg } else { :grub }
+    expect young_shown(both.tab, middle) == expected
+    seen.push((young.birth.mother, expected))
+  }
+
+  seen
+}
+
+test "an egg and a grub show in their own cells, and an empty cell shows neither"
+    with test_tabs, Luck = KnownLuck() {
+  set_time_limit(2m)
+  both = after_half_a_day()
+  expect check_young(both).map(((_, young)) => young) == [:grub, :grub, :grub, :egg]
+
+  var empty_cells = 0
+  for cell in 0..both.hive.comb.fillings.size {
+    is_nursery = both.hive.comb.pieces[cell / cells_per_piece].purpose == :nursery
+    if is_nursery
+        and both.hive.is_vacant(cell)
+        and bare_middle_of(both.hive, cell) is some(middle) {
+      expect young_shown(both.tab, middle) is none
+      empty_cells += 1
+    }
+  }
+
+  expect empty_cells >= 20
+}
+
 test "the hive shows each bee's posture and mother, from the first frame to the succession"
     with test_tabs, Luck = KnownLuck() {
   set_time_limit(5m)
   var both = Twin()
   var bees = List<(Mother, Posture)>(), caps = List<Mother>()
+  var young = List<(Mother, Young)>()
   for days in 0..=15 {
     if days is 0 | 2 | 3 | 5 | 15 {
       // A sting or a ripple is too fine for the small window that keeps the game quick.
@@ -99,6 +155,7 @@ test "the hive shows each bee's posture and mother, from the first frame to the 
       wait(500ms)
       bees.append(check_workers(both))
       caps.append(check_caps(both))
+      young.append(check_young(both))
       if days == 15 { break }
       both.tab.resize(1000, 640)
     }
@@ -120,6 +177,7 @@ test "the hive shows each bee's posture and mother, from the first frame to the 
   for posture in Posture.all { expect bees.has((old_mother, posture)) }
   expect bees.any(((mother, _)) => mother == new_mother)
   expect caps.has(old_mother) and caps.has(new_mother)
+  expect young.has((new_mother, :egg)) and young.has((new_mother, :grub))
 }
 
 test "the guide shows each posture over its own name" with test_tabs {
