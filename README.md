@@ -79,9 +79,14 @@ returns to the hive just as it was.
   wins or loses a hive just as "How to play" says. The cage opens only after the keeper has said yes.
 - Proved: stars are earned only as she's crowned, and are never taken back. Entering a win among the
   saved stars never lowers a hive's best.
+- Proved: a violet spark is placed only halfway between two workers who touch, and a red one only at
+  a worker who's hurting the queen. A halo is placed only round a bee who wears more of the queen's
+  scent than she has learned, and always when that's by 4% or more.
 - Only tested: the paint itself. One test plays 15 days in the cottage hive with the golden queen, on
   the page and by the rules alone. On five of them it reads the wings and fur of each bee who stands
-  apart from the rest, and the caps of the brood. The other pictures are checked at a few pixels.
+  apart from the rest, and the eggs, grubs and caps of the brood. Others look at that hive after half
+  a day, for the sparks that should be there, for a halo, and at the brood and the empty cells. The
+  other pictures are checked at a few pixels.
 - Only tested: that the stars for speed and strength are judged rightly, and that the page shows and
   saves the stars that were earned.
 
@@ -104,8 +109,8 @@ returns to the hive just as it was.
   160 names, and the queen stops laying at 120 bees. If none were free, the tick would panic.
 
 The rest is tested too, and not proved: that each hive can be won with each queen, and with three
-stars, the controls, and the figures and bars that the page shows. Nothing checks the halos, the
-sparks, or the eggs and grubs, and only the switch of the sound is tested.
+stars, the controls, and the figures and bars that the page shows. Of the sound, only the switch is
+tested.
 
 A claim says nothing of a call that panics. Indexes and sums that aren't proved safe are checked at
 run time. The claims about the painter and the keeper's yes rest on Stet's experimental model of a
@@ -126,9 +131,9 @@ page.
 ## The code
 
 In site/src, rules/ has the simulation and its claims, with no vars or views. The page can change its
-hive only through rules/introduction.stet. game.stet has the clock, hand.stet has the gestures, paint/
-draws on the canvas, and views/ has the markup. A hive's seed comes from luck.stet, so that
-twin.tests can play one game on the page and beside it.
+hive only through rules/introduction.stet. game.stet starts a game and has its clock, hand.stet has
+the gestures, paint/ draws on the canvas, and views/ has the markup. A hive's seed comes from luck.stet,
+so that twin.tests can play one game on the page and beside it.
 
 The page uses Stet's look, icons, dialog, toasts, tooltips and shortcuts. It leaves out
 extra/sortable, which reorders rows of markup, while the comb is swapped on a canvas. It also leaves
