@@ -43,10 +43,10 @@ pub live is_running = @pace != :paused
   and not begin.running
   and not @hive.is_lost()
 
+// The claim in app.stet names this, so that it's about the game that's open and no other.
 fn is_under_way() -> Bool { @current.is_under_way() }
 
-// The question takes the place of the dialog that asked for a new game, so a no returns to the
-// hive.
+// The question takes the place of the apiary's dialog, so a no returns straight to the hive.
 pub action begin(stock: Stock, line: Line) {
   skip if running
 

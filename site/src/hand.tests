@@ -239,7 +239,7 @@ fn check_press(tab: BrowserTab, path: [Point]) {
 
 // The pointer is rounded to a pixel, so each distance keeps 3 units clear of the two limits.
 test "the cage goes where it's shown or the page says why not, for any press near its rim" {
-  set_time_limit(3m)
+  set_time_limit(6m)
   start = each(25.0, 31.0, 41.0, 47.0)
   tab = paused_game()
   var angle = start

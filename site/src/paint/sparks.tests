@@ -22,6 +22,7 @@ fn spark_at(both: Twin, place: Point) -> Spark? {
 
 // Two workers touch within 34 units. Just as a tick ends, each is painted at the start of her step.
 test "a violet spark shows between workers who touch and differ in her scent, and no others" {
+  set_time_limit(2m)
   both = after_half_a_day()
   var sparking = 0, only_near = 0, too_alike = 0
   for i, one in both.hive.colony.workers {
@@ -42,6 +43,7 @@ test "a violet spark shows between workers who touch and differ in her scent, an
 
 // A worker touches the cage within 61 units of its middle.
 test "a red spark shows at each hostile bee who's at the cage, and at no other" {
+  set_time_limit(2m)
   both = after_half_a_day()
   cage = both.hive.queen.stride.at
   var biting = 0
