@@ -2,8 +2,8 @@
 
 A small game on a 2D canvas. A hive has lost its queen, and takes her replacement for an intruder.
 Get her scent round the colony, judge from the bees' wings when it's safe to open her cage, and then
-watch her daughters give the hive a new temperament. There are four hives and three queens, and a
-game takes a few minutes.
+fill a jar with honey while her daughters give the hive a new temperament. There are four hives and
+three queens, and a game takes a few minutes.
 
 It's written in Stet, whose pages are experimental. It has been tried only in Chromium.
 
@@ -19,6 +19,7 @@ It's written in Stet, whose pages are experimental. It has been tried only in Ch
 | Syrup | 2 | Pour a spoonful. It draws a crowd and carries scent, and a fed bee learns faster. |
 | Comb | 3 | Drag one piece onto another, or click both. Violet comb holds her scent. |
 | Glass | 4 | Click a bee, to see what she smells of and what she takes for home. |
+| Harvest | 5 | In summer, click a piece to take all its honey. The bees on it eat first. |
 
 Letting the cage go inside its present place is free, and moves nothing. While the hand is there the
 cage is highlighted, and a drag or an Enter that ends there says "The cage is already there." A press
@@ -30,18 +31,42 @@ opens only once. She's crowned when three workers in four are her daughters. The
 strength runs out, or if fewer than 16 workers are left. That can happen even after she's crowned,
 but you keep the stars that you earned then.
 
-P pauses and F fast-forwards, and the game speeds up by itself two days after her release. With the
-focus on the hive, the arrow keys and Enter stand in for the pointer, unless that's down.
+P pauses and F fast-forwards, and the game never speeds up by itself. With the focus on the hive, the
+arrow keys and Enter stand in for the pointer, unless that's down.
 
-A game is under way once time has passed in it or a move has been made, until it's won or lost. While
-one is, Begin asks "Leave this hive?", and the clock waits for the answer. "Keep playing" or Escape
-returns to the hive just as it was.
+A game is under way once time has passed in it or a move has been made, until it's lost or its summer
+ends. While one is, Begin asks "Leave this hive?", and the clock waits for the answer. "Keep playing"
+or Escape returns to the hive just as it was.
+
+### The honey summer
+
+Summer runs from her release to the end of day 30. A house bee who accepts the queen takes a drop of
+nectar from the nearest door to the nearest larder cell with room. Each day she takes at most one for
+every 20 points of her pace, rounded up, and syrup still lures her. She keeps her drop while she
+rejects the queen or no larder has room, and it's lost if she dies.
+
+Larders are the framed pieces, wherever they're hung. A cell holds five drops, and never holds honey
+with brood or pollen. Nectar and honey carry no scent.
+
+A harvest costs one move, and takes all the honey from any one piece. First each worker whose middle
+is on it eats, while the honey lasts, and the rest goes into your jar. The page gives both numbers
+for the piece that's under the hand. A piece without honey is refused, at no cost.
+
+| Her gentleness | She eats |
+|-|-|
+| 70 or more | nothing |
+| 40 to 69 | one drop |
+| below 40 | two drops |
+
+As day 31 begins, a summary stops the clock. Only the jar counts, and the browser keeps the best one
+for each hive with each queen. A hive that's lost or left before then saves no jar. You can watch on,
+but nobody fetches nectar.
 
 ## Limits
 
-- The browser keeps your best stars for each hive, but not a game in progress. A reload ends that
-  without asking.
-- Two tabs that save their stars at the same instant can lose one of the wins.
+- The browser keeps your best stars and jars, but not a game in progress. A reload ends that without
+  asking.
+- Two tabs that save their stars, or their jars, at the same instant can lose one of the two.
 
 ## The rules, and how they're kept
 
