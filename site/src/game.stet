@@ -118,11 +118,8 @@ fn advance(seconds: F64) {
 }
 
 fn tick() {
-  (earlier_fate, was_in_audience) = (@hive.fate, @hive.is_holding_audience())
+  earlier_fate = @hive.fate
   @current.tick()
-
-  // Once she has met the hive, there's little to do but watch.
-  if was_in_audience and not @hive.is_holding_audience() { @pace = :fast }
   if @hive.fate != earlier_fate {
     trophies.award(@hive.colony.stock, @honors.size)
     @overlay = :verdict

@@ -13,6 +13,7 @@ test "a poorer win doesn't replace the stars that another tab saved meanwhile"
   tab.click("Fast forward")
   wait(26s)
   release_queen(tab)
+  tab.click("Fast forward")
   tab.store(:local, stars_key, `{"stars":{"cottage":3,"soot":2}}`, is_heard: false)
 
   expect becomes_true(70s, () => tab.is_visible("Long live Queen Aurelia"))

@@ -25,6 +25,7 @@ test "the chart keeps up with a hive that's watched long after the crowning"
   tab.click("Fast forward")
   wait(26s)
   release_queen(tab)
+  tab.click("Fast forward")
   expect becomes_true(70s, () => tab.is_visible("Long live Queen Aurelia"))
   tab.click("Look at the hive")
   tab.click("Fast forward")

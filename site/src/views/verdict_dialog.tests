@@ -36,7 +36,10 @@ test "a keeper who follows the advice sees the queen crowned, and keeps the star
   workers = numbers_in(text_of(tab, "span.elders"))[0]
   release_queen(tab)
 
-  // At the normal pace this would take over two minutes.
+  // The game doesn't speed up by itself, even once she has met the hive.
+  wait(25s)
+  expect text_of(tab, ".day") == "Day 8" and tab.attribute("Play", "aria-pressed") == "true"
+  tab.click("Fast forward")
   expect becomes_true(70s, () => tab.is_visible("Long live Queen Aurelia"))
   [release_day, accepting, total] =
     numbers_in(text_of(tab, ".reception")) else panic("the sentence has another form")
@@ -105,6 +108,7 @@ test "a queen who's killed just after her crowning keeps the star that she earne
   tab.click("Play")
   wait(500ms)
   release_queen(tab)
+  tab.click("Fast forward")
 
   expect becomes_true(60s, () => tab.is_visible("Long live Queen Selene"))
   expect text_of(tab, ".earned") == "★ See her crowned"
