@@ -67,11 +67,11 @@ test "syrup shows where it's poured, until the moves run out" {
   expect tab.is_visible("Not enough moves. Another comes every half day.")
 }
 
-// How many of the six cells round a piece's middle are stained violet.
+// How many of the six cells round a piece's middle are stained violet, outside any honey in them.
 fn stained_cells(tab: BrowserTab, middle: Point) -> Int {
   colors = List.filled_by(
     6,
-    i => color_of(tab, middle + point.polar((60.0 * F64(i) - 25.0).to_radians(), 25.0)),
+    i => color_of(tab, middle + point.polar((60.0 * F64(i) - 25.0).to_radians(), 36.0)),
   )
   colors.count(color => color.b > color.g + 20)
 }

@@ -1,17 +1,21 @@
 // Paints the comb.
 import browser
+import math { tau }
 import random { Rng }
-import ../rules/comb { Comb, Filling, Purpose, cell_offsets, cell_width, cells_per_piece }
+import ../rules/comb { Comb, Drops, Filling, Purpose, cell_offsets, cell_width, cells_per_piece }
 import ../rules/hive { Hive }
 import ../rules/point { Point, polar }
-import ../rules/scent
+import ../rules/scent { Scent }
 import ./brood
-import ./brush { Pen, dot, glow, oval, trace_polygon }
+import ./brush { Pen, begin_line, dot, glow, oval, trace_polygon }
 
 const sprite_width = 200.0
 
 // Each piece is drawn a little small, so that a seam shows between it and the next.
 const seam_scale = 0.972
+
+// No violet is painted this near to the middle of a cell that has honey or pollen in it.
+const clear_radius = 8.5
 
 const cell_corners: List<Point> = List.filled_by(6, i => {
   polar(comb.tilt + (30.0 + 60.0 * F64(i)).to_radians(), cell_width / 3.0.sqrt())
@@ -27,7 +31,7 @@ data Wax { wall: Literal, rim: Literal, floor: Literal }
 
 table wax_of(purpose: Purpose) -> Wax {
   :nursery => Wax { wall: "#efc47c", rim: "#b07a38", floor: "#dca85c" }
-  :larder  => Wax { wall: "#f7d57f", rim: "#b98231", floor: "#e2b056" }
+  :larder  => Wax { wall: "#fff0c2", rim: "#d9b264", floor: "#f8e3a6" }
   :bare    => Wax { wall: "#f6e2a8", rim: "#c09a55", floor: "#e6c783" }
 }
 
@@ -58,20 +62,12 @@ fn paint_cell(pen: Pen, at: Point, colors: Wax, filling: Filling, edit rng: Rng)
   trace_polygon(pen, at, cell_corners, scale: 1.03)
   pen.fill()
 
-  match filling {
-    :empty => shade_cell(pen, at, colors.floor, colors.rim)
-    :honey if rng.chance(0.3 - at.y / 160.0) => shade_cell(pen, at, "#fff0c2", "#ecc56c")
-    :honey => {
-      shade_cell(pen, at, "#ffc53a", "#cf7a0c")
-      oval(pen, at.x - 4.0, at.y - 5.5, 3.2, 1.7, "#fffbe8b0")
-    }
-    :pollen => {
-      shade_cell(pen, at, colors.floor, colors.rim)
-      hue = 22 + rng.below(30)
-      glow(pen, at, 9.0, "hsl({hue} 90% 60%)", "hsl({hue} 80% 44%)")
-      for _ in 0..5 {
-        dot(pen, at + polar(7.0 * rng.float(), 5.0), 1.1, "#fff3b070")
-      }
+  shade_cell(pen, at, colors.floor, colors.rim)
+  if filling == :pollen {
+    hue = 22 + rng.below(30)
+    glow(pen, at, 9.0, "hsl({hue} 90% 60%)", "hsl({hue} 80% 44%)")
+    for _ in 0..5 {
+      dot(pen, at + polar(7.0 * rng.float(), 5.0), 1.1, "#fff3b070")
     }
   }
 }
@@ -91,7 +87,13 @@ pub fn paint_piece(pen: Pen, hive: Hive, piece: Int, sprite: HTMLCanvasElement, 
   pen.translate(at.x, at.y)
   pen.scale(seam_scale, seam_scale)
   pen.draw_image(sprite, -sprite_width / 2.0, -sprite_width / 2.0, sprite_width, sprite_width)
-  paint_stains(pen, hive.comb, piece)
+  for i, offset in cell_offsets {
+    cell = piece * cells_per_piece + i
+    paint_stain(pen, offset, hive.comb.scents[cell], hive.comb.fillings[cell])
+    if hive.comb.fillings[cell] is :honey(drops) { paint_honey(pen, offset, drops) }
+  }
+
+  if hive.comb.pieces[piece].purpose == :larder { paint_frame(pen) }
   for young in hive.colony.brood {
     if young.cell / cells_per_piece != piece { continue }
     brood.paint_brood(pen, cell_offsets[young.cell % cells_per_piece], young.birth, hive.colony.now)
@@ -114,15 +116,34 @@ pub fn paint_lifted_piece(pen: Pen, hive: Hive, piece: Int, sprite: HTMLCanvasEl
   outline_piece(pen, at)
 }
 
-fn paint_stains(pen: Pen, wax: Comb, piece: Int) {
-  pen.fill_style = "#ad84ff"
-  for i, at in cell_offsets {
-    stain = scent.share(wax.scents[piece * cells_per_piece + i].royal)
-    if stain < 0.02 { continue }
-    pen.global_alpha = 0.8 * stain
-    trace_polygon(pen, at, cell_corners, scale: 0.86)
-    pen.fill()
+// Violet fills an empty cell, and only rings one that holds honey or pollen.
+fn paint_stain(pen: Pen, at: Point, held: Scent, filling: Filling) {
+  stain = scent.share(held.royal)
+  if stain < 0.02 { return }
+  pen.global_alpha = 0.8 * stain
+  trace_polygon(pen, at, cell_corners, scale: if filling == :empty { 0.86 } else { 1.0 })
+  if filling != :empty {
+    pen.move_to(at.x + clear_radius, at.y)
+    pen.arc(at.x, at.y, clear_radius, 0, tau)
   }
 
+  pen.fill_style = "#ad84ff"
+  pen.fill(:evenodd)
   pen.global_alpha = 1
+}
+
+// The pool of honey widens with each drop.
+fn paint_honey(pen: Pen, at: Point, drops: Drops) {
+  size = 0.12 + 0.12 * F64(drops)
+  pen.fill_style = "#f59b0a"
+  trace_polygon(pen, at, cell_corners, scale: size)
+  pen.fill()
+  oval(pen, at.x - 4.5 * size, at.y - 6.0 * size, 4.0 * size, 2.2 * size, "#fffbe8b0")
+}
+
+// A larder hangs in a wooden frame, so that it's known even when it's empty or stained.
+fn paint_frame(pen: Pen) {
+  begin_line(pen, 5.5, "#8f3f12")
+  trace_polygon(pen, Point {}, piece_corners, scale: 0.99)
+  pen.stroke()
 }

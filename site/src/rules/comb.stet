@@ -15,8 +15,15 @@ pub const tilt: F64 = -(1.5 * 3.0.sqrt()).atan2(5.5)
 // Where each cell of a piece lies, from the piece's middle.
 pub const cell_offsets: List<Point> = offsets_within(3)
 
+pub const drops_per_cell = 5
+
 pub type Purpose = nursery | larder | bare
-pub type Filling = empty | honey | pollen
+pub type Drops = Int where 1 <= it <= drops_per_cell
+pub type Filling = empty | honey(Drops) | pollen
+
+pub fn Filling.drops(self) -> Int {
+  if self is :honey(drops) { drops } else { 0 }
+}
 
 pub data Piece { purpose: Purpose, at: Point }
 
@@ -50,9 +57,9 @@ pub fn Comb.new(take pieces: List<Piece>, edit rng: Rng) -> Comb {
 // Bees store honey from the top down, and pollen round the edge of their brood.
 fn first_filling(purpose: Purpose, offset: Point, edit rng: Rng) -> Filling {
   match purpose {
-    :larder if offset.y < 20.0 + 70.0 * rng.float() => :honey
+    :larder if offset.y < 20.0 + 70.0 * rng.float() => :honey(drops_per_cell)
     :nursery if offset.length() > 2.5 * cell_width and rng.chance(0.3) => :pollen
-    :bare if rng.chance(0.05) => :honey
+    :bare if rng.chance(0.05) => :honey(drops_per_cell)
     else => :empty
   }
 }

@@ -38,3 +38,8 @@ test "a piece takes its scent with it when it's swapped" {
   expect comb.piece_at(beside) == 0 and comb.piece_at(Point {}) == 1
   expect comb.piece_at(Point { x: -200.0 }) is none
 }
+
+test "a new comb's honey cells are full" {
+  amounts = three_pieces().fillings.map(filling => filling.drops())
+  expect amounts.has(5) and amounts.all(drops => drops is 0 | 5)
+}

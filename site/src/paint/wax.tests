@@ -1,0 +1,92 @@
+import test_tabs { BrowserTab, TestColor, wait }
+import ../luck { Luck }
+import ../playing { cage_start, color_of }
+import ../rules/calendar { day }
+import ../twin { KnownLuck, Twin }
+
+with test_tabs, Luck = KnownLuck()
+
+// Whether no bee, halo or cage can be covering a place.
+fn is_clear(hive: Hive, place: Point) -> Bool {
+  not hive.queen.stride.was.is_within(70.0, place)
+    and not hive.colony.workers.any(one => one.stride.was.is_within(43.0, place))
+}
+
+// Where a cell is painted. A piece is drawn a little small.
+fn middle_of(hive: Hive, cell: Int) -> Point {
+  hive.comb.pieces[cell / cells_per_piece].at.toward(hive.comb.place_of(cell), 0.972)
+}
+
+fn is_honey(color: TestColor) -> Bool {
+  (color.r - 245).abs() + (color.g - 155).abs() + (color.b - 10).abs() < 40
+}
+
+// Each drop takes the honey 1.75 units nearer to the cell's corner.
+fn drops_shown(tab: BrowserTab, middle: Point) -> Int {
+  outward = polar(comb.tilt + 90.0.to_radians(), 1.0)
+  [2.2, 4.2, 6.0, 7.7, 9.4].count(units => is_honey(color_of(tab, middle + outward * units)))
+}
+
+fn is_ringed_with_violet(tab: BrowserTab, middle: Point) -> Bool {
+  [0.0, 180.0].any(degrees => {
+    color = color_of(tab, middle + polar(comb.tilt + degrees.to_radians(), 11.0))
+    color.b > color.g + 20
+  })
+}
+
+fn Twin.look_closely(self) {
+  @tab.resize(1300, 900, pixel_ratio: 2.0)
+  wait(500ms)
+}
+
+test "honey and pollen show through the violet, which still shows round them" {
+  set_time_limit(3m)
+  var both = Twin()
+  both.run(day)
+
+  // A larder and a nursery each have a day under the cage, and are then hung where it's quiet.
+  both.swap(cage_start, Point { x: -158.0, y: 68.0 })
+  both.run(day)
+  both.swap(cage_start, Point { x: -237.0, y: 205.0 })
+  both.swap(Point { x: -158.0, y: 68.0 }, Point { x: -316.0, y: 68.0 })
+  both.look_closely()
+
+  var honey = 0, pollen = 0
+  for cell, filling in both.hive.comb.fillings {
+    middle = middle_of(both.hive, cell)
+    if both.hive.comb.scents[cell].royal < 600_000 or not is_clear(both.hive, middle) { continue }
+    if filling == :empty { continue }
+    expect is_ringed_with_violet(both.tab, middle)
+    if filling == :pollen {
+      color = color_of(both.tab, middle)
+      expect color.r > 230 and color.b < 80
+      pollen += 1
+    } else {
+      expect drops_shown(both.tab, middle) == 5
+      honey += 1
+    }
+  }
+
+  expect honey >= 5 and pollen >= 1
+}
+
+// Which pieces show a frame, just inside seven of their corners. Bees may cover some of those.
+fn framed_pieces(both: Twin) -> List<Bool> {
+  both.hive.comb.pieces.map(piece => {
+    spots = List.filled_by(7, i => piece.at + piece_corners[6 * i] * 0.95)
+    framed = spots.count(spot => {
+      color = color_of(both.tab, spot)
+      (color.r - 143).abs() + (color.g - 63).abs() + (color.b - 18).abs() < 20
+    })
+
+    framed >= 2
+  })
+}
+
+test "only the larders have frames, and a larder takes its frame along" {
+  set_time_limit(2m)
+  var both = Twin()
+  both.swap(Point { y: -205.0 }, Point { x: -79.0, y: 205.0 })
+  both.look_closely()
+  expect framed_pieces(both) == both.hive.comb.pieces.map(piece => piece.purpose == :larder)
+}
