@@ -70,7 +70,7 @@ pub table verdict(posture: Posture) -> Str {
 
 pub table posture_signs(posture: Posture) -> Str {
   :hostile => "Wings flared and sting out. She rejects the queen."
-  :wary    => "Wings in a V. She still rejects the queen, but only just."
+  :wary    => "Blue wings in a V. She still rejects the queen, but only just."
   :calm    => "Wings folded. She accepts the queen."
   :devoted => "Wings folded and tail wagging. The queen smells like home."
 }

@@ -21,7 +21,7 @@ data Pose { spread: F64, flutter: F64, curl: F64, feelers: F64, legs: F64, wing:
 
 table pose_of(posture: Posture) -> Pose {
   :hostile => Pose { spread: 1.45, flutter: 0.09, curl: 0.5, feelers: 1.25, legs: 1.2, wing: "#ff8a70c0" }
-  :wary    => Pose { spread: 0.78, flutter: 0.02, curl: 0.0, feelers: 0.12, legs: 1.05, wing: "#fff6e2b8" }
+  :wary    => Pose { spread: 0.78, flutter: 0.02, curl: 0.0, feelers: 0.12, legs: 1.05, wing: "#00c4e6ff" }
   :calm    => Pose { spread: 0.12, flutter: 0.0, curl: 0.0, feelers: 0.7, legs: 0.85, wing: "#f2f8ff48" }
   :devoted => Pose { spread: 0.2, flutter: 0.14, curl: 0.0, feelers: 0.55, legs: 0.85, wing: "#e5d4ff50" }
 }

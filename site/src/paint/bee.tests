@@ -15,3 +15,13 @@ test "each queen's daughters can be told from the old workers, and from another 
     }
   }
 }
+
+test "wary wings are solid, and unlike wax, violet, other wings or any bee's fur" {
+  wary = pose_of(:wary).wing
+  expect wary.ends_with("ff")
+  wings = [Posture.hostile, Posture.calm, Posture.devoted].map(posture => pose_of(posture).wing)
+  furs = Line.all.map(line => livery_of(:new_queen(line)).fur)
+  for other in wings + furs + ["#f6e2a8", "#dca85c", "#ad84ff", brush.royal_color] {
+    expect contrast(wary, other) > 200
+  }
+}

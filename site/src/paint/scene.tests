@@ -42,7 +42,7 @@ fn posture_shown(look: fn(F64, F64) -> TestColor) -> Posture? {
   }
 
   raised_wing = look(-8.4, 14.8)
-  if raised_wing.g > 175 and raised_wing.b > 160 { :wary } else { none }
+  if raised_wing.r < 60 and raised_wing.g > 150 and raised_wing.b > 170 { :wary } else { none }
 }
 
 // Whether a place is well away from the queen, from the syrup and from the bee under the glass.

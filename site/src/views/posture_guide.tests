@@ -6,6 +6,6 @@ test "the keyboard can find out that a wary bee still rejects the queen" with te
   tab.focus("Glass")
   for _ in 0..2 { tab.press("tab") }
   expect becomes_true(1s, () => {
-    tab.texts(role(:tooltip)) == ["Wings in a V. She still rejects the queen, but only just."]
+    tab.texts(role(:tooltip)) == ["Blue wings in a V. She still rejects the queen, but only just."]
   })
 }
