@@ -87,6 +87,22 @@ pub fn Comb.piece_at(self, place: Point) -> Size? {
   (try nearby.min_by(cell => @place_of(cell).distance(place))) / cells_per_piece
 }
 
+pub fn Comb.honey_in(self, piece: Size) -> Int {
+  @fillings[piece * cells_per_piece..(piece + 1) * cells_per_piece].sum(filling => filling.drops())
+}
+
+pub fn Comb.drain(edit self, piece: Size) {
+  claim @fillings.size == old @fillings.size
+  claim every cell, held in old @fillings {
+    is_drained = cell / cells_per_piece == piece and held is :honey(_)
+    @fillings[cell] == if is_drained { :empty } else { held }
+  }
+
+  for cell in piece * cells_per_piece..(piece + 1) * cells_per_piece {
+    if @fillings[cell] is :honey(_) { @fillings[cell] = :empty }
+  }
+}
+
 pub fn Comb.swap(edit self, first: Size, second: Size) {
   // The two pieces trade places, and take their cells and their scents along.
   claim identical(@pieces[first].at, old @pieces[second].at)

@@ -1,5 +1,5 @@
 import random { Rng }
-import ./calendar { day }
+import ./calendar { day, summer_end }
 import ./cavity { Cavity }
 import ./colony { Colony }
 import ./comb { Comb }
@@ -29,6 +29,8 @@ pub data Hive {
   syrup: List<Syrup> = [],
   saved_ticks: SavedTicks = most_saved,
   fate: Fate = :undecided,
+  jar: Int = 0,    // The drops of honey that the keeper has harvested.
+  eaten: Int = 0,  // The drops that the bees ate at those harvests.
   rng: Rng,
 }
 
@@ -56,6 +58,10 @@ pub fn Hive.daughter_count(self) -> Size { @colony.workers.count(bee => bee.birt
 
 pub fn Hive.is_holding_audience(self) -> Bool {
   @colony.released_at is some(release) and @colony.now < release + audience_time
+}
+
+pub fn Hive.is_summer(self) -> Bool {
+  not @colony.is_queen_caged() and @colony.now < summer_end and not @is_lost()
 }
 
 pub fn Hive.is_vacant(self, cell: Size) -> Bool {

@@ -1,12 +1,13 @@
 // What the keeper can do to a hive.
 import ./contact { Kind }
+import ./harvest
 import ./hive { Hive, ticks_per_move }
 import ./point { Point }
 import ./scent
 import ./stride { Stride }
 import ./syrup { Syrup }
 
-pub type Move = move_cage(Point) | offer_syrup(Point) | swap_comb(Point, Point)
+pub type Move = move_cage(Point) | offer_syrup(Point) | swap_comb(Point, Point) | harvest(Point)
 
 pub const cage_cost = 2
 
@@ -21,6 +22,8 @@ pub table Refusal | message: Str {
   same_piece      | "Choose two different pieces of comb."
   same_place      | "The cage is already there."
   cage_gone       | "The cage is gone, and she goes where she likes."
+  not_summer      | "Honey is harvested only in summer."
+  no_honey        | "There's no honey there."
 }
 
 pub fn make(edit hive: Hive, move: Move) {
@@ -42,6 +45,18 @@ pub fn make(edit hive: Hive, move: Move) {
       and not to.is_within(Kind.caged_queen.radius, old hive.queen.stride.at)
   }
 
+  // A harvest gives what the page shows for that place, and no other move touches any honey.
+  claim if succeeds and move is :harvest(at) {
+    (old hive).is_summer()
+      and (old hive).comb.piece_at(at) is some(piece)
+      and harvest.shares_of(old hive, piece)
+        == harvest.Shares { kept: hive.jar - old hive.jar, eaten: hive.eaten - old hive.eaten }
+  } else {
+    hive.comb.fillings == old hive.comb.fillings
+      and hive.jar == old hive.jar
+      and hive.eaten == old hive.eaten
+  }
+
   claim if fails {
     identical(hive, old hive)
   } else {
@@ -50,6 +65,15 @@ pub fn make(edit hive: Hive, move: Move) {
 
   if move is :move_cage(to) and is_on_cage(hive, to) { fail Refusal.same_place }
   if hive.is_lost() { fail Refusal.hive_lost }
+  if move is :harvest(at) {
+    if not hive.is_summer() { fail Refusal.not_summer }
+
+    // Another move wouldn't help here, so this is said even when there are none left.
+    if hive.comb.piece_at(at) is some(piece) and hive.comb.honey_in(piece) == 0 {
+      fail Refusal.no_honey
+    }
+  }
+
   if hive.moves_left() < move.cost() { fail Refusal.no_moves }
   match move {
     :move_cage(to) => {
@@ -64,6 +88,7 @@ pub fn make(edit hive: Hive, move: Move) {
       if first == second { fail Refusal.same_piece }
       hive.comb.swap(first, second)
     }
+    :harvest(at) => harvest.gather(edit hive, hive.comb.piece_at(at) else fail Refusal.off_comb)
   }
 
   hive.saved_ticks -= move.cost() * ticks_per_move
