@@ -144,29 +144,29 @@ test "an egg and a grub show in their own cells, and an empty cell shows neither
 
 test "the hive shows each bee's posture and mother, from the first frame to the succession"
     with test_tabs, Luck = KnownLuck() {
-  set_time_limit(5m)
+  set_time_limit(8m)
   var both = Twin()
   var bees = List<(Mother, Posture)>(), caps = List<Mother>()
   var young = List<(Mother, Young)>()
-  for days in 0..=15 {
-    if days is 0 | 2 | 3 | 5 | 15 {
+  for tick in [0, 200, 400, 480, 600, 800, 1000, 1200, 3000, 3280] {
+    if tick > 0 { both.run(tick - both.hive.colony.now) }
+    if tick is not 200 | 800 | 1200 {
       // A sting or a ripple is too fine for the small window that keeps the game quick.
       both.tab.resize(1300, 900, pixel_ratio: 2.0)
       wait(500ms)
       bees.append(check_workers(both))
       caps.append(check_caps(both))
       young.append(check_young(both))
-      if days == 15 { break }
+      if tick == 3280 { break }
       both.tab.resize(1000, 640)
     }
 
-    if days < 6 {
+    if tick < 6 * day and tick % day == 0 {
       both.pour()
       both.swap(cage_start, Point { x: 237.0, y: 205.0 })
     }
 
-    if days == 6 { both.release() }
-    both.run(day)
+    if tick == 6 * day { both.release() }
   }
 
   // The free queen can be found by her spot of violet paint.

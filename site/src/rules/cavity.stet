@@ -59,3 +59,18 @@ pub fn Cavity.waypoint(self, from: Point, goal: Point) -> Point {
 
   goal
 }
+
+// A walk, as far as the place from which a bee heads straight for her goal.
+pub data Way { last_turn: Point, length: F64 = 0.0 }
+
+// The way that the waypoints take. It serves for any goal in the same site.
+pub fn Cavity.way(self, from: Point, goal: Point) -> Way {
+  var way = Way { last_turn: from }
+  loop {
+    next = @waypoint(way.last_turn, goal)
+    if next == goal { return way }
+    way = Way { last_turn: next, length: way.length_to(next) }
+  }
+}
+
+pub fn Way.length_to(self, goal: Point) -> F64 { @length + @last_turn.distance(goal) }

@@ -1,11 +1,12 @@
 // The third rule: only eggs laid after the queen's release carry her traits, and existing workers
 // keep their original mother.
 import ./breed { Birth, Line, Mother, Name, Quirk, Stock, name_count }
+import ./calendar { day_of }
 import ./comb { Comb }
 import ./point { Point }
 import ./scent { Scent }
 import ./stride { Stride }
-import ./worker { Job, Worker }
+import ./worker { Job, Tally, Worker }
 
 // An egg, a grub or a pupa, and the cell that it's in.
 pub data Brood { birth: Birth, cell: Size }
@@ -18,8 +19,13 @@ pub type Colony {
   pub readonly released_at: Int? = none,
   pub readonly workers: List<Worker> = [],
   pub readonly brood: List<Brood> = [],
+  // The drops of nectar that have come in at a door, gone into a cell, and died with a bee.
+  pub readonly fetched: Int = 0,
+  pub readonly delivered: Int = 0,
+  pub readonly lost: Int = 0,
   next_id: Int = 0,
 }
+  claim @fetched == @workers.count(bee => bee.has_drop) + @delivered + @lost
   claim every bee in @workers { is_rightful(bee.birth, @stock, @line, @released_at, @now) }
   claim every young in @brood { is_rightful(young.birth, @stock, @line, @released_at, @now) }
   claim (@released_at else @now) <= @now
@@ -52,6 +58,22 @@ pub fn Colony.grow_older(edit self) { @now += 1 }
 
 pub fn Colony.set_stride(edit self, index: Size, moved: Stride) { @workers[index].stride = moved }
 pub fn Colony.set_crop(edit self, index: Size, crop: Int) { @workers[index].crop = crop }
+
+pub fn Colony.take_drop(edit self, index: Size) {
+  require not @workers[index].has_drop
+
+  today = day_of(@now)
+  @workers[index].has_drop = true
+  @workers[index].tally = Tally { day: today, drops: @workers[index].tally.drops_on(today) + 1 }
+  @fetched += 1
+}
+
+pub fn Colony.deliver_drop(edit self, index: Size) {
+  require @workers[index].has_drop
+
+  @workers[index].has_drop = false
+  @delivered += 1
+}
 
 // Each worker puts on her new coat, and learns a little from it.
 pub fn Colony.wear(edit self, coats: [Scent]) {
@@ -140,6 +162,7 @@ pub fn Colony.turn_over(edit self, comb: Comb, doors: [Point]) {
   claim @now == old @now and @released_at == old @released_at
 
   now = @now
+  @lost += @workers.count(bee => bee.has_drop and bee.birth.dies_at() <= now)
   @workers.retain(bee => now < bee.birth.dies_at())
   for at, young in @brood {
     invariant every id: Int {

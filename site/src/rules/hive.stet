@@ -2,7 +2,7 @@ import random { Rng }
 import ./calendar { day, summer_end }
 import ./cavity { Cavity }
 import ./colony { Colony }
-import ./comb { Comb }
+import ./comb { Comb, cells_per_piece, drops_per_cell }
 import ./point { Point }
 import ./queen { Queen }
 import ./syrup { Syrup }
@@ -66,6 +66,12 @@ pub fn Hive.is_summer(self) -> Bool {
 
 pub fn Hive.is_vacant(self, cell: Size) -> Bool {
   @comb.fillings[cell] == :empty and not @colony.brood.any(young => young.cell == cell)
+}
+
+// Whether a drop of nectar can be stored in this cell.
+pub fn Hive.has_room(self, cell: Size) -> Bool {
+  @comb.pieces[cell / cells_per_piece].purpose == :larder
+    and (0 < @comb.fillings[cell].drops() < drops_per_cell or @is_vacant(cell))
 }
 
 pub fn Hive.worker_nearest(self, place: Point) -> Worker? {

@@ -3,6 +3,7 @@ import ./colony { Colony, everyone_lives_on, is_fresh_from, is_just_laid }
 import ./contact { Meeting, came_by_contact }
 import ./court
 import ./feeding
+import ./fetching
 import ./hive { Fate, Hive, smells_the_same, without_finished_syrup }
 import ./mingling { bodies_of, cell_body, queen_body, syrup_body, worker_body }
 import ./scent { Scent }
@@ -84,6 +85,7 @@ fn stir(edit hive: Hive) -> List<Meeting> {
   hive.save_a_tick()
   walking.move_workers(edit hive)
   walking.move_queen(edit hive)
+  fetching.fetch(edit hive)
   feeding.feed(edit hive)
 }
 

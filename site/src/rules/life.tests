@@ -4,35 +4,10 @@ import ./breed { Birth, Line, Stock }
 import ./calendar { day }
 import ./chronicle { Chronicle }
 import ./honors
-import ./keeper
 import ./point { Point }
-import ./staging { hive_with_bees_at }
+import ./staging { hive_with_bees_at, tend }
 import ./stride { Stride }
 import ./syrup { Syrup }
-
-// The site that has the most doubters round it.
-fn trouble_spot(hive: Hive) -> Point {
-  doubters = hive.colony.workers.filter(bee => not bee.accepts(hive.queen.coat))
-  worst =
-    hive.cavity.sites.max_by(site => doubters.count(bee => bee.stride.at.is_within(140.0, site)))
-  worst else panic("the hive has no comb")
-}
-
-// Each day, pours syrup by the cage, and then gives the comb from under it to the doubters.
-fn tend(edit hive: Hive) {
-  cage = hive.queen.stride.at
-  if hive.colony.now == 0 and trouble_spot(hive) != cage {
-    keeper.make(edit hive, :move_cage(trouble_spot(hive)))
-  }
-
-  if hive.colony.now % day == 1 {
-    keeper.make(edit hive, :offer_syrup(cage + Point { x: 55.0 }))
-  }
-
-  if hive.colony.now % day == day / 2 and trouble_spot(hive) != cage {
-    keeper.make(edit hive, :swap_comb(cage, trouble_spot(hive)))
-  }
-}
 
 fn introduce(edit hive: Hive) {
   while hive.fate == :undecided and 10 * hive.accepting_count() < 9 * hive.colony.workers.size {

@@ -3,6 +3,7 @@ import math { tau }
 import random { Rng }
 import ./calendar { day }
 import ./contact { Kind }
+import ./fetching
 import ./hive { Hive, smells_the_same }
 import ./point { Point, polar }
 import ./stride { Stride }
@@ -10,6 +11,11 @@ import ./worker { Worker }
 
 // Bees nudge each other apart at this distance, which is close enough to stay touching.
 const elbow_room = 33.0
+
+// A bee who's fetching feels only this share of a nudge. She'd otherwise be stuck for days in the
+// crowd at a door.
+const errand_give = 0.1
+
 const queen_sight = 170.0
 const queen_speed = 2.0
 const arrival = 20.0
@@ -21,9 +27,13 @@ pub fn move_workers(edit hive: Hive) {
 
   var rng = hive.rng
   places = hive.colony.workers.map(bee => bee.stride.at)
+  is_any_laden = hive.colony.workers.any(bee => bee.has_drop)
+  larders = if is_any_laden { fetching.larders_with_room(hive) } else { [] }
   for i in 0..places.size {
-    var moved = next_stride(hive, hive.colony.workers[i], edit rng)
-    moved.at = hive.cavity.keep_inside(clear_of_queen(hive, moved.at + jostle(places, i)))
+    errand = fetching.errand(hive, larders, hive.colony.workers[i])
+    var moved = next_stride(hive, hive.colony.workers[i], errand, edit rng)
+    push = if errand is none { jostle(places, i) } else { jostle(places, i) * errand_give }
+    moved.at = hive.cavity.keep_inside(clear_of_queen(hive, moved.at + push))
     hive.colony.set_stride(i, moved)
   }
 
@@ -58,7 +68,7 @@ fn laying_place(hive: Hive, edit rng: Rng) -> Point {
   hive.comb.place_of(best)
 }
 
-fn next_stride(hive: Hive, bee: Worker, edit rng: Rng) -> Stride {
+fn next_stride(hive: Hive, bee: Worker, errand: Point?, edit rng: Rng) -> Stride {
   var next = Stride { ..bee.stride, was: bee.stride.at }
   if next.rest > 0 { return Stride { ..next, rest: next.rest - 1 } }
 
@@ -72,7 +82,7 @@ fn next_stride(hive: Hive, bee: Worker, edit rng: Rng) -> Stride {
   if (craving(hive, bee) else quarry(hive, bee)) is some(target) {
     approach(hive, edit next, target, hurry * speed, edit rng)
   } else {
-    approach(hive, edit next, next.goal, speed, edit rng)
+    approach(hive, edit next, errand else next.goal, speed, edit rng)
   }
 
   next

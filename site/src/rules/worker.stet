@@ -22,10 +22,21 @@ pub data Worker {
   job: Job,
   haunt: Point,
   stride: Stride,
-  coat: Scent,    // What she smells of.
-  home: Scent,    // What she has learned that home smells of.
-  crop: Int = 0,  // The syrup that she carries, counted in the ticks that it will last.
+  coat: Scent,             // What she smells of.
+  home: Scent,             // What she has learned that home smells of.
+  crop: Int = 0,           // The syrup that she carries, counted in the ticks that it will last.
+  has_drop: Bool = false,  // Whether she carries a drop of nectar.
+  tally: Tally = Tally {},
 }
+
+// How many drops a bee took on the last day that she took any.
+pub data Tally { day: Int = 0, drops: Int = 0 }
+
+pub fn Tally.drops_on(self, day: Int) -> Int {
+  if @day == day { @drops } else { 0 }
+}
+
+pub fn Worker.most_drops_a_day(self) -> Int { Int(@birth.traits().pace).ceil_div(20) }
 
 pub fn Worker.is_fed(self) -> Bool { @crop > 0 }
 

@@ -94,26 +94,24 @@ test "a loss is explained, keeps the stars from before, and can be tried again" 
 }
 
 // About one game in a thousand ends like this one. If the rules are retuned, look for another among
-// untended hives whose cage is opened late.
+// untended oaks whose cage is opened late.
 test "a queen who's killed just after her crowning keeps the star that she earned"
-    with Luck = KnownLuck(chosen: 4) {
+    with Luck = KnownLuck(chosen: 61) {
   set_time_limit(4m)
   tab = open_game()
   tab.click("Hives")
-  tab.click("The old chimney")
-  tab.click("Selene")
+  tab.click("The hollow oak")
+  tab.click("Ember")
   tab.click("Begin")
   tab.click("Fast forward")
-  wait(34_250ms)
-  tab.click("Play")
-  wait(500ms)
+  wait(29_500ms)
   release_queen(tab)
   tab.click("Fast forward")
 
-  expect becomes_true(60s, () => tab.is_visible("Long live Queen Selene"))
+  expect becomes_true(60s, () => tab.is_visible("Long live Queen Ember"))
   expect text_of(tab, ".earned") == "★ See her crowned"
   tab.click("Look at the hive")
-  expect becomes_true(5s, () => tab.is_visible("They have killed Selene"))
-  expect tab.stored(:local, stars_key) == `{"stars":{"soot":1}}`
+  expect becomes_true(5s, () => tab.is_visible("They have killed Ember"))
+  expect tab.stored(:local, stars_key) == `{"stars":{"forest":1}}`
   expect text_of(tab, ".earned") == "★ See her crowned"
 }
