@@ -33,6 +33,7 @@ pub data Figure {
   gait: F64 = 0.0,
   time: F64 = 0.0,
   is_fed: Bool = false,
+  has_drop: Bool = false,
 }
 
 pub fn paint_worker(pen: Pen, figure: Figure) {
@@ -52,6 +53,14 @@ pub fn paint_worker(pen: Pen, figure: Figure) {
   paint_wings(pen, pose.spread + pose.flutter * (47.0 * figure.time).sin(), pose.wing)
   if figure.is_fed { oval(pen, 17.5, 0.0, 3.2, 3.2, "#55d6b0") }
   paint_forebody(pen, colors)
+  if figure.has_drop { paint_nectar(pen) }
+}
+
+// She holds it in her jaws. The dark edge sets it apart from the honey that she walks over.
+fn paint_nectar(pen: Pen) {
+  oval(pen, 22.5, 0.0, 7.5, 7.5, chitin)
+  oval(pen, 22.5, 0.0, 6.0, 6.0, "#ffe83a")
+  oval(pen, 24.5, -2.2, 1.8, 1.8, "#ffffff")
 }
 
 pub fn paint_queen(pen: Pen, line: Line, gait: F64, time: F64) {

@@ -31,6 +31,7 @@ pub fn figure_of(hive: Hive, one: Worker, instant: Instant) -> bee.Figure {
     gait: gait_of(one.stride, time),
     time,
     is_fed: one.is_fed(),
+    has_drop: one.has_drop,
   }
 }
 
@@ -38,6 +39,7 @@ spec fn is_likeness(figure: bee.Figure, one: Worker, hive: Hive) -> Bool {
   figure.mother == one.birth.mother
     and figure.posture == one.posture(hive.queen.coat)
     and figure.is_fed == (one.crop > 0)
+    and figure.has_drop == one.has_drop
 }
 
 pub fn paint_workers(pen: Pen, hive: Hive, instant: Instant) {

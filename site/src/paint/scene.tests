@@ -57,8 +57,8 @@ fn bees_near(hive: Hive, place: Point) -> Int {
 }
 
 // Checks each bee who stands apart from the rest, and gives what was seen.
-fn check_workers(both: Twin) -> List<(Mother, Posture)> {
-  var seen = List<(Mother, Posture)>()
+fn check_workers(both: Twin) -> List<(Mother, Posture, Bool)> {
+  var seen = List<(Mother, Posture, Bool)>()
   for one in both.hive.colony.workers {
     if bees_near(both.hive, one.stride.was) > 1 or not is_in_the_open(both.hive, one.stride.was) {
       continue
@@ -67,7 +67,8 @@ fn check_workers(both: Twin) -> List<(Mother, Posture)> {
     posture = one.posture(both.hive.queen.coat)
     expect mother_shown(both.tab, one) == one.birth.mother
     expect posture_shown((ahead, aside) => color_on(both.tab, one, ahead, aside)) == posture
-    seen.push((one.birth.mother, posture))
+    expect is_about(color_on(both.tab, one, 21.5, 2.0), 255, 232, 58) == one.has_drop
+    seen.push((one.birth.mother, posture, one.has_drop))
   }
 
   seen
@@ -142,11 +143,11 @@ test "an egg and a grub show in their own cells, and an empty cell shows neither
   expect empty_cells >= 20
 }
 
-test "the hive shows each bee's posture and mother, from the first frame to the succession"
+test "the hive shows each bee's posture, mother and drop, from the first frame to the succession"
     with test_tabs, Luck = KnownLuck() {
   set_time_limit(8m)
   var both = Twin()
-  var bees = List<(Mother, Posture)>(), caps = List<Mother>()
+  var bees = List<(Mother, Posture, Bool)>(), caps = List<Mother>()
   var young = List<(Mother, Young)>()
   for tick in [0, 200, 400, 480, 600, 800, 1000, 1200, 3000, 3280] {
     if tick > 0 { both.run(tick - both.hive.colony.now) }
@@ -174,8 +175,9 @@ test "the hive shows each bee's posture and mother, from the first frame to the 
   expect is_about(color_of(both.tab, queen.was + point.polar(queen.heading, 13.75)), 155, 92, 246)
 
   // If a change to the rules leaves one of these unseen, look on more days.
-  for posture in Posture.all { expect bees.has((old_mother, posture)) }
-  expect bees.any(((mother, _)) => mother == new_mother)
+  for posture in Posture.all { expect bees.has((old_mother, posture, false)) }
+  expect bees.any(((mother, _, _)) => mother == new_mother)
+  expect bees.any(((_, _, has_drop)) => has_drop)
   expect caps.has(old_mother) and caps.has(new_mother)
   expect young.has((new_mother, :egg)) and young.has((new_mother, :grub))
 }

@@ -2,6 +2,7 @@ import test_tabs { BrowserTab, TestColor, wait }
 import ../luck { Luck }
 import ../playing { cage_start, color_of }
 import ../rules/calendar { day }
+import ../rules/life
 import ../twin { KnownLuck, Twin }
 
 with test_tabs, Luck = KnownLuck()
@@ -68,6 +69,32 @@ test "honey and pollen show through the violet, which still shows round them" {
   }
 
   expect honey >= 5 and pollen >= 1
+}
+
+// How many ticks it will be until a cell with this many drops is in plain view, and which cell.
+fn next_sight_of(drops: Int, take hive: Hive) -> (Int, Int) {
+  for ticks in 20..=5 * day by 20 {
+    for _ in 0..20 { life.tick(edit hive) }
+    for cell, filling in hive.comb.fillings {
+      if filling.drops() == drops and is_clear(hive, middle_of(hive, cell)) { return (ticks, cell) }
+    }
+  }
+
+  panic("no such cell comes into view")
+}
+
+test "a cell shows how many drops it holds" {
+  set_time_limit(4m)
+  var both = Twin()
+  both.run(9 * day)
+  both.release()
+  for drops in 0..=5 {
+    (ticks, cell) = next_sight_of(drops, both.hive)
+    both.run(ticks)
+    both.look_closely()
+    expect drops_shown(both.tab, middle_of(both.hive, cell)) == drops
+    both.tab.resize(1000, 640)
+  }
 }
 
 // Which pieces show a frame, just inside seven of their corners. Bees may cover some of those.
