@@ -2,6 +2,7 @@
 import widgets/toasts
 import ./game
 import ./rules/comb { cell_width }
+import ./rules/harvest
 import ./rules/keeper { Move }
 import ./rules/point { Point }
 
@@ -10,6 +11,7 @@ pub table Tool | label: Str | cost: Int {
   syrup        | "Syrup"    | 1
   comb         | "Comb"     | 1
   glass        | "Glass"    | 0
+  harvest      | "Harvest"  | 1
 }
 
 // A pointer that's down. `has_lifted` is whether this very press picked up the piece of comb.
@@ -37,11 +39,24 @@ pub live is_clicking_cage = @press is some(held) and held.cage_click is not none
 pub live is_on_cage = @tool == :cage
   and (@is_clicking_cage or (@place is some(at) and keeper.is_on_cage(game.hive, at)))
 
+// What a harvest would give, if it were made now and where the hand is.
+pub live forecast = if @tool == :harvest and @place is some(at) {
+  game.hive.comb.piece_at(at).map(piece => harvest.shares_of(game.hive, piece))
+} else {
+  none
+}
+
 // If the bee under the glass has died, another takes her place.
 pub live examined = game.hive.colony.workers.first_where(bee => bee.birth.id == @examined_id)
   else game.hive.colony.workers.first()
 
-pub fn is_usable(which: Tool) -> Bool { which != :cage or game.hive.colony.is_queen_caged() }
+pub fn is_usable(which: Tool) -> Bool {
+  match which {
+    :cage => game.hive.colony.is_queen_caged()
+    :harvest => game.hive.is_summer()
+    else => true
+  }
+}
 
 pub fn choose(next: Tool) {
   if not is_usable(next) { return }
@@ -98,6 +113,8 @@ pub fn release_at(at: Point, pointer: Int) {
     :syrup => attempt(:offer_syrup(at))
     :comb => put_comb_down(at, held.has_lifted)
     :glass => if game.hive.worker_nearest(at) is some(bee) { @examined_id = bee.birth.id }
+    // It takes the piece that's shown, even if the pointer has jumped as it comes up.
+    :harvest => attempt(:harvest(@place else at))
   }
 }
 

@@ -10,6 +10,7 @@ pub const commands: List<Command<Shortcut>> = [
   Command { id: :take_tool(:syrup), label: "Syrup", keys: "2" },
   Command { id: :take_tool(:comb), label: "Comb", keys: "3" },
   Command { id: :take_tool(:glass), label: "Glass", keys: "4" },
+  Command { id: :take_tool(:harvest), label: "Harvest", keys: "5" },
   Command { id: :pause, label: "Pause or play", keys: "p" },
   Command { id: :hurry, label: "Fast forward", keys: "f" },
   Command { id: :let_go, label: "Put it back", keys: "escape" },

@@ -1,5 +1,5 @@
 import test_tabs { css, wait }
-import ./playing { cage_start, is_cage_at, open_game, point_at, text_of }
+import ./playing { cage_start, is_cage_at, open_game, point_at, release_queen, text_of }
 import ./rules/point { Point }
 
 with test_tabs
@@ -47,8 +47,10 @@ test "holding any shortcut's key does no more than pressing it" {
   expect tab.screen() == pressed
 }
 
-test "the Tab key reaches everything that has a tooltip" {
+test "the Tab key reaches everything that has a tooltip, before her release and after" {
+  set_time_limit(2m)
   tab = open_game()
+  if each(false, true) { release_queen(tab) }
   var reached = Set<Text>()
   for _ in 0..30 {
     tab.press("tab")

@@ -79,3 +79,9 @@ pub fn after_half_a_day() -> Twin {
   wait(500ms)
   both
 }
+
+pub fn Twin.harvest(edit self, at: Point) {
+  @tab.click("Harvest")
+  click_at(@tab, at)
+  keeper.make(edit @hive, :harvest(at))
+}

@@ -1,5 +1,6 @@
 // What the page calls things.
 import ./rules/breed { Line, Mother, Name, Stock }
+import ./rules/harvest { Shares }
 import ./rules/worker { Job, Posture }
 
 const flowers = """
@@ -73,4 +74,11 @@ pub table posture_signs(posture: Posture) -> Str {
   :wary    => "Blue wings in a V. She still rejects the queen, but only just."
   :calm    => "Wings folded. She accepts the queen."
   :devoted => "Wings folded and tail wagging. The queen smells like home."
+}
+
+pub fn drops(count: Int) -> Text { count.with_noun("drop", "drops") }
+
+pub fn forecast(shares: Shares) -> Text {
+  if shares.kept + shares.eaten == 0 { return "This piece has no honey." }
+  "You'd get {drops(shares.kept)}, and {shares.eaten} would be eaten."
 }

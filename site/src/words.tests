@@ -36,3 +36,6 @@ test "there's a short, plain name for every bee that a hive can hold" {
     name => name.size <= 8 and name.bytes.all(c => c is 'A'..='Z' | 'a'..='z')
   )
 }
+
+expect forecast(Shares { kept: 97, eaten: 6 }) == "You'd get 97 drops, and 6 would be eaten."
+expect forecast(Shares { kept: 0, eaten: 3 }) == "You'd get 0 drops, and 3 would be eaten."

@@ -63,6 +63,9 @@ pub fn paint_preview(pen: Pen) {
     :comb => if game.hive.comb.piece_at(at) is some(piece) {
       wax.outline_piece(pen, game.hive.comb.pieces[piece].at)
     }
+    :harvest => if game.hive.comb.piece_at(at) is some(piece) {
+      wax.highlight_piece(pen, game.hive.comb.pieces[piece].at)
+    }
   }
 
   pen.global_alpha = 1

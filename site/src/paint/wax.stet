@@ -103,9 +103,18 @@ pub fn paint_piece(pen: Pen, hive: Hive, piece: Int, sprite: HTMLCanvasElement, 
 }
 
 pub fn outline_piece(pen: Pen, at: Point) {
-  brush.begin_line(pen, 4.0, "#ffffff")
+  begin_line(pen, 4.0, "#ffffff")
   trace_polygon(pen, at, piece_corners, scale: seam_scale)
   pen.stroke()
+}
+
+// A bolder outline, which shows in a crowd.
+pub fn highlight_piece(pen: Pen, at: Point) {
+  for (width, color) in [(13.0, "#1c1008"), (7.0, "#ffffff")] {
+    begin_line(pen, width, color)
+    trace_polygon(pen, at, piece_corners)
+    pen.stroke()
+  }
 }
 
 pub fn paint_lifted_piece(pen: Pen, hive: Hive, piece: Int, sprite: HTMLCanvasElement, at: Point) {

@@ -110,10 +110,13 @@ fn framed_pieces(both: Twin) -> List<Bool> {
   })
 }
 
-test "only the larders have frames, and a larder takes its frame along" {
+test "only the larders have frames, even one that's been moved and emptied" {
   set_time_limit(2m)
   var both = Twin()
   both.swap(Point { y: -205.0 }, Point { x: -79.0, y: 205.0 })
+  both.release()
+  both.harvest(Point { x: -79.0, y: 205.0 })
   both.look_closely()
+  expect drops_shown(both.tab, middle_of(both.hive, cells_per_piece + 18)) == 0
   expect framed_pieces(both) == both.hive.comb.pieces.map(piece => piece.purpose == :larder)
 }

@@ -23,8 +23,32 @@ canvas {
   cursor: grab;
 }
 
+/* It keeps to the top, where a finger won't cover it. */
+.forecast {
+  position: absolute;
+  inset: 6px 6px auto;
+  pointer-events: none;
+}
+
+.forecast p {
+  width: fit-content;
+  margin-inline: auto;
+  padding: 3px 12px;
+  border: 1px solid var(--honey);
+  border-radius: 14px;
+  background: var(--night);
+  font-size: 0.9rem;
+  font-variant-numeric: tabular-nums;
+  text-align: center;
+}
+
 @media (max-width: 52rem) {
   .stage {
     height: clamp(19rem, 100svh - 18.5rem, 130vw);
+  }
+
+  .forecast p {
+    padding-inline: 8px;
+    font-size: 0.8rem;
   }
 }

@@ -4,6 +4,7 @@ import ../game
 import ../hand
 import ../paint/scene
 import ../rules/point { Point }
+import ../words
 
 const key_step = 30.0
 
@@ -29,6 +30,10 @@ pub view Stage() {
       on.keydown.down.prevent={nudge(Point { y: key_step })}
       on.keydown.enter={if not event.repeat { hand.tap() }}
     ></canvas>
+    // A screen reader would never stop if it read this while the bees are moving.
+    <div class="forecast" aria-live={if game.is_running { "off" } else { "polite" }}>
+      if hand.forecast is some(shares) { <p>{words.forecast(shares)}</p> }
+    </div>
   </div>
 }
 

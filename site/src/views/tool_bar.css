@@ -63,3 +63,14 @@ small {
     padding-inline: 4px;
   }
 }
+
+/* Five tools leave no room for their icons. */
+@media (max-width: 30rem) {
+  .tool {
+    text-align: center;
+  }
+
+  .tool :global(svg) {
+    display: none;
+  }
+}

@@ -15,26 +15,29 @@ pub view ToolBar() {
 }
 
 table icon_of(tool: Tool) -> icons.Drawing {
-  :cage  => icons.crown
-  :syrup => icons.droplet
-  :comb  => icons.hexagon
-  :glass => icons.search
+  :cage    => icons.crown
+  :syrup   => icons.droplet
+  :comb    => icons.hexagon
+  :glass   => icons.search
+  :harvest => icons.amphora
 }
 
 table tip_of(tool: Tool) -> Str {
-  :cage  => "Drag the cage, or click where it should go"
-  :syrup => "Click to pour a spoonful"
-  :comb  => "Drag one piece of comb onto another"
-  :glass => "Click a bee to see what she thinks"
+  :cage    => "Drag the cage, or click where it should go"
+  :syrup   => "Click to pour a spoonful"
+  :comb    => "Drag one piece of comb onto another"
+  :glass   => "Click a bee to see what she thinks"
+  :harvest => "Click a piece of comb to take its honey"
 }
 
+// A disabled tool has no tip, since the keyboard couldn't reach it.
 view ToolButton(tool: Tool) {
   <button
     class="tool"
     aria-label={tool.label}
     aria-pressed={hand.tool == tool}
     disabled={not hand.is_usable(tool)}
-    data-tip={tip_of(tool)}
+    data-tip={if hand.is_usable(tool) { tip_of(tool) } else { none }}
     on.click={hand.choose(tool)}
   >
     <Icon name={icon_of(tool)}/>

@@ -25,6 +25,26 @@ h1 em {
   font: 700 1.2rem var(--font-heading);
 }
 
+.summer {
+  display: grid;
+  justify-items: end;
+  line-height: 1.1;
+  white-space: nowrap;
+}
+
+.jar {
+  display: flex;
+  align-items: center;
+  gap: 4px;
+  color: var(--honey);
+  font: 700 1rem/1.1 var(--font-heading);
+}
+
+.days-left {
+  color: var(--faded);
+  font-size: 0.75rem;
+}
+
 .dial {
   width: 18px;
   height: 18px;
@@ -47,7 +67,15 @@ h1 em {
 
 @media (max-width: 40rem) {
   header {
+    position: relative;
     gap: 4px;
+  }
+
+  /* It sits beside the title, so that the hive doesn't move when summer begins. */
+  .summer {
+    position: absolute;
+    top: -4px;
+    right: 0;
   }
 
   h1 {

@@ -1,13 +1,14 @@
 import icons { Icon }
 import ../game { Pace }
 import ../hum
-import ../rules/calendar { day, day_of }
+import ../rules/calendar { day, day_of, summer_end }
 
 pub view TopBar() {
   live now = game.hive.colony.now
 
   <header>
     <h1>"The Queen " <em>"in Disguise"</em></h1>
+    if not game.hive.colony.is_queen_caged() { <Jar/> }
     <p class="day" role="timer">
       <span class="dial" style.--turned="{100 * (@now % day) / day}%"></span>
       "Day {day_of(@now)}"
@@ -33,6 +34,22 @@ pub view TopBar() {
       <Icon name={icons.book_open}/>
     </button>
   </header>
+}
+
+view Jar() {
+  // Today counts as one of them.
+  live days_left = day_of(summer_end) - day_of(game.hive.colony.now)
+
+  <p class="summer">
+    <b class="jar"><Icon name={icons.amphora}/>"Jar {game.hive.jar}"</b>
+    <small class="days-left">
+      if game.hive.is_summer() {
+        "{@days_left.with_noun("day", "days")} left"
+      } else {
+        "Summer is over"
+      }
+    </small>
+  </p>
 }
 
 view PaceButton(pace: Pace, label: Str, icon: icons.Drawing) {

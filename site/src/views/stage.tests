@@ -1,0 +1,127 @@
+import test_tabs { BrowserTab, css, open_blank_tab, wait }
+import ../luck { Luck }
+import ../playing { cage_start, click_at, color_of, numbers_in, point_at, release_queen, text_of }
+import ../rules/calendar { day }
+import ../rules/hive { Hive }
+import ../twin { KnownLuck, Twin }
+
+with test_tabs, Luck = KnownLuck()
+
+test "Harvest and its key are of no use until her release, which shows an empty jar" {
+  set_time_limit(2m)
+  var both = Twin()
+  tab = both.tab
+  tab.press("5")
+  expect tab.is_disabled("Harvest") and tab.attribute("Cage", "aria-pressed") == "true"
+  expect tab.count(css(".jar")) == 0
+
+  both.release()
+  expect tab.is_enabled("Harvest") and text_of(tab, ".summer > *") == "Jar 0 | 30 days left"
+  tab.press("5")
+  expect tab.attribute("Harvest", "aria-pressed") == "true"
+}
+
+// Every old cottage worker eats one drop.
+fn expected_shares(hive: Hive, middle: Point) -> (Int, Int) {
+  piece = hive.comb.piece_at(middle) else panic("that's off the comb")
+  honey = hive.comb.fillings[37 * piece..37 * (piece + 1)].sum(filling => filling.drops())
+  eaters = hive.colony.workers.count(bee => hive.comb.piece_at(bee.stride.at) == piece)
+  (honey - eaters, eaters)
+}
+
+// Whether white shows at the top corner of a piece, or at the bottom one.
+fn is_outlined(tab: BrowserTab, middle: Point) -> Bool {
+  [1.0, -1.0].any(side => color_of(tab, middle + Point { x: 7.0, y: -92.0 } * side).b > 190)
+}
+
+test "a harvest gives what the page says of the outlined piece, and a second is refused" {
+  set_time_limit(2m)
+  var both = Twin()
+  tab = both.tab
+  both.run(day)
+  both.release()
+  larder = Point { x: -237.0, y: -68.0 }
+  (kept, eaten) = expected_shares(both.hive, larder)
+  expect kept > 100 and eaten > 1
+
+  tab.click("Harvest")
+  expect text_of(tab, ".forecast") == "" and not is_outlined(tab, larder)
+  point_at(tab, larder)
+  wait(500ms)
+  expect text_of(tab, ".forecast") == "You'd get {kept} drops, and {eaten} would be eaten."
+  expect is_outlined(tab, larder)
+
+  click_at(tab, larder)
+  expect text_of(tab, ".summer > *") == "Jar {kept} | 29 days left"
+  expect text_of(tab, ".moves") == "3 moves left"
+
+  point_at(tab, larder)
+  expect text_of(tab, ".forecast") == "This piece has no honey."
+  click_at(tab, larder)
+  expect tab.is_visible("There's no honey there.")
+  expect text_of(tab, ".jar") == "Jar {kept}" and text_of(tab, ".moves") == "3 moves left"
+}
+
+test "with no moves left a harvest is refused, and the honey stays" {
+  set_time_limit(2m)
+  var both = Twin()
+  tab = both.tab
+  for _ in 0..4 { both.pour() }
+  both.release()
+  tab.click("Harvest")
+  point_at(tab, cage_start)
+  promised = text_of(tab, ".forecast")
+  tab.pointer_down()
+  tab.pointer_up()
+  expect tab.is_visible("Not enough moves. Another comes every half day.")
+  expect text_of(tab, ".jar") == "Jar 0" and text_of(tab, ".forecast") == promised
+}
+
+test "by keyboard, each harvest gives what the page says at that moment, while the bees move" {
+  set_time_limit(2m)
+  var both = Twin()
+  tab = both.tab
+  both.run(9 * day)
+  both.release()
+  tab.click("Play")
+  tab.press("5")
+  tab.focus(css("#hive"))
+  var jar = 0
+  for _ in 0..2 {
+    for _ in 0..5 { tab.press("right") }
+    wait(2s)
+    jar += numbers_in(text_of(tab, ".forecast"))[0]
+    tab.press("enter")
+    expect text_of(tab, ".jar") == "Jar {jar}"
+  }
+
+  expect jar > 200
+}
+
+test "on a small phone the five tools and the jar fit, and a held finger shows what it will get" {
+  set_time_limit(2m)
+  tab = open_blank_tab()
+  tab.add_touch_screen()
+  tab.resize(340, 740)
+  tab.visit("/")
+  tab.set_frame_rate(4)
+  stage = tab.bounding_box(css("#hive"))
+  release_queen(tab)
+  tab.tap("Pause")
+  tab.tap("Harvest")
+  tab.scroll_by(css("html"), 0.0, -1000.0)
+  expect tab.bounding_box(css("#hive")).height == stage.height
+  for part in ["html", ".tools", ".tool:last-child"] {
+    expect not tab.overflows_horizontally(css(part))
+  }
+
+  for box in tab.bounding_boxes(css(".tool, .summer")) {
+    expect box.x + box.width <= 340.0 and 0.0 <= box.y and box.y + box.height <= 740.0
+  }
+
+  // The hive lies on its side, with its larders on the left.
+  tab.finger_down(css("#hive"), 65.0, stage.height / 2.0)
+  promised = numbers_in(text_of(tab, ".forecast"))[0]
+  tab.finger_up()
+  expect promised > 100 and text_of(tab, ".jar") == "Jar {promised}"
+}
