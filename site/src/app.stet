@@ -8,6 +8,7 @@ import ./rules/apiary
 import ./rules/colony { Colony }
 import ./rules/introduction { Introduction }
 import ./rules/life
+import ./trophies
 import ./views/advice_card { AdviceCard }
 import ./views/apiary_dialog { ApiaryDialog }
 import ./views/colony_card { ColonyCard }
@@ -15,6 +16,7 @@ import ./views/glass_card { GlassCard }
 import ./views/help_dialog { HelpDialog }
 import ./views/queen_card { QueenCard }
 import ./views/stage { Stage }
+import ./views/summary_dialog { SummaryDialog }
 import ./views/tool_bar { ToolBar }
 import ./views/top_bar { TopBar }
 import ./views/verdict_dialog { VerdictDialog }
@@ -30,6 +32,9 @@ claim before game.open(_, _) {
 }
 
 claim never uses Introduction.new except [game.open, game.current]
+
+// A jar is saved only as a living hive's summer ends.
+claim before trophies.award_jar(_, _, jar) { Introduction.final_jar returned some(jar) }
 
 // Workers learn and the queen lays only in a tick, and the late queen's eggs come only with a hive.
 claim never uses Colony.wear except [life.tick]
@@ -49,6 +54,7 @@ view Page() {
     </aside>
     if game.overlay == :apiary { <ApiaryDialog/> }
     if game.overlay == :verdict { <VerdictDialog/> }
+    if game.overlay == :summary { <SummaryDialog/> }
     if game.overlay == :help { <HelpDialog/> }
     <dialog.ConfirmDialog/>
     <toasts.ToastList/>

@@ -20,7 +20,7 @@ pub table Pace | speed: F64 {
 }
 
 // A dialog that covers the hive. The clock stops while there is one.
-pub type Overlay = apiary | verdict | help
+pub type Overlay = apiary | verdict | summary | help
 
 var current = Introduction(:cottage, :golden, Luck.seed())
 pub live hive = @current.hive
@@ -124,5 +124,14 @@ fn tick() {
     trophies.award(@hive.colony.stock, @honors.size)
     @overlay = :verdict
     @pace = :normal
+  }
+
+  if @current.final_jar() is some(jar) {
+    trophies.award_jar(@hive.colony.stock, @hive.colony.line, jar)
+    @overlay = :summary
+    @pace = :normal
+
+    // The rest of this frame's ticks are dropped, so that the clock stops right at dawn.
+    @between_ticks = 0.0
   }
 }

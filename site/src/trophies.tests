@@ -1,24 +1,61 @@
-import test_tabs { becomes_true, wait }
+import test_tabs { becomes_true, css, wait }
 import ./luck { Luck }
-import ./playing { open_game, release_queen, text_of }
+import ./playing { click_at, numbers_in, open_game, release_queen, text_of }
+import ./rules/point { Point }
 import ./twin { KnownLuck }
 
 const stars_key = "queen-in-disguise.stars"
+const jars_key = "queen-in-disguise.jars"
 
 // A tab that's frozen, or in the back/forward cache, doesn't hear what other tabs save.
-test "a poorer win doesn't replace the stars that another tab saved meanwhile"
+test "a poorer game doesn't replace the stars or the jar that another tab saved meanwhile"
     with test_tabs, Luck = KnownLuck(chosen: 1) {
-  set_time_limit(4m)
+  set_time_limit(6m)
   tab = open_game()
   tab.click("Fast forward")
   wait(26s)
   release_queen(tab)
   tab.click("Fast forward")
   tab.store(:local, stars_key, `{"stars":{"cottage":3,"soot":2}}`, is_heard: false)
+  tab.store(:local, jars_key, `{"drops":{"cottage.golden":900,"soot.copper":5}}`, is_heard: false)
 
   expect becomes_true(70s, () => tab.is_visible("Long live Queen Aurelia"))
   expect text_of(tab, ".earned") == "★ See her crowned"
+  tab.click("On to the harvest")
+  tab.click("Fast forward")
+  expect becomes_true(60s, () => tab.is_visible("Watch on"))
+  expect text_of(tab, ".summary dd") == "0 | 0 | 900"
+
   tab.reload()
   tab.click("Hives")
   expect text_of(tab, ".stars") == "★★★ | ☆☆☆ | ☆☆☆ | ★★☆"
+  expect text_of(tab, ".jars") == "Jar of 900 with Aurelia |  |  | Jar of 5 with Ember"
+}
+
+test "a summer of 700 leaves a best of 900, which is for that hive with that queen alone" {
+  var jars = Jars {}
+  for jar in [900, 700] { jars.enter(:cottage, :golden, jar) }
+  expect jars.best(:cottage, :golden) == 900
+  expect jars.best(:cottage, :silver) is none and jars.best(:orchard, :golden) is none
+  jars.enter(:cottage, :golden, 901)
+  expect jars.best(:cottage, :golden) == 901
+}
+
+test "a queen who's killed saves no jar, and stars from before there were jars remain"
+    with test_tabs {
+  set_time_limit(2m)
+  tab = open_game()
+  tab.store(:local, stars_key, `{"stars":{"orchard":2}}`)
+  release_queen(tab)
+  tab.click("Pause")
+  tab.click("Harvest")
+  for x in [0.0, 158.0] { click_at(tab, Point { x, y: -205.0 }) }
+  expect numbers_in(text_of(tab, ".jar"))[0] >= 200
+
+  tab.click("Play")
+  expect becomes_true(10s, () => tab.is_visible("They have killed Aurelia"))
+  expect tab.stored(:local, jars_key) is none and tab.is_disabled("Harvest")
+  tab.reload()
+  tab.click("Hives")
+  expect text_of(tab, ".stars") == "☆☆☆ | ★★☆ | ☆☆☆ | ☆☆☆" and tab.count(css(".jars span")) == 0
 }

@@ -1,6 +1,7 @@
 // One game. The page keeps one of these, and can change its hive only by the methods here.
 import ./apiary
 import ./breed { Line, Stock }
+import ./calendar { day_of, summer_end }
 import ./chronicle { Chronicle, census_of }
 import ./hive { Hive, smells_the_same }
 import ./honors { Honor }
@@ -35,9 +36,18 @@ pub fn Introduction.new(stock: Stock, line: Line, seed: Int) -> Introduction {
   Introduction { record: Chronicle(opened), hive: opened }
 }
 
-// From the first tick or the first move, until the hive is won or lost.
+// From the first tick or the first move, until the hive is lost or its summer ends.
 pub fn Introduction.is_under_way(self) -> Bool {
-  @hive.fate == :undecided and (@hive.colony.now > 0 or not @record.moves.is_empty())
+  (@hive.fate == :undecided or @hive.is_summer())
+    and (@hive.colony.now > 0 or not @record.moves.is_empty())
+}
+
+// The jar that counts, in the one tick that ends a living hive's summer.
+pub fn Introduction.final_jar(self) -> Int? {
+  spec is_dawn_of_31 = day_of(@hive.colony.now) == 31 and day_of(@hive.colony.now - 1) == 30
+  claim result == if is_dawn_of_31 and not @hive.is_lost() { some(@hive.jar) } else { none }
+
+  if @hive.colony.now == summer_end and not @hive.is_lost() { @hive.jar } else { none }
 }
 
 // The bees walk about, but no time passes.

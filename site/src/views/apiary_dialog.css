@@ -61,6 +61,12 @@ canvas {
   letter-spacing: 2px;
 }
 
+.jars {
+  display: grid;
+  color: var(--honey);
+  font-size: 0.75rem;
+}
+
 /* On a phone the dialog scrolls, and its buttons stay in view. */
 footer {
   position: sticky;

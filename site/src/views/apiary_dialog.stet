@@ -19,6 +19,7 @@ pub view ApiaryDialog() {
         <button
           class="plain"
           aria-label={words.hive_name(choice)}
+          aria-describedby="jars-{choice.name}"
           aria-pressed={@stock == choice}
           autofocus={@stock == choice}
           on.click={@stock = choice}
@@ -27,6 +28,7 @@ pub view ApiaryDialog() {
           <strong>{words.hive_name(choice)}</strong>
           <Stars count={trophies.best_stars(choice)}/>
           <small>{words.hive_story(choice)}</small>
+          <BestJars stock={choice}/>
         </button>
       }
     </div>
@@ -79,4 +81,13 @@ view Stars(count: Int) {
   <span class="stars" role="img" aria-label="{count} of 3 stars">
     {"★".repeat(count) + "☆".repeat(3 - count)}
   </span>
+}
+
+view BestJars(stock: Stock) {
+  <small id="jars-{stock.name}" class="jars">
+    for line in Line.all {
+      best = trophies.best_jar(stock, line) else continue
+      <span>"Jar of {best} with {words.queen_name(line)}"</span>
+    }
+  </small>
 }

@@ -77,7 +77,7 @@ test "Begin asks before it drops a game on day 3, which is kept unless the keepe
   expect text_of(tab, ".day") == "Day 1" and text_of(tab, ".moves") == "4 moves left"
 }
 
-// What has happened in a hive. verdict_dialog.tests has the crowning, which takes a while.
+// What has happened in a hive. summary_dialog.tests has the rest of a game, which takes a while.
 table Story    | is_under_way: Bool {
   milled_about | false
   move_refused | false

@@ -27,7 +27,10 @@ test "the chart keeps up with a hive that's watched long after the crowning"
   release_queen(tab)
   tab.click("Fast forward")
   expect becomes_true(70s, () => tab.is_visible("Long live Queen Aurelia"))
-  tab.click("Look at the hive")
+  tab.click("On to the harvest")
+  tab.click("Fast forward")
+  expect becomes_true(60s, () => tab.is_visible("Watch on"))
+  tab.click("Watch on")
   tab.click("Fast forward")
   expect becomes_true(60s, () => text_of(tab, ".day") == "Day 41")
 

@@ -37,10 +37,11 @@ pub view VerdictDialog() {
       }
     </ul>
     <footer>
-      <button on.click={game.show(none)}>"Look at the hive"</button>
       if @is_won {
-        <button class="primary" autofocus on.click={game.show(:apiary)}>"Next hive"</button>
+        <button class="primary" autofocus on.click={game.show(none)}>"On to the harvest"</button>
+        <button on.click={game.show(:apiary)}>"Next hive"</button>
       } else {
+        <button on.click={game.show(none)}>"Look at the hive"</button>
         <button class="primary" autofocus on.click={game.begin(@stock, @line)}>"Try again"</button>
       }
     </footer>

@@ -50,7 +50,8 @@ test "a keeper who follows the advice sees the queen crowned, and keeps the star
   expect 0 < numbers_in(text_of(tab, ".outcome").replace("%", " "))[0] < 70
   expect text_of(tab, ".earned") == "★ See her crowned | ★ Release her by day 6"
 
-  tab.click("Look at the hive")
+  expect text_of(tab, ".ending button") == "On to the harvest | Next hive"
+  tab.press("enter")
   tab.click("Pause")
   elders = numbers_in(text_of(tab, "span.elders"))[0]
   daughters = numbers_in(text_of(tab, "span.daughters"))[0]
@@ -70,12 +71,13 @@ test "a keeper who follows the advice sees the queen crowned, and keeps the star
   tab.click("Hives")
   expect tab.attribute("The orchard box", "aria-pressed") == "true"
 
-  // A game that's been won is left without a question.
+  // A crowned game is still under way, and saves no jar if it's left.
   tab.click("Begin")
+  tab.click("Leave it")
   expect text_of(tab, ".day") == "Day 1" and tab.is_enabled("Open the cage")
   tab.reload()
   tab.click("Hives")
-  expect text_of(tab, ".stars") == "★★☆ | ☆☆☆ | ☆☆☆ | ☆☆☆"
+  expect text_of(tab, ".stars") == "★★☆ | ☆☆☆ | ☆☆☆ | ☆☆☆" and tab.count(css(".jars span")) == 0
 }
 
 test "a loss is explained, keeps the stars from before, and can be tried again" {
@@ -110,7 +112,7 @@ test "a queen who's killed just after her crowning keeps the star that she earne
 
   expect becomes_true(60s, () => tab.is_visible("Long live Queen Ember"))
   expect text_of(tab, ".earned") == "★ See her crowned"
-  tab.click("Look at the hive")
+  tab.click("On to the harvest")
   expect becomes_true(5s, () => tab.is_visible("They have killed Ember"))
   expect tab.stored(:local, stars_key) == `{"stars":{"forest":1}}`
   expect text_of(tab, ".earned") == "★ See her crowned"

@@ -1,0 +1,64 @@
+import test_tabs { becomes_true, css, wait }
+import ../luck { Luck }
+import ../playing { click_at, numbers_in, open_game, point_at, release_queen, text_of }
+import ../rules/point { Point }
+import ../twin { KnownLuck }
+
+with test_tabs, Luck = KnownLuck(chosen: 1)
+
+test "a crowned game goes on to the end of day 30, whose jar is summed up and kept" {
+  set_time_limit(6m)
+  tab = open_game()
+  tab.click("Fast forward")
+  wait(26s)
+  release_queen(tab)
+
+  // The old workers eat, and Aurelia's daughters wouldn't.
+  tab.click("Pause")
+  tab.click("Harvest")
+  var jar = 0, eaten = 0
+  for larder in [Point { x: -158.0, y: -205.0 }, Point { x: 237.0, y: -68.0 }] {
+    point_at(tab, larder)
+    shares = numbers_in(text_of(tab, ".forecast"))
+    (jar, eaten) = (jar + shares[0], eaten + shares[1])
+    click_at(tab, larder)
+  }
+
+  expect jar > 200 and eaten > 0
+  tab.click("Fast forward")
+  expect becomes_true(70s, () => tab.is_visible("Long live Queen Aurelia"))
+  expect text_of(tab, ".ending .earned") == "★ See her crowned | ★ Keep her strength at 70% or more"
+  tab.click("On to the harvest")
+  expect tab.attribute("Play", "aria-pressed") == "true"
+
+  // A frame at this pace leaves the fast ones out of step with the dawn.
+  wait(250ms)
+  tab.click("Fast forward")
+  expect becomes_true(30s, () => text_of(tab, ".day") == "Day 25")
+  tab.click("Hives")
+  tab.click("Begin")
+  expect tab.is_visible("Leave this hive?")
+  tab.click("Keep playing")
+  expect becomes_true(30s, () => text_of(tab, ".day") == "Day 30")
+  expect text_of(tab, ".summer > *") == "Jar {jar} | 1 day left"
+  expect tab.stored(:local, "queen-in-disguise.jars") is none
+
+  wait(10s)
+  expect text_of(tab, ".day") == "Day 31"
+    and tab.attribute(css(".dial"), "style") == "--turned: 0%;"
+  expect text_of(tab, ".summary dt") == "In your jar | Eaten | Your best"
+  expect text_of(tab, ".summary dd") == "{jar} | {eaten} | {jar}"
+
+  tab.click("Watch on")
+  wait(11s)
+  expect text_of(tab, ".day") == "Day 32" and tab.is_disabled("Harvest")
+  expect text_of(tab, ".summer > *") == "Jar {jar} | Summer is over"
+  tab.click("Hives")
+  tab.click("Begin")
+  expect text_of(tab, ".day") == "Day 1" and tab.count(css(".jar")) == 0
+
+  tab.reload()
+  tab.click("Hives")
+  expect text_of(tab, ".jars") == "Jar of {jar} with Aurelia |  |  | "
+  expect text_of(tab, ".stars") == "★★☆ | ☆☆☆ | ☆☆☆ | ☆☆☆"
+}
