@@ -32,6 +32,21 @@ fn Honor.is_earned(self, hive: Hive, record: Chronicle) -> Bool {
   }
 }
 
+// Whether a star that hasn't been earned is out of reach for good.
+pub fn Honor.is_missed(self, hive: Hive, record: Chronicle) -> Bool {
+  // A star is never marked as missed if a crowning now would earn it.
+  claim if hive.fate == :undecided and result {
+    not @is_earned(Hive { ..hive, fate: :crowned }, record)
+  }
+
+  if hive.fate != :undecided { return true }
+  match self {
+    :crowned => false
+    :swift => day_of(hive.colony.released_at else hive.colony.now) > swift_day(hive.colony.stock)
+    :unharmed => record.lowest_strength < safe_strength
+  }
+}
+
 // What the keeper earns if the introduction ends now.
 pub fn earned(hive: Hive, record: Chronicle) -> List<Honor> {
   Honor.all.filter(honor => honor.is_earned(hive, record))

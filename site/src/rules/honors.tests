@@ -24,3 +24,21 @@ test "each hive gives its star for speed until the end of the day that it names"
   expect stars(:crowned, 200 * last_day - 1, 70, stock: stock) == 3
   expect stars(:crowned, 200 * last_day, 70, stock: stock) == 2
 }
+
+fn missed(now: Int, released_at: Int?, lowest_strength: Int) -> List<Honor> {
+  var opened = apiary.open_hive(:cottage, :golden, 1)
+  for tick in 0..now {
+    if released_at == tick { opened.colony.release_queen() }
+    opened.colony.grow_older()
+  }
+
+  Honor.all.filter(honor => honor.is_missed(opened, Chronicle {
+    ..Chronicle(opened),
+    lowest_strength,
+  }))
+}
+
+expect missed(1199, none, 70) == []
+expect missed(1200, none, 70) == [:swift]
+expect missed(2000, 1199, 69) == [:unharmed]
+expect missed(2000, 1200, 70) == [:swift]

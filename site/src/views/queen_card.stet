@@ -20,11 +20,18 @@ pub view QueenCard() {
         <Icon name={icons.lock_open}/>
         "Open the cage"
       </button>
-      <small class="goals">
-        for honor in [Honor.swift, Honor.unharmed] {
-          <div>"☆ {honor.goal(game.hive.colony.stock)}"</div>
-        }
-      </small>
     }
+    <small class="goals">
+      for honor in [Honor.swift, Honor.unharmed] {
+        goal = honor.goal(game.hive.colony.stock)
+        if game.honors.has(honor) {
+          <div class="won">"★ {goal}"</div>
+        } else if honor.is_missed(game.hive, game.record) {
+          <div class="missed">"✕ " <s>{goal}</s> " (missed)"</div>
+        } else {
+          <div>"☆ {goal}"</div>
+        }
+      }
+    </small>
   </section>
 }

@@ -31,3 +31,13 @@ test "the queen's bar shrinks with her strength" {
   filled = fills_of(tab, ".queen .bar").sum()
   expect 0 < filled < 80 and text_of(tab, ".strength") == "Strength {filled}%"
 }
+
+test "the goals stay in view after her release, and one that's been missed is marked" {
+  set_time_limit(2m)
+  tab = open_game()
+  release_queen(tab)
+  expect text_of(tab, ".goals div") == "☆ Release her by day 6 | ☆ Keep her strength at 70% or more"
+  expect becomes_true(10s, () => tab.count(css(".missed")) > 0)
+  expect text_of(tab, ".goals div")
+    == "☆ Release her by day 6 | ✕ Keep her strength at 70% or more (missed)"
+}

@@ -29,6 +29,8 @@ test "a crowned game goes on to the end of day 30, whose jar is summed up and ke
   expect becomes_true(70s, () => tab.is_visible("Long live Queen Aurelia"))
   expect text_of(tab, ".ending .earned") == "★ See her crowned | ★ Keep her strength at 70% or more"
   tab.click("On to the harvest")
+  expect text_of(tab, ".goals div")
+    == "✕ Release her by day 6 (missed) | ★ Keep her strength at 70% or more"
   expect tab.attribute("Play", "aria-pressed") == "true"
 
   // A frame at this pace leaves the fast ones out of step with the dawn.

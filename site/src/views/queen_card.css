@@ -1,0 +1,7 @@
+.won {
+  color: var(--honey);
+}
+
+.missed {
+  color: var(--alarm);
+}
