@@ -33,9 +33,9 @@ pub table queen_name(line: Line) -> Str {
 }
 
 pub table queen_story(line: Line) -> Str {
-  :golden => "A sound, golden queen. Her daughters are sweet and drowsy."
-  :silver => "Delicate, but the hive's smell clings to her. Her daughters are inquisitive."
-  :copper => "Hard to hurt, and hard to disguise. Her daughters are fiery and restless."
+  :golden => "A sound, golden queen. Her daughters are sweet and drowsy: they fetch up to 2 drops a day, and eat nothing at a harvest."
+  :silver => "Delicate, but the hive's smell clings to her. Her daughters are inquisitive: they fetch up to 4 drops a day, and eat one each at a harvest."
+  :copper => "Hard to hurt, and hard to disguise. Her daughters are fiery and restless: they fetch up to 5 drops a day, and eat two each at a harvest."
 }
 
 pub table hive_name(stock: Stock) -> Str {

@@ -1,8 +1,11 @@
 import ./rules/apiary
+import ./rules/breed { Birth }
 import ./rules/calendar { day }
 import ./rules/court
+import ./rules/harvest
 import ./rules/hive { Hive }
 import ./rules/life
+import ./rules/worker { Worker }
 
 fn names_in(hive: Hive) -> Set<Text> {
   Set.of(hive.colony.workers.map(bee => worker_name(bee.birth.name)))
@@ -39,3 +42,12 @@ test "there's a short, plain name for every bee that a hive can hold" {
 
 expect forecast(Shares { kept: 97, eaten: 6 }) == "You'd get 97 drops, and 6 would be eaten."
 expect forecast(Shares { kept: 0, eaten: 3 }) == "You'd get 0 drops, and 3 would be eaten."
+
+test "a queen's story says how every one of her daughters works and eats" {
+  line = each(Line.all)
+  birth = Birth { id: 0, mother: :new_queen(line), laid_at: 0, quirk: each(-8..=8) }
+  daughter = Worker { ..apiary.open_hive(:cottage, line, 1).colony.workers[0], birth }
+  meal = ["nothing", "one each", "two each"][harvest.appetite(birth.traits().gentleness)]
+  expect queen_story(line)
+    .ends_with("up to {daughter.most_drops_a_day()} drops a day, and eat {meal} at a harvest.")
+}

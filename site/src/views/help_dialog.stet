@@ -18,6 +18,14 @@ pub view HelpDialog() {
       <b>"The cage opens once. "</b>
       "Too soon, and the doubters will kill her. Too late, and the workers will die of old age before her daughters can replace them."
     </p>
+    <p>
+      <b>"Summer lasts from her release to the end of day 30. "</b>
+      "House bees who accept her carry nectar to the framed larders, and a larder by a door fills faster. Only what you harvest into your jar counts."
+    </p>
+    <p>
+      <b>"The bees on a piece eat first. "</b>
+      "The less gentle they are, the more they eat, and syrup lures the eaters away. Hold the Harvest tool over a piece to see what you'd get."
+    </p>
     <shortcuts.Sheet class="keys" commands={keys.commands}/>
     <small>
       "With the focus on the hive, the arrow keys move your hand and Enter uses the tool."
