@@ -6,6 +6,7 @@ import ./keys
 import ./luck { Luck, RandomLuck }
 import ./rules/apiary
 import ./rules/colony { Colony }
+import ./rules/fetching
 import ./rules/introduction { Introduction }
 import ./rules/life
 import ./trophies
@@ -40,6 +41,10 @@ claim before trophies.award_jar(_, _, jar) { Introduction.final_jar returned som
 claim never uses Colony.wear except [life.tick]
 claim never uses Colony.lay_egg except [life.tick]
 claim never uses Colony.inherit_egg except [apiary.open_hive]
+
+// Nectar changes hands only there, so what's claimed of it covers every drop.
+claim never uses Colony.take_drop except [fetching.fetch]
+claim never uses Colony.deliver_drop except [fetching.fetch]
 
 view Page() {
   <main class="dark" on.keydown={keys.press(event)}>

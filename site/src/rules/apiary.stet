@@ -5,7 +5,7 @@ import ./calendar { day }
 import ./cavity { Cavity }
 import ./colony { Colony }
 import ./comb { Comb, Piece, Purpose, cells_per_piece, piece_width }
-import ./hive { Hive }
+import ./hive { Hive, drops_accounted_for, is_brood_clear_of_honey, stored_drops }
 import ./point { Point }
 import ./queen { Queen }
 import ./stride { Stride }
@@ -74,6 +74,9 @@ pub fn pieces_of(stock: Stock) -> List<Piece> {
 }
 
 pub fn open_hive(stock: Stock, line: Line, seed: Int) -> Hive {
+  claim drops_accounted_for(result) == stored_drops(result.comb) and result.colony.fetched == 0
+  claim is_brood_clear_of_honey(result)
+
   var rng = random.new(seed)
   marks = marks_of(stock)
   cage = marks.first_where(mark => mark.letter == 'Q') else panic("the plan has no cage")
@@ -101,6 +104,13 @@ fn doorstep(site: Point) -> Point { site + Point { y: 35.0 * site.y.sign() } }
 
 // The workers begin as eggs that are overdue to emerge, and the brood as eggs that aren't.
 fn populate(edit bees: Colony, wax: Comb, edit rng: Rng) {
+  // Only an egg that's overdue can be put in honey, and it emerges before the game begins.
+  claim every young in bees.brood {
+    (old bees).brood.has(young)
+      or young.birth.emerges_at() <= bees.now
+      or wax.fillings.get(young.cell) == some(:empty)
+  }
+
   for _ in 0..first_workers {
     cell = rng.below(wax.fillings.size)
     age = brood_time + rng.below(oldest_worker)

@@ -26,6 +26,8 @@ pub type Colony {
   next_id: Int = 0,
 }
   claim @fetched == @workers.count(bee => bee.has_drop) + @delivered + @lost
+  // A bee takes at most one drop a day for every 20 points of her pace, rounded up.
+  claim every bee in @workers { 20 * (bee.tally.drops - 1) < bee.birth.traits().pace }
   claim every bee in @workers { is_rightful(bee.birth, @stock, @line, @released_at, @now) }
   claim every young in @brood { is_rightful(young.birth, @stock, @line, @released_at, @now) }
   claim (@released_at else @now) <= @now
@@ -61,6 +63,7 @@ pub fn Colony.set_crop(edit self, index: Size, crop: Int) { @workers[index].crop
 
 pub fn Colony.take_drop(edit self, index: Size) {
   require not @workers[index].has_drop
+  require @workers[index].tally.drops_on(day_of(@now)) < @workers[index].most_drops_a_day()
 
   today = day_of(@now)
   @workers[index].has_drop = true
@@ -157,8 +160,10 @@ pub fn Colony.turn_over(edit self, comb: Comb, doors: [Point]) {
     }
   }
 
+  claim @lost
+    == old @lost + (old @workers).count(bee => bee.has_drop and bee.birth.dies_at() <= @now)
   claim everyone_lives_on(self, old self)
-  claim every young in @brood { (old @brood).has(young) }
+  claim every young in @brood { (old @brood).has(young) and @now < young.birth.emerges_at() }
   claim @now == old @now and @released_at == old @released_at
 
   now = @now

@@ -92,13 +92,21 @@ pub fn Comb.honey_in(self, piece: Size) -> Int {
 }
 
 pub fn Comb.drain(edit self, piece: Size) {
+  require (piece + 1) * cells_per_piece <= @fillings.size
   claim @fillings.size == old @fillings.size
+  claim @fillings.sum(filling => filling.drops())
+    == (old @fillings).sum(filling => filling.drops()) - (old self).honey_in(piece)
   claim every cell, held in old @fillings {
     is_drained = cell / cells_per_piece == piece and held is :honey(_)
     @fillings[cell] == if is_drained { :empty } else { held }
   }
 
-  for cell in piece * cells_per_piece..(piece + 1) * cells_per_piece {
+  first = piece * cells_per_piece
+  for cell in first..first + cells_per_piece {
+    invariant @fillings.sum(filling => filling.drops())
+      == (old @fillings).sum(filling => filling.drops())
+        - (old @fillings)[first..cell].sum(filling => filling.drops())
+
     if @fillings[cell] is :honey(_) { @fillings[cell] = :empty }
   }
 }

@@ -2,7 +2,7 @@
 // that a bee has to walk. By a straight line, two doors across a gap could each draw her back.
 import ./calendar { day_of }
 import ./comb { cells_per_piece }
-import ./hive { Hive, smells_the_same }
+import ./hive { Hive, is_brood_clear_of_honey, no_drop_is_astray, smells_the_same }
 import ./point { Point }
 import ./stride { Stride }
 import ./worker { Worker }
@@ -68,11 +68,41 @@ fn nearest_room(hive: Hive, larders: [Larder], from: Point) -> Point? {
 // Each bee who has come to a door takes her drop, and each who has come to a cell stores hers.
 pub fn fetch(edit hive: Hive) {
   claim smells_the_same(hive, old hive) and identical(hive.syrup, old hive.syrup)
+  claim no_drop_is_astray(hive, old hive)
+  claim if is_brood_clear_of_honey(old hive) { is_brood_clear_of_honey(hive) }
+  claim every i, bee in hive.colony.workers {
+    has_worked_fairly(bee, (old hive).colony.workers[i], old hive)
+  }
+
+  // Nectar goes only into a larder, and never in with pollen.
+  claim hive.comb.fillings.size == old hive.comb.fillings.size
+  claim every cell, held in old hive.comb.fillings {
+    hive.comb.fillings[cell] == held
+      or (hive.comb.pieces.get(cell / cells_per_piece)?.purpose == some(:larder)
+        and held != :pollen
+        and hive.comb.fillings[cell].drops() > held.drops())
+  }
 
   for i in 0..hive.colony.workers.size {
     if hive.colony.workers[i].stride.rest > 0 { continue }
     if hive.colony.workers[i].has_drop { store(edit hive, i) } else { take_drop(edit hive, i) }
   }
+}
+
+// Only a bee who accepts the queen takes a drop or parts with one. To take one she must be a house
+// bee at a door in summer, and it goes on her tally for the day.
+spec fn has_worked_fairly(bee: Worker, was: Worker, hive: Hive) -> Bool {
+  today = day_of(hive.colony.now)
+  (bee.has_drop == was.has_drop or was.accepts(hive.queen.coat))
+    and if bee.has_drop and not was.has_drop {
+      was.job == :house_bee
+        and hive.colony.released_at is not none
+        and today <= 30
+        and (any door in hive.doors { threshold(door).is_within(door_reach, was.stride.at) })
+        and bee.tally.drops_on(today) == was.tally.drops_on(today) + 1
+    } else {
+      bee.tally == was.tally
+    }
 }
 
 fn take_drop(edit hive: Hive, index: Size) {

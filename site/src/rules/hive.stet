@@ -100,3 +100,24 @@ spec fn is_same_bee(now: Worker, earlier: Worker) -> Bool {
 pub spec fn without_finished_syrup(hive: Hive) -> Hive {
   Hive { ..hive, syrup: hive.syrup.filter(drop => drop.sips > 0) }
 }
+
+pub spec fn stored_drops(wax: Comb) -> Int { wax.fillings.sum(filling => filling.drops()) }
+
+// The drops that are stored, carried, eaten, lost with the dead and in the jar.
+pub spec fn drops_accounted_for(hive: Hive) -> Int {
+  stored_drops(hive.comb)
+    + hive.colony.workers.count(bee => bee.has_drop)
+    + hive.eaten
+    + hive.colony.lost
+    + hive.jar
+}
+
+// No drop has come from anywhere but a door, and none has gone missing.
+pub spec fn no_drop_is_astray(now: Hive, earlier: Hive) -> Bool {
+  drops_accounted_for(now) - drops_accounted_for(earlier)
+    == now.colony.fetched - earlier.colony.fetched
+}
+
+pub spec fn is_brood_clear_of_honey(hive: Hive) -> Bool {
+  every young in hive.colony.brood { hive.comb.fillings.get(young.cell) is not some(:honey(_)) }
+}

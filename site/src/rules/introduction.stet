@@ -3,7 +3,7 @@ import ./apiary
 import ./breed { Line, Stock }
 import ./calendar { day_of, summer_end }
 import ./chronicle { Chronicle, census_of }
-import ./hive { Hive, smells_the_same }
+import ./hive { Hive, drops_accounted_for, is_brood_clear_of_honey, smells_the_same, stored_drops }
 import ./honors { Honor }
 import ./keeper { Move }
 import ./life
@@ -14,7 +14,11 @@ pub type Introduction {
   pub readonly hive: Hive,
   pub readonly record: Chronicle,
   pub readonly honors: List<Honor> = [],
+  first_honey: Int,
 }
+  claim @first_honey + @hive.colony.fetched == drops_accounted_for(@hive)
+  claim every method { @first_honey == (old self).first_honey }
+  claim is_brood_clear_of_honey(@hive)
   // Nothing but a tick moves scent, teaches a worker or changes who lives in the hive.
   claim every method except [tick] { no_scent_has_passed(@hive, (old self).hive) }
   // Stars come with the crown, and not before.
@@ -32,8 +36,11 @@ spec fn no_scent_has_passed(now: Hive, earlier: Hive) -> Bool {
 }
 
 pub fn Introduction.new(stock: Stock, line: Line, seed: Int) -> Introduction {
+  claim result.first_honey == stored_drops(result.hive.comb)
+
   opened = apiary.open_hive(stock, line, seed)
-  Introduction { record: Chronicle(opened), hive: opened }
+  first_honey = opened.comb.fillings.sum(filling => filling.drops())
+  Introduction { record: Chronicle(opened), first_honey, hive: opened }
 }
 
 // From the first tick or the first move, until the hive is lost or its summer ends.

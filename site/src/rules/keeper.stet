@@ -1,7 +1,8 @@
 // What the keeper can do to a hive.
+import ./comb { cells_per_piece }
 import ./contact { Kind }
 import ./harvest
-import ./hive { Hive, ticks_per_move }
+import ./hive { Hive, no_drop_is_astray, ticks_per_move }
 import ./point { Point }
 import ./scent
 import ./stride { Stride }
@@ -55,6 +56,16 @@ pub fn make(edit hive: Hive, move: Move) {
     hive.comb.fillings == old hive.comb.fillings
       and hive.jar == old hive.jar
       and hive.eaten == old hive.eaten
+  }
+
+  // A harvest takes all of that piece's honey, and nothing from any other cell.
+  claim no_drop_is_astray(hive, old hive)
+  claim if succeeds and move is :harvest(at) {
+    hive.comb.fillings.size == old hive.comb.fillings.size
+      and every cell, held in old hive.comb.fillings {
+        is_taken = (old hive).comb.piece_at(at) == cell / cells_per_piece and held is :honey(_)
+        hive.comb.fillings[cell] == if is_taken { :empty } else { held }
+      }
   }
 
   claim if fails {

@@ -4,7 +4,9 @@ import ./contact { Meeting, came_by_contact }
 import ./court
 import ./feeding
 import ./fetching
-import ./hive { Fate, Hive, smells_the_same, without_finished_syrup }
+import ./hive {
+  Fate, Hive, is_brood_clear_of_honey, no_drop_is_astray, smells_the_same, without_finished_syrup,
+}
 import ./mingling { bodies_of, cell_body, queen_body, syrup_body, worker_body }
 import ./scent { Scent }
 import ./walking
@@ -41,6 +43,12 @@ pub fn tick(edit hive: Hive) {
   claim every young in hive.colony.brood {
     (old hive).colony.brood.has(young) or is_just_laid(young.birth, hive.colony)
   }
+
+  // Every drop is accounted for, and only a harvest fills the jar or feeds the bees.
+  claim no_drop_is_astray(hive, old hive)
+    and hive.jar == old hive.jar
+    and hive.eaten == old hive.eaten
+  claim if is_brood_clear_of_honey(old hive) { is_brood_clear_of_honey(hive) }
 
   // Only the keeper opens the cage.
   claim hive.colony.released_at == old hive.colony.released_at
