@@ -2,6 +2,7 @@ import ./apiary
 import ./breed { Line, Stock, brood_time }
 import ./calendar { day, summer_end }
 import ./colony { Colony }
+import ./harvest
 import ./keeper
 import ./life
 import ./scent
@@ -259,4 +260,21 @@ test "a larder at the door brings in more, and Ember's daughters fetch more and 
 
   // The door doesn't jam. About 45 house bees have 24 days, and may take two drops in each.
   expect near.colony.fetched > 1800
+}
+
+test "syrup lures the eaters off a larder at the door, as the advice says" {
+  set_time_limit(2m)
+  var left_alone = released_on_day_6(:copper, 1)
+  swap_larder_to_door(edit left_alone)
+  while left_alone.colony.now < 10 * day + 60 { life.tick(edit left_alone) }
+
+  var lured = copy left_alone
+  keeper.make(edit lured, :offer_syrup(Point { x: 90.0, y: 150.0 }))
+  for _ in 0..day / 5 {
+    life.tick(edit left_alone)
+    life.tick(edit lured)
+  }
+
+  larder = lured.comb.piece_at(lured.doors[0]) else panic("the door has no comb")
+  expect harvest.shares_of(lured, larder).eaten < harvest.shares_of(left_alone, larder).eaten
 }

@@ -58,8 +58,9 @@ pub fn make(edit hive: Hive, move: Move) {
       and hive.eaten == old hive.eaten
   }
 
-  // A harvest takes all of that piece's honey, and nothing from any other cell.
   claim no_drop_is_astray(hive, old hive)
+
+  // A harvest takes all of that piece's honey, and nothing from any other cell.
   claim if succeeds and move is :harvest(at) {
     hive.comb.fillings.size == old hive.comb.fillings.size
       and every cell, held in old hive.comb.fillings {
