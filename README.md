@@ -26,10 +26,10 @@ cage is highlighted, and a drag or an Enter that ends there says "The cage is al
 that begins on the cage and never strays half a cell is a click, even if it slips over the rim. That's
 free and silent.
 
-Spread wings reject her, and folded wings accept her. You earn a move each half day, and the cage
-opens only once. She's crowned when three workers in four are her daughters. The hive is lost if her
-strength runs out, or if fewer than 16 workers are left. That can happen even after she's crowned,
-but you keep the stars that you earned then.
+Spread wings, red or blue, reject her, and folded wings accept her. You earn a move each half day,
+and the cage opens only once. She's crowned when three workers in four are her daughters. The hive is
+lost if her strength runs out, or if fewer than 16 workers are left. That can happen even after she's
+crowned, but you keep the stars that you earned then. A star's goal is struck out once it's missed.
 
 P pauses and F fast-forwards, and the game never speeds up by itself. With the focus on the hive, the
 arrow keys and Enter stand in for the pointer, unless that's down.
@@ -75,8 +75,8 @@ but nobody fetches nectar.
   something that already had as much, and loses one only by touching something that had as little. So
   whatever touches nothing keeps its scent. The one exception is that the queen's glands renew her own
   coat. A new bee knows just the scent of her cell.
-- Proved too: walking, feeding and the keeper's moves change no scent, and fresh syrup smells only of
-  anise. On the page, nothing but a tick moves scent.
+- Proved too: walking, feeding, fetching and the keeper's moves change no scent, and fresh syrup
+  smells only of anise. On the page, nothing but a tick moves scent.
 - Only tested: how far a touch reaches, where things stand and how they move, that every touch is
   found, that scent does pass and how fast, and that a new hive has none of her scent.
 
@@ -99,21 +99,45 @@ but nobody fetches nectar.
 - Only tested: that the queen does lay, where and how often, when a bee hatches and when she dies,
   and each mother's own temperament.
 
+**Every drop is accounted for, and honey and brood never share a cell.**
+- Proved of the page's game, from its start and after every tick and move: the hive's first honey plus
+  all that's fetched equals what's stored, carried, eaten, lost with the dead and in the jar. No cell
+  has both honey and brood, and only a harvest changes the jar or the drops eaten.
+- Proved: a drop is taken only at a door, in summer, by a house bee who accepts the queen. It goes on
+  her tally for the day, which never passes her limit. Only a bee who accepts the queen stores a drop,
+  only in a larder, and never with pollen.
+- Only tested: that bees do fetch and store, that they go to the nearest door and cell, that syrup
+  lures them, that a larder by a door fills faster, and that a new hive's honey cells are full.
+
+**A harvest gives just what the page shows for it at that moment.**
+- Proved: a harvest is either refused, and changes nothing, or gives what the forecast works out for
+  that piece, for one move. It takes all of that piece's honey, and changes no other cell and no bee.
+  The workers on the piece eat by the table above, while the honey lasts.
+- Only tested: that the page prints that forecast and outlines that piece, which piece a bee or the
+  hand is on, that a fair harvest is taken, and which refusal is given.
+
+**A best jar is never lowered, and only a whole summer saves one.**
+- Proved: entering a jar keeps the better of it and the best for that hive and queen, and lowers no
+  other. The page enters only the jar of a living hive, as its day 31 begins.
+- Only tested: that the jar is then saved, under the right hive and queen, and that the summary and
+  Hives show it.
+
 **A keeper can trust what the page shows.**
-- Proved: each worker is handed to the painter once, with her own posture and her own mother. A tick
+- Proved: each worker is handed to the painter once, with her own posture, mother and drop. A tick
   wins or loses a hive just as "How to play" says. The cage opens only after the keeper has said yes.
 - Proved: stars are earned only as she's crowned, and are never taken back. Entering a win among the
   saved stars never lowers a hive's best.
 - Proved: a violet spark is placed only halfway between two workers who touch, and a red one only at
   a worker who's hurting the queen. A halo is placed only round a bee who wears more of the queen's
   scent than she has learned, and always when that's by 4% or more.
-- Only tested: the paint itself. One test plays 15 days in the cottage hive with the golden queen, on
-  the page and by the rules alone. On five of them it reads the wings and fur of each bee who stands
+- Only tested: the paint itself. One test plays 16 days in the cottage hive with the golden queen, on
+  the page and by the rules alone. Seven times it reads the wings, fur and drop of each bee who stands
   apart from the rest, and the eggs, grubs and caps of the brood. Others look at that hive after half
-  a day, for the sparks that should be there, for a halo, and at the brood and the empty cells. The
-  other pictures are checked at a few pixels.
-- Only tested: that the stars for speed and strength are judged rightly, and that the page shows and
-  saves the stars that were earned.
+  a day, for the sparks that should be there, for a halo, and at the brood and the empty cells. Three
+  more read each level of honey, honey and pollen in violet comb, and the larders' frames. The other
+  pictures are checked at a few pixels.
+- Only tested: that the stars for speed and strength are judged rightly, that a missed one is marked,
+  and that the page shows and saves the stars that were earned.
 
 **The cage goes where its preview shows, or the page says why not.**
 - Proved: a cage move is either refused, and changes nothing, or puts the cage at the resting place
@@ -144,13 +168,20 @@ page.
 ## Choices where the brief is silent
 
 - A posture shows how a bee would greet the queen now, wherever she's standing. The page gives no
-  count of them until the game is over, though the hum sweetens as more of them accept her.
+  count of them until the verdict, though the hum sweetens as more of them accept her.
 - What touches the queen rubs off on her, and that's her disguise.
 - Her note clings: it rubs off a thing five times more slowly than it rubs on.
 - She pipes when she's released, so for two days every doubter comes for her. That carries no scent.
 - A daughter judges like anyone else. If her cell hardly smelled of her mother, she starts out
   rejecting her.
 - A dead bee's name is used again, when its turn comes round.
+- The nearest door or cell is the one that's the shortest walk, round any gap in the comb.
+- A bee who's fetching pushes through a crowd. Otherwise the doors would jam for days.
+- A bee's daily limit starts afresh at each dawn. She still takes a drop when no larder has room, and
+  one that she's carrying when summer ends is still put away.
+- The queen may lay in a larder's empty cells, as she may in any other.
+- "There's no honey there." is said even when there are no moves left.
+- The days left include today. A summer with no harvest saves a jar of 0.
 - A crowned hive can be watched for ever. Its chart shows the latest 30 days.
 
 ## The code
