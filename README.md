@@ -31,6 +31,8 @@ and the cage opens only once. She's crowned when three workers in four are her d
 lost if her strength runs out, or if fewer than 16 workers are left. That can happen even after she's
 crowned, but you keep the stars that you earned then. A star's goal is struck out once it's missed.
 
+Capped brood is dark, unlike honey and pollen, and is marked in the color of the bee that's under it.
+
 P pauses and F fast-forwards, and the game never speeds up by itself. With the focus on the hive, the
 arrow keys and Enter stand in for the pointer, unless that's down.
 
@@ -61,6 +63,19 @@ for the piece that's under the hand. A piece without honey is refused, at no cos
 As day 31 begins, a summary stops the clock. Only the jar counts, and the browser keeps the best one
 for each hive with each queen. A hive that's lost or left before then saves no jar. You can watch on,
 but nobody fetches nectar.
+
+### Undoing a harvest
+
+"Undo harvest", or U, takes back your latest harvest, once and for free. The drops that it gave you
+leave the jar and go back into that piece, and you get the move back, up to the usual four. What the
+bees ate stays eaten, and the clock isn't turned back.
+
+It's offered for one day of the hive's time. It ends sooner if you make another move, summer ends, the
+hive is lost or you begin another. Pausing, the glass, dialogs and refused moves don't end it.
+
+Meanwhile the bees may have stored nectar in that piece, or the queen may have laid there. Those stay,
+and the drops that they displace go into the piece's other cells. If it hasn't room for every drop,
+the undo is refused and the page says so.
 
 ## Limits
 
