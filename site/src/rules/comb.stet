@@ -91,6 +91,11 @@ pub fn Comb.honey_in(self, piece: Size) -> Int {
   @fillings[piece * cells_per_piece..(piece + 1) * cells_per_piece].sum(filling => filling.drops())
 }
 
+// The drops in each cell of a piece.
+pub fn Comb.levels_in(self, piece: Size) -> List<Int> {
+  @fillings[piece * cells_per_piece..(piece + 1) * cells_per_piece].map(filling => filling.drops())
+}
+
 pub fn Comb.drain(edit self, piece: Size) {
   require (piece + 1) * cells_per_piece <= @fillings.size
   claim @fillings.size == old @fillings.size

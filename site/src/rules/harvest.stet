@@ -1,6 +1,6 @@
 // How the honey in a piece of comb is shared between the bees and the keeper.
 import ./breed { Level }
-import ./hive { Hive }
+import ./hive { Haul, Hive }
 
 // The drops that go into the jar, and those that the bees eat first.
 pub data Shares { kept: Int, eaten: Int }
@@ -39,6 +39,8 @@ spec fn eaters(hive: Hive, piece: Size, gentleness: Int) -> Int {
 
 pub fn gather(edit hive: Hive, piece: Size) {
   shares = shares_of(hive, piece)
+  levels = hive.comb.levels_in(piece)
+  hive.haul = Haul { piece, made_at: hive.colony.now, kept: shares.kept, levels }
   hive.comb.drain(piece)
   hive.jar += shares.kept
   hive.eaten += shares.eaten

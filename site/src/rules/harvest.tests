@@ -1,12 +1,11 @@
 import ./apiary
-import ./breed { Line, Quirk, Stock, brood_time }
 import ./calendar { summer_end }
-import ./colony { Colony }
 import ./comb { cells_per_piece }
 import ./hive { ticks_per_move }
 import ./keeper { Refusal }
 import ./point { Point }
 import ./scent
+import ./staging { first_cell, harvest_larder, hive_of, larder }
 import ./stride { Stride }
 
 // No mother has daughters of gentleness 69 or 70, so these five can't be put in a hive.
@@ -14,31 +13,8 @@ expect share_out(103, [70, 69, 40, 39, 10]) == Shares { kept: 97, eaten: 6 }
 expect share_out(3, [22, 22]) == Shares { kept: 0, eaten: 3 }
 expect share_out(3, []) == Shares { kept: 3, eaten: 0 }
 
-// The second piece is a larder in every hive.
-const larder = 1
-const first_cell = larder * cells_per_piece
-
-// A summer hive whose only workers stand in the middle of an empty larder, the elders first.
-fn hive_of(stock: Stock, line: Line, elders: [Quirk], daughters: [Quirk]) -> Hive {
-  var opened = apiary.open_hive(stock, line, 1)
-  var bees = Colony(stock, line)
-  for quirk in elders { bees.inherit_egg(first_cell + 18, brood_time, quirk) }
-  bees.release_queen()
-  bees.grow_older()
-  for quirk in daughters { bees.lay_egg(first_cell + 18, quirk) }
-  for _ in 0..brood_time { bees.grow_older() }
-  bees.turn_over(opened.comb, opened.doors)
-  opened.colony = bees
-  opened.comb.drain(larder)
-  opened
-}
-
 fn gentlenesses(hive: Hive) -> List<Int> {
   hive.colony.workers.map(bee => Int(bee.birth.traits().gentleness))
-}
-
-fn harvest_larder(edit hive: Hive) {
-  keeper.make(edit hive, :harvest(hive.comb.pieces[larder].at))
 }
 
 test "five bees eat 6 of 103 drops, the jar gets 97, and nothing else on the piece changes" {

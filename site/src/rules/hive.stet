@@ -20,6 +20,9 @@ const audience_time = 2 * day
 
 pub type Fate = undecided | crowned | slain | dwindled
 
+// What a harvest put in the jar, and when. `levels` has the drops that each cell of its piece held.
+pub data Haul { piece: Size, made_at: Int, kept: Int, levels: List<Int> }
+
 pub data Hive {
   cavity: Cavity,
   doors: List<Point>,
@@ -31,11 +34,12 @@ pub data Hive {
   fate: Fate = :undecided,
   jar: Int = 0,    // The drops of honey that the keeper has harvested.
   eaten: Int = 0,  // The drops that the bees ate at those harvests.
+  haul: Haul? = none,  // The keeper's latest move, if that's a harvest and hasn't been undone.
   rng: Rng,
 }
 
 pub fn Hive.moves_left(self) -> Int { @saved_ticks / ticks_per_move }
-pub fn Hive.save_a_tick(edit self) { @saved_ticks = min(@saved_ticks + 1, most_saved) }
+pub fn Hive.save_ticks(edit self, ticks: Size) { @saved_ticks = min(@saved_ticks + ticks, most_saved) }
 
 pub fn Hive.posture_of(self, bee: Worker) -> Posture { bee.posture(@queen.coat) }
 

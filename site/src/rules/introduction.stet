@@ -8,6 +8,7 @@ import ./honors { Honor }
 import ./keeper { Move }
 import ./life
 import ./scent
+import ./undo
 import ./walking
 
 pub type Introduction {
@@ -64,6 +65,9 @@ pub fn Introduction.make(edit self, move: Move) {
   keeper.make(edit @hive, move)
   @record.moves.push(move)
 }
+
+// The harvest stays in the record, so the game is still under way.
+pub fn Introduction.undo_harvest(edit self) { undo.undo_harvest(edit @hive) }
 
 pub fn Introduction.release_queen(edit self) {
   @hive.colony.release_queen()

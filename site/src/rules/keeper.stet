@@ -25,6 +25,8 @@ pub table Refusal | message: Str {
   cage_gone       | "The cage is gone, and she goes where she likes."
   not_summer      | "Honey is harvested only in summer."
   no_honey        | "There's no honey there."
+  no_harvest      | "There's no harvest to undo."
+  no_room         | "New nectar or eggs have left too little room in that piece for the honey."
 }
 
 pub fn make(edit hive: Hive, move: Move) {
@@ -103,6 +105,7 @@ pub fn make(edit hive: Hive, move: Move) {
     :harvest(at) => harvest.gather(edit hive, hive.comb.piece_at(at) else fail Refusal.off_comb)
   }
 
+  if move is not :harvest(_) { hive.haul = none }
   hive.saved_ticks -= move.cost() * ticks_per_move
 }
 

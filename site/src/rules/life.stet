@@ -90,7 +90,7 @@ fn bustle(edit hive: Hive) {
 // All that happens in a tick before scent passes. It gives the tick's meals.
 fn stir(edit hive: Hive) -> List<Meeting> {
   hive.colony.grow_older()
-  hive.save_a_tick()
+  hive.save_ticks(1)
   walking.move_workers(edit hive)
   walking.move_queen(edit hive)
   fetching.fetch(edit hive)

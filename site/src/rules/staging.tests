@@ -1,6 +1,9 @@
 // Helpers that set a hive up for a test.
 import ./apiary
+import ./breed { Line, Quirk, Stock, brood_time }
 import ./calendar { day }
+import ./colony { Colony }
+import ./comb { cells_per_piece }
 import ./hive { Hive }
 import ./keeper
 import ./point { Point }
@@ -40,4 +43,27 @@ pub fn tend(edit hive: Hive) {
   if hive.colony.now % day == day / 2 and trouble_spot(hive) != cage {
     keeper.make(edit hive, :swap_comb(cage, trouble_spot(hive)))
   }
+}
+
+// The second piece is a larder in every hive.
+pub const larder = 1
+pub const first_cell = larder * cells_per_piece
+
+// A summer hive whose only workers stand in the middle of an empty larder, the elders first.
+pub fn hive_of(stock: Stock, line: Line, elders: [Quirk], daughters: [Quirk]) -> Hive {
+  var opened = apiary.open_hive(stock, line, 1)
+  var bees = Colony(stock, line)
+  for quirk in elders { bees.inherit_egg(first_cell + 18, brood_time, quirk) }
+  bees.release_queen()
+  bees.grow_older()
+  for quirk in daughters { bees.lay_egg(first_cell + 18, quirk) }
+  for _ in 0..brood_time { bees.grow_older() }
+  bees.turn_over(opened.comb, opened.doors)
+  opened.colony = bees
+  opened.comb.drain(larder)
+  opened
+}
+
+pub fn harvest_larder(edit hive: Hive) {
+  keeper.make(edit hive, :harvest(hive.comb.pieces[larder].at))
 }
