@@ -81,6 +81,8 @@ pub fn make(move: Move) {
   if @pace == :waiting { @pace = :normal }
 }
 
+pub fn undo_harvest() { @current.undo_harvest() }
+
 pub action open_cage() {
   skip if running
 

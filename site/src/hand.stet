@@ -3,7 +3,7 @@ import widgets/toasts
 import ./game
 import ./rules/comb { cell_width }
 import ./rules/harvest
-import ./rules/keeper { Move }
+import ./rules/keeper { Move, Refusal }
 import ./rules/point { Point }
 
 pub table Tool | label: Str | cost: Int {
@@ -141,5 +141,11 @@ fn put_comb_down(at: Point, has_just_lifted: Bool) {
 }
 
 fn attempt(move: Move) {
-  game.make(move) catch refusal { toasts.show(refusal.message, duration: 3s) }
+  game.make(move) catch refusal { explain(refusal) }
 }
+
+pub fn undo_harvest() {
+  game.undo_harvest() catch refusal { explain(refusal) }
+}
+
+fn explain(refusal: Refusal) { toasts.show(refusal.message, duration: 3s) }

@@ -10,3 +10,10 @@ test "the help teaches the harvest, and gives its key" with test_tabs {
 
   expect tab.has_text(css(".keys"), "Harvest") and tab.texts(css(".keys kbd")).has("5")
 }
+
+test "the help gives the key that undoes a harvest" with test_tabs {
+  tab = open_game()
+  tab.click("Help")
+  row = tab.texts(css(".keys dt")).find("Undo harvest") else panic("it isn't listed")
+  expect tab.texts(css(".keys dd"))[row] == "U"
+}

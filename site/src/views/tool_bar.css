@@ -11,7 +11,8 @@
   gap: 6px;
 }
 
-.tool {
+.tool,
+.undo {
   height: 3.1rem;
   padding-inline: 11px;
   border: 1px solid var(--edge);
@@ -25,6 +26,17 @@
   border-color: var(--honey);
   background: #4a3210;
   color: #ffd983;
+}
+
+/* Its two words are stacked, or the bar would take a second row from the hive on a laptop. */
+.undo {
+  width: min-content;
+  text-align: center;
+  white-space: normal;
+}
+
+.undo:enabled {
+  border-color: var(--faded);
 }
 
 small {
@@ -61,6 +73,11 @@ small {
     flex: 1;
     gap: 4px;
     padding-inline: 4px;
+  }
+
+  .undo {
+    width: auto;
+    height: 2.75rem;
   }
 }
 

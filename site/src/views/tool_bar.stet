@@ -2,6 +2,7 @@ import icons { Icon }
 import ../game
 import ../hand { Tool }
 import ../rules/hive { most_moves, ticks_per_move }
+import ../rules/undo
 import ./posture_guide { PostureGuide }
 
 pub view ToolBar() {
@@ -10,6 +11,7 @@ pub view ToolBar() {
       for tool in Tool.all { <ToolButton tool={tool}/> }
     </div>
     <Moves/>
+    <UndoButton/>
     <PostureGuide/>
   </div>
 }
@@ -63,4 +65,10 @@ view Moves() {
     </div>
     <small>"{game.hive.moves_left().with_noun("move", "moves")} left"</small>
   </div>
+}
+
+view UndoButton() {
+  <button class="undo" disabled={undo.on_offer(game.hive) is none} on.click={hand.undo_harvest()}>
+    "Undo harvest"
+  </button>
 }
