@@ -32,14 +32,17 @@ pub data Hive {
   syrup: List<Syrup> = [],
   saved_ticks: SavedTicks = most_saved,
   fate: Fate = :undecided,
-  jar: Int = 0,    // The drops of honey that the keeper has harvested.
-  eaten: Int = 0,  // The drops that the bees ate at those harvests.
+  jar: Int = 0,        // The drops of honey that the keeper has harvested.
+  eaten: Int = 0,      // The drops that the bees ate at those harvests.
   haul: Haul? = none,  // The keeper's latest move, if that's a harvest and hasn't been undone.
   rng: Rng,
 }
 
 pub fn Hive.moves_left(self) -> Int { @saved_ticks / ticks_per_move }
-pub fn Hive.save_ticks(edit self, ticks: Size) { @saved_ticks = min(@saved_ticks + ticks, most_saved) }
+
+pub fn Hive.save_ticks(edit self, ticks: Size) {
+  @saved_ticks = min(@saved_ticks + ticks, most_saved)
+}
 
 pub fn Hive.posture_of(self, bee: Worker) -> Posture { bee.posture(@queen.coat) }
 

@@ -43,8 +43,9 @@ canvas {
 }
 
 @media (max-width: 52rem) {
+  /* It leaves room on the screen for the tools, and for "Undo harvest" below them. */
   .stage {
-    height: clamp(19rem, 100svh - 18.5rem, 130vw);
+    height: clamp(min(19rem, 64vw), 100svh - 19rem, 130vw);
   }
 
   .forecast p {

@@ -68,7 +68,12 @@ view Moves() {
 }
 
 view UndoButton() {
-  <button class="undo" disabled={undo.on_offer(game.hive) is none} on.click={hand.undo_harvest()}>
+  <button
+    class="undo"
+    class.pinned={game.hive.is_summer()}
+    disabled={undo.on_offer(game.hive) is none}
+    on.click={hand.undo_harvest()}
+  >
     "Undo harvest"
   </button>
 }

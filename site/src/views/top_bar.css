@@ -90,3 +90,19 @@ h1 em {
     font-size: 1rem;
   }
 }
+
+/* A finger's buttons are wider, and a second row of them would push "Undo harvest" off the screen. */
+@media (max-width: 24rem) and (pointer: coarse) {
+  button {
+    flex: 1 1 0;
+    min-width: 0;
+    max-width: 2.75rem;
+    padding-inline: 0;
+  }
+
+  .segmented {
+    flex: 3 1 0;
+    min-width: 0;
+    max-width: 8rem;
+  }
+}
