@@ -64,3 +64,49 @@ test "a crowned game goes on to the end of day 30, whose jar is summed up and ke
   expect text_of(tab, ".jars") == "Jar of {jar} with Aurelia |  |  | "
   expect text_of(tab, ".stars") == "★★☆ | ☆☆☆ | ☆☆☆ | ☆☆☆"
 }
+
+test "a harvest that's undone isn't in the summer's jar, and the last one can't be undone after it" {
+  set_time_limit(6m)
+  tab = open_game()
+  for control in ["Hives", "The orchard box", "Selene", "Begin", "Fast forward"] {
+    tab.click(control)
+  }
+
+  wait(25s)
+  release_queen(tab)
+  tab.click("Fast forward")
+  expect becomes_true(40s, () => tab.is_visible("Long live Queen Selene"))
+  tab.click("On to the harvest")
+  tab.click("Fast forward")
+  expect becomes_true(40s, () => text_of(tab, ".day") == "Day 30")
+  tab.click("Pause")
+
+  tab.click("Harvest")
+  first = Point { x: -316.0, y: -205.0 }
+  point_at(tab, first)
+  undone = numbers_in(text_of(tab, ".forecast"))
+  click_at(tab, first)
+  expect undone[0] > 100 and text_of(tab, ".jar") == "Jar {undone[0]}"
+  tab.press("u")
+
+  tab.click("Play")
+  expect becomes_true(10s, () => tab.attribute(css(".dial"), "style") == "--turned: 95%;")
+  tab.click("Pause")
+  second = Point { x: -316.0, y: 68.0 }
+  point_at(tab, second)
+  [jar, eaten] = numbers_in(text_of(tab, ".forecast")) else panic("there's no forecast")
+  click_at(tab, second)
+  expect jar > 100 and jar != undone[0] and tab.is_enabled("Undo harvest")
+  tab.click("Play")
+  wait(2s)
+  expect text_of(tab, ".summary dd") == "{jar} | {undone[1] + eaten} | {jar}"
+
+  tab.click("Watch on")
+  tab.press("u")
+  expect tab.is_visible("There's no harvest to undo.") and tab.is_disabled("Undo harvest")
+  expect text_of(tab, ".jar") == "Jar {jar}"
+
+  tab.reload()
+  tab.click("Hives")
+  expect text_of(tab, ".jars") == " | Jar of {jar} with Selene |  | "
+}
