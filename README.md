@@ -31,7 +31,7 @@ and the cage opens only once. She's crowned when three workers in four are her d
 lost if her strength runs out, or if fewer than 16 workers are left. That can happen even after she's
 crowned, but you keep the stars that you earned then. A star's goal is struck out once it's missed.
 
-Capped brood is dark, unlike honey and pollen, and is marked in the color of the bee that's under it.
+Capped brood is dark, unlike honey and pollen, and has the stripes of the bee that's under it.
 
 P pauses and F fast-forwards, and the game never speeds up by itself. With the focus on the hive, the
 arrow keys and Enter stand in for the pointer, unless that's down.

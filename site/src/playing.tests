@@ -11,10 +11,16 @@ pub fn open_game() -> BrowserTab {
   tab
 }
 
-// The canvas's pixel for a place in the hive. The scene is 940 by 690, and is centered.
+// The canvas's pixel for a place in the hive. The scene is 940 by 690, and is centered. It lies
+// on its side in a tall canvas.
 pub fn pixel_of(tab: BrowserTab, place: Point) -> Point {
   box = tab.bounding_box(css("#hive"))
-  Point { x: box.width, y: box.height } / 2.0 + place * min(box.width / 940.0, box.height / 690.0)
+  middle = Point { x: box.width, y: box.height } / 2.0
+  if box.height > box.width {
+    middle + Point { x: place.y, y: place.x } * min(box.height / 940.0, box.width / 690.0)
+  } else {
+    middle + place * min(box.width / 940.0, box.height / 690.0)
+  }
 }
 
 pub fn color_of(tab: BrowserTab, place: Point) -> TestColor {

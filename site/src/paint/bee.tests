@@ -1,4 +1,5 @@
 import codec
+import ./brood { cap_color }
 
 fn contrast(one: Str, other: Str) -> Int {
   first = codec.from_hex(one[1..]) else panic("a color isn't in hex")
@@ -13,6 +14,17 @@ test "each queen's daughters can be told from the old workers, and from another 
       expect contrast(livery_of(one).fur, livery_of(other).fur) > 100
       expect contrast(livery_of(one).band, livery_of(other).band) > 100
     }
+  }
+}
+
+test "a cap is solid, unlike wax, violet or honey, and shows up every mother's stripes" {
+  expect cap_color.size == "#rrggbb".size
+  for other in ["#f6e2a8", "#dca85c", "#ad84ff", "#f59b0a"] {
+    expect contrast(cap_color, other) > 300
+  }
+
+  for mother in [Mother.old_queen(:cottage)] + Line.all.map(line => Mother.new_queen(line)) {
+    expect contrast(cap_color, livery_of(mother).band) > 150
   }
 }
 

@@ -1,17 +1,17 @@
 import browser
-import ../rules/breed { Birth }
+import ../rules/breed { Birth, Mother }
 import ../rules/calendar { day }
 import ../rules/point { Point }
 import ./bee
-import ./brush { Pen, begin_line, dot, glow, oval, ring }
+import ./brush { Pen, begin_line, dot, oval }
 
-// An egg becomes a grub, and is then capped. The cap has the colors of the bee that's under it.
+pub const cap_color = "#2b1d16"
+
+// An egg becomes a grub, and is then capped.
 pub fn paint_brood(pen: Pen, at: Point, birth: Birth, now: Int) {
   days = F64(now - birth.laid_at) / F64(day)
-  colors = bee.livery_of(birth.mother)
   if days >= 3.5 {
-    glow(pen, at, 10.5, colors.band, if birth.is_daughter() { colors.fur } else { "#b98445" })
-    ring(pen, at, 10.5, 1.2, "{colors.stripe}90")
+    paint_cap(pen, at, birth.mother)
     return
   }
 
@@ -24,4 +24,16 @@ pub fn paint_brood(pen: Pen, at: Point, birth: Birth, now: Int) {
     pen.arc(at.x, at.y, 3.0 + 0.6 * days, start, start + 4.4)
     pen.stroke()
   }
+}
+
+// Honey and pollen are bright, so every cap is dark. It has the stripes of the bee that's under it.
+fn paint_cap(pen: Pen, at: Point, mother: Mother) {
+  dot(pen, at, 10.5, cap_color)
+  begin_line(pen, 2.8, bee.livery_of(mother).band)
+  for (down, half_width) in [(-4.8, 2.0), (0.0, 4.0), (4.8, 2.0)] {
+    pen.move_to(at.x - half_width, at.y + down)
+    pen.line_to(at.x + half_width, at.y + down)
+  }
+
+  pen.stroke()
 }

@@ -74,6 +74,15 @@ fn check_workers(both: Twin) -> List<(Mother, Posture, Bool)> {
   seen
 }
 
+// A cap is dark all round, as no honey or pollen is, and its stripes have the color of her bands.
+fn mother_under_cap(tab: BrowserTab, middle: Point) -> Mother? {
+  rim = List.filled_by(6, i => middle + point.polar((60.0 * F64(i)).to_radians(), 8.5))
+  if not rim.all(spot => is_about(color_of(tab, spot), 43, 29, 22)) { return none }
+  stripe = color_of(tab, middle)
+  if is_about(stripe, 150, 99, 44) { return old_mother }
+  if is_about(stripe, 255, 210, 31) { new_mother } else { none }
+}
+
 // Checks each capped cell that no bee is near, and gives the mothers that were seen.
 fn check_caps(both: Twin) -> List<Mother> {
   var seen = List<Mother>()
@@ -81,8 +90,8 @@ fn check_caps(both: Twin) -> List<Mother> {
     place = both.hive.comb.place_of(young.cell)
     if both.hive.colony.now < young.birth.laid_at + 4 * day { continue }
     if bees_near(both.hive, place) > 0 or not is_in_the_open(both.hive, place) { continue }
-    cap = color_of(both.tab, place)
-    expect cap.b < 70 and (cap.r > 220) == (young.birth.mother == new_mother)
+    middle = bare_middle_of(both.hive, young.cell) else panic("a bee is on it after all")
+    expect mother_under_cap(both.tab, middle) == young.birth.mother
     seen.push(young.birth.mother)
   }
 
@@ -180,6 +189,50 @@ test "the hive shows each bee's posture, mother and drop, from the first frame t
   expect bees.any(((_, _, has_drop)) => has_drop)
   expect caps.has(old_mother) and caps.has(new_mother)
   expect young.has((new_mother, :egg)) and young.has((new_mother, :grub))
+}
+
+// Checks each cap, full cell of honey and cell of pollen that no bee covers. It gives what was
+// seen, and whether that was on violet.
+fn check_cells(both: Twin) -> List<(Text, Bool)> {
+  var seen = List<(Text, Bool)>()
+  for cell, filling in both.hive.comb.fillings {
+    middle = bare_middle_of(both.hive, cell) else continue
+    may_have_halo = both.hive.colony.workers.any(one => one.stride.was.is_within(43.0, middle))
+    if may_have_halo or not is_in_the_open(both.hive, middle) { continue }
+    stain = both.hive.comb.scents[cell].royal
+    if 250_000 < stain < 450_000 { continue }
+    young = both.hive.colony.brood.first_where(one => one.cell == cell)
+    if young is some(one) and both.hive.colony.now >= one.birth.laid_at + 7 * day / 2 {
+      expect mother_under_cap(both.tab, middle) == one.birth.mother
+      seen.push((if one.birth.is_daughter() { "new cap" } else { "old cap" }, stain >= 450_000))
+    } else if filling is :pollen | :honey(5) {
+      expect color_of(both.tab, middle + Point { x: 6.5 }).r > 190
+      seen.push((if filling == :pollen { "pollen" } else { "honey" }, stain >= 450_000))
+    }
+  }
+
+  seen
+}
+
+test "on a small phone caps are dark and show their mothers, where honey and pollen are bright"
+    with test_tabs, Luck = KnownLuck() {
+  set_time_limit(6m)
+  var both = Twin()
+  var seen = List<(Text, Bool)>()
+  for tick in [0, 480, 1120, 1400, 2400] {
+    if tick > 0 { both.run(tick - both.hive.colony.now) }
+    both.tab.resize(340, 740, pixel_ratio: 3.0)
+    wait(500ms)
+    seen.append(check_cells(both))
+    both.tab.resize(1000, 640)
+    if tick == 1400 { both.release() }
+  }
+
+  // Her own cells are violet by the time that they're capped, in this game.
+  expect seen.has(("new cap", true))
+  for kind in ["old cap", "honey", "pollen"] {
+    expect seen.has((kind, false)) and seen.has((kind, true))
+  }
 }
 
 test "the guide shows each posture over its own name" with test_tabs {
