@@ -21,7 +21,7 @@ const audience_time = 2 * day
 pub type Fate = undecided | crowned | slain | dwindled
 
 // What a harvest put in the jar, and when. `levels` has the drops that each cell of its piece held.
-pub data Haul { piece: Size, made_at: Int, kept: Int, levels: List<Int> }
+pub data Haul { piece: Size, made_at: Int, kept: Size, levels: List<Int> }
 
 pub data Hive {
   cavity: Cavity,

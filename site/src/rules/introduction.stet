@@ -20,6 +20,12 @@ pub type Introduction {
   claim @first_honey + @hive.colony.fetched == drops_accounted_for(@hive)
   claim every method { @first_honey == (old self).first_honey }
   claim is_brood_clear_of_honey(@hive)
+  // No undo can leave the jar with less than nothing.
+  claim @hive.jar >= (@hive.haul?.kept else 0)
+  // Only the keeper changes the jar, or what there is to undo.
+  claim every method except [make, undo_harvest] {
+    @hive.jar == (old self).hive.jar and @hive.haul == (old self).hive.haul
+  }
   // Nothing but a tick moves scent, teaches a worker or changes who lives in the hive.
   claim every method except [tick] { no_scent_has_passed(@hive, (old self).hive) }
   // Stars come with the crown, and not before.
@@ -62,12 +68,24 @@ pub fn Introduction.final_jar(self) -> Int? {
 pub fn Introduction.mill_about(edit self) { walking.move_workers(edit @hive) }
 
 pub fn Introduction.make(edit self, move: Move) {
+  // What an undo would take is what this very move has put in the jar.
+  claim if succeeds { @hive.jar - old @hive.jar == (@hive.haul?.kept else 0) }
+  claim if fails { identical(self, old self) }
+
   keeper.make(edit @hive, move)
   @record.moves.push(move)
 }
 
 // The harvest stays in the record, so the game is still under way.
-pub fn Introduction.undo_harvest(edit self) { undo.undo_harvest(edit @hive) }
+pub fn Introduction.undo_harvest(edit self) {
+  claim if fails {
+    identical(self, old self)
+  } else {
+    (old @hive).haul is some(haul) and @hive.jar == old @hive.jar - haul.kept and @hive.haul is none
+  }
+
+  undo.undo_harvest(edit @hive)
+}
 
 pub fn Introduction.release_queen(edit self) {
   @hive.colony.release_queen()

@@ -71,6 +71,18 @@ pub fn make(edit hive: Hive, move: Move) {
       }
   }
 
+  // A harvest notes just what it put in the jar, for an undo, and any other move wipes that note.
+  claim if succeeds and move is :harvest(at) {
+    hive.haul is some(haul)
+      and haul.kept == hive.jar - old hive.jar
+      and haul.kept <= haul.levels.sum()
+      and haul.made_at == hive.colony.now
+      and (old hive).comb.piece_at(at) == haul.piece
+      and haul.levels == (old hive).comb.levels_in(haul.piece)
+  } else {
+    fails or hive.haul is none
+  }
+
   claim if fails {
     identical(hive, old hive)
   } else {

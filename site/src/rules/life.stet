@@ -50,6 +50,9 @@ pub fn tick(edit hive: Hive) {
     and hive.eaten == old hive.eaten
   claim if is_brood_clear_of_honey(old hive) { is_brood_clear_of_honey(hive) }
 
+  // The note of the latest harvest stays as it was written.
+  claim hive.haul == old hive.haul
+
   // Only the keeper opens the cage.
   claim hive.colony.released_at == old hive.colony.released_at
 
