@@ -3,6 +3,7 @@ import ../luck { Luck }
 import ../playing { cage_start, color_of }
 import ../rules/calendar { day }
 import ../rules/life
+import ../rules/undo
 import ../twin { KnownLuck, Twin }
 
 with test_tabs, Luck = KnownLuck()
@@ -119,4 +120,25 @@ test "only the larders have frames, even one that's been moved and emptied" {
   both.look_closely()
   expect drops_shown(both.tab, middle_of(both.hive, cells_per_piece + 18)) == 0
   expect framed_pieces(both) == both.hive.comb.pieces.map(piece => piece.purpose == :larder)
+}
+
+test "after an undo the comb shows its honey again" {
+  set_time_limit(2m)
+  var both = Twin()
+  both.release()
+  larder = both.hive.comb.pieces[1].at
+  both.harvest(larder)
+  undo.undo_harvest(edit both.hive)
+  both.tab.press("u")
+  both.look_closely()
+
+  var levels = Set<Int>()
+  for cell in cells_per_piece..2 * cells_per_piece {
+    if not is_clear(both.hive, middle_of(both.hive, cell)) { continue }
+    drops = both.hive.comb.fillings[cell].drops()
+    expect drops_shown(both.tab, middle_of(both.hive, cell)) == drops
+    levels.add(drops)
+  }
+
+  expect levels.has(0) and levels.has(5)
 }

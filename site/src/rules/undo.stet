@@ -83,14 +83,10 @@ fn pour(
   claim is_topped_up(fillings, old fillings, brood, piece)
   claim has_gained(fillings, old fillings, brood, piece, drops - result)
 
+  // A cell gains nothing beyond its level, and nothing at all if there are no drops.
   claim every i, level in levels {
     cell = piece * cells_per_piece + i
-    fillings[cell].drops()
-      <= if drops > 0 {
-        max(level, (old fillings)[cell].drops())
-      } else {
-        (old fillings)[cell].drops()
-      }
+    fillings[cell] == (old fillings)[cell] or (drops > 0 and fillings[cell].drops() <= level)
   }
 
   // Drops are left over only once every cell that can take honey has reached its level.
@@ -132,6 +128,7 @@ spec fn is_topped_up(now: [Filling], earlier: [Filling], brood: [Brood], piece: 
   }
 }
 
+// Since the harvest, no nectar has come into the piece, and no egg where there was honey.
 spec fn is_as_left(hive: Hive, haul: Haul) -> Bool {
   haul.kept <= haul.levels.sum() and every i, level in haul.levels {
     cell = haul.piece * cells_per_piece + i
@@ -156,6 +153,7 @@ spec fn room_in(fillings: [Filling], brood: [Brood], piece: Int) -> Int {
   cells_of(piece).sum(cell => room_at(fillings, brood, cell))
 }
 
+// The comb and the piece both hold this many more drops, and the piece has that much less room.
 spec fn has_gained(
   now: [Filling],
   earlier: [Filling],
