@@ -81,6 +81,8 @@ the undo is refused and the page says so.
 
 - The browser keeps your best stars and jars, but not a game in progress. A reload ends that without
   asking.
+- Once every larder is full, laden bees rush to a harvested one. Unless the game is paused, they can
+  leave too little room for an undo within a second or two.
 - Two tabs that save their stars, or their jars, at the same instant can lose one of the two.
 
 ## The rules, and how they're kept
@@ -117,7 +119,8 @@ the undo is refused and the page says so.
 **Every drop is accounted for, and honey and brood never share a cell.**
 - Proved of the page's game, from its start and after every tick and move: the hive's first honey plus
   all that's fetched equals what's stored, carried, eaten, lost with the dead and in the jar. No cell
-  has both honey and brood, and only a harvest changes the jar or the drops eaten.
+  has both honey and brood, only a harvest or its undo changes the jar, and only a harvest the
+  drops eaten.
 - Proved: a drop is taken only at a door, in summer, by a house bee who accepts the queen. It goes on
   her tally for the day, which never passes her limit. Only a bee who accepts the queen stores a drop,
   only in a larder, and never with pollen.
@@ -130,6 +133,19 @@ the undo is refused and the page says so.
   The workers on the piece eat by the table above, while the honey lasts.
 - Only tested: that the page prints that forecast and outlines that piece, which piece a bee or the
   hand is on, that a fair harvest is taken, and which refusal is given.
+
+**An undo takes from the jar just what that harvest put in, and never twice.**
+- Proved: a harvest notes its piece, its time and what it put in the jar. Any other move wipes the
+  note, and no tick changes it. An undo takes just that much from the jar, adds it to that piece, and
+  wipes the note. The jar never goes below nothing.
+- Proved: an undo is taken just if the note is under a day old, it's summer, and the piece has room.
+  It gives back one move, up to four, and changes no other piece, no pollen, no bee, no scent and not
+  the clock. If the piece is as the harvest left it, no cell ends up with more than it had before.
+- Only tested: that the button and U do it, when the button is enabled, where displaced drops go, and
+  that the button is in view and off the comb, at 13 sizes of screen.
+
+**An undo that's refused changes nothing.**
+- Proved, of the page's whole game. Which reason the page gives is only tested.
 
 **A best jar is never lowered, and only a whole summer saves one.**
 - Proved: entering a jar keeps the better of it and the best for that hive and queen, and lowers no
@@ -149,8 +165,10 @@ the undo is refused and the page says so.
   the page and by the rules alone. Seven times it reads the wings, fur and drop of each bee who stands
   apart from the rest, and the eggs, grubs and caps of the brood. Others look at that hive after half
   a day, for the sparks that should be there, for a halo, and at the brood and the empty cells. Three
-  more read each level of honey, honey and pollen in violet comb, and the larders' frames. The other
-  pictures are checked at a few pixels.
+  more read each level of honey, honey and pollen in violet comb, and the larders' frames. One reads a
+  larder after an undo, and one tells caps from honey and pollen on a phone. That sees Aurelia's caps
+  only on violet. Selene's and Ember's are checked only by their colors, and the other pictures at a
+  few pixels.
 - Only tested: that the stars for speed and strength are judged rightly, that a missed one is marked,
   and that the page shows and saves the stars that were earned.
 
@@ -196,6 +214,10 @@ page.
   one that she's carrying when summer ends is still put away.
 - The queen may lay in a larder's empty cells, as she may in any other.
 - "There's no honey there." is said even when there are no moves left.
+- An undo is all or nothing. One that's refused for want of room stays on offer.
+- A game whose only move has been undone is still under way.
+- "Undo harvest" is beside the moves, and is there, disabled, before summer too. On a phone that's held
+  sideways it stays in a corner of the screen all summer.
 - The days left include today. A summer with no harvest saves a jar of 0.
 - A crowned hive can be watched for ever. Its chart shows the latest 30 days.
 
