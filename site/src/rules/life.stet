@@ -69,6 +69,9 @@ pub fn tick(edit hive: Hive) {
   if hive.is_lost() { return }
   bustle(edit hive)
   hive.colony.turn_over(hive.comb, hive.doors)
+
+  // The last drops to move are those of the dead. Saying so here keeps the proof short.
+  prove no_drop_is_astray(hive, old hive)
   court.lay(edit hive)
   hive.fate = fate_of(hive)
 }
