@@ -81,102 +81,112 @@ the undo is refused and the page says so.
 
 - The browser keeps your best stars and jars, but not a game in progress. A reload ends that without
   asking.
-- Once every larder is full, laden bees rush to a harvested one. Unless the game is paused, they can
-  leave too little room for an undo within a second or two.
+- Bees soon refill a harvested larder. If it was full and the game isn't paused, they often leave too
+  little room for an undo within a second or two.
 - Two tabs that save their stars, or their jars, at the same instant can lose one of the two.
 
 ## The rules, and how they're kept
 
+The hive moves in ticks, 200 to a day. A scent is a blend of three notes: the old hive's, the new
+queen's and the syrup's anise.
+
+These gaps are shared by the rules below:
+- The proofs start from a move at a place in the hive. Turning a click, a drag or a key into that move
+  is only tested, and REVIEWS.md has two ways in which it goes wrong.
+- What each move costs is only tested. So is when it's summer, for a harvest or an undo.
+- What the page prints, paints and saves in the browser is only tested.
+- A proof says nothing of a call that panics, as one does if an index or a sum is out of range. The
+  proofs about painting and about the keeper's yes rest on Stet's experimental model of a page.
+
 **Scent spreads only through contact with bees, comb or food.**
-- Proved of a whole tick: a worker, the queen, a cell or a drop gains a note only by touching
-  something that already had as much, and loses one only by touching something that had as little. So
-  whatever touches nothing keeps its scent. The one exception is that the queen's glands renew her own
-  coat. A new bee knows just the scent of her cell.
-- Proved too: walking, feeding, fetching and the keeper's moves change no scent, and fresh syrup
-  smells only of anise. On the page, nothing but a tick moves scent.
+- Proved: in a tick, a worker, the queen, a cell or a spoonful of syrup gains a note only by touching
+  something that had at least as much. It loses one only by touching something that had as little. So
+  whatever touches nothing keeps its scent, except that the queen renews her own. A new bee knows just
+  the scent of her cell.
+- Proved: walking, feeding, fetching and the keeper's moves change no scent, and fresh syrup smells
+  only of anise. On the page, nothing but a tick moves scent.
 - Only tested: how far a touch reaches, where things stand and how they move, that every touch is
   found, that scent does pass and how fast, and that a new hive has none of her scent.
 
 **Each worker accepts or rejects the queen using her own learned scent.**
-- Proved: a worker's verdict on a scent depends only on her idea of home, her birth and her job, and
-  her posture always agrees with it. In a tick, each note in her idea of home moves only toward what
-  she wears, by at most 2%, and it does move unless it's within 1%. She accepts a queen who smells
-  just like home, and rejects an undisguised one while she knows only the old hive.
-- Proved of a whole tick: the queen is hurt only if a worker who rejects her touches her or her cage,
-  and recovers only if one who accepts her does.
+- Proved: whether a worker accepts a scent depends only on her idea of home, her job and what she was
+  born with. Her posture always agrees. She accepts a queen who smells just like home, and rejects an
+  undisguised one while she knows only the old hive.
+- Proved: in a tick, each note in her idea of home moves only toward her own smell, by at most 2%. It
+  does move, unless it's already within 1%.
+- Proved: the queen is hurt only if a worker who rejects her touches her or her cage, and recovers
+  only if one who accepts her does.
 - Only tested: how much strangeness a worker forgives, just how fast she learns, what the bites add
   up to, and that doubters do come for a free queen.
 
 **Only eggs laid after her release carry her traits, and existing workers keep their mother.**
-- Proved: an egg or a worker is the new queen's just if it was laid after the release, and no two
-  share an id. A bee has her mother's curiosity and pace, and her gentleness within 8 points. The
-  temperament's three numbers are the workers' averages.
-- Proved of a whole tick: every worker has the birth of a worker or an egg from before it, nobody
-  vanishes before her time, and the only new brood is what the free queen has just laid.
+- Proved: every egg laid after the release is the new queen's, and no earlier one is. A bee has her
+  mother's curiosity and pace, and her gentleness within 8 points. The temperament's three numbers are
+  the workers' averages.
+- Proved: a tick changes no bee's mother, and nobody vanishes before her time. A new worker comes only
+  from brood, and new brood only from the free queen. No two bees share an id.
 - Only tested: that the queen does lay, where and how often, when a bee hatches and when she dies,
   and each mother's own temperament.
 
 **Every drop is accounted for, and honey and brood never share a cell.**
-- Proved of the page's game, from its start and after every tick and move: the hive's first honey plus
-  all that's fetched equals what's stored, carried, eaten, lost with the dead and in the jar. No cell
-  has both honey and brood, only a harvest or its undo changes the jar, and only a harvest the
-  drops eaten.
-- Proved: a drop is taken only at a door, in summer, by a house bee who accepts the queen. It goes on
-  her tally for the day, which never passes her limit. Only a bee who accepts the queen stores a drop,
-  only in a larder, and never with pollen.
+- Proved, all through a game: the hive's first honey plus all that's fetched equals what's stored,
+  carried, eaten, lost with the dead and in the jar. No cell has both honey and brood. Only a harvest
+  or its undo changes the jar, and bees eat honey only at a harvest.
+- Proved: a drop is taken only at a door, in summer, by a house bee who accepts the queen and is under
+  her limit for the day. Only a bee who accepts the queen stores a drop, only in a larder, and never
+  with pollen.
 - Only tested: that bees do fetch and store, that they go to the nearest door and cell, that syrup
   lures them, that a larder by a door fills faster, and that a new hive's honey cells are full.
 
 **A harvest gives just what the page shows for it at that moment.**
-- Proved: a harvest is either refused, and changes nothing, or gives what the forecast works out for
-  that piece, for one move. It takes all of that piece's honey, and changes no other cell and no bee.
+- Proved: a harvest is either refused, and changes nothing, or gives the two numbers that are worked
+  out for the page to show. It takes all of that piece's honey, and changes no other cell and no bee.
   The workers on the piece eat by the table above, while the honey lasts.
-- Only tested: that the page prints that forecast and outlines that piece, which piece a bee or the
-  hand is on, that a fair harvest is taken, and which refusal is given.
+- Only tested: which piece a bee or the hand is on, that the page shows that piece's numbers and
+  outlines it, that a harvest isn't refused without cause, and which reason is given.
 
 **An undo takes from the jar just what that harvest put in, and never twice.**
-- Proved: a harvest notes its piece, its time and what it put in the jar. Any other move wipes the
-  note, and no tick changes it. An undo takes just that much from the jar, adds it to that piece, and
-  wipes the note. The jar never goes below nothing.
-- Proved: an undo is taken just if the note is under a day old, it's summer, and the piece has room.
-  It gives back one move, up to four, and changes no other piece, no pollen, no bee, no scent and not
-  the clock. If the piece is as the harvest left it, no cell ends up with more than it had before.
-- Only tested: that the button and U do it, when the button is enabled, where displaced drops go, and
-  that the button is in view and off the comb, at 13 sizes of screen.
+- Proved: an undo takes from the jar just what the latest harvest put in, and adds it to that piece.
+  It can't be done twice, or after another move. The jar never goes below nothing.
+- Proved: such an undo succeeds if the harvest is under a day old, it's summer, and the piece has room
+  for every drop. Otherwise it's refused.
+- Proved: it gives back one move, up to four, and changes no other piece, no pollen, no bee, no scent
+  and not the clock. If the piece is as the harvest left it, no cell ends up with more than it had
+  before the harvest.
+- Only tested: that the button and U do it, when the button is enabled, and where displaced drops go.
+  The button is tested to be in view and off the comb at 13 sizes of screen. At some others it's cut
+  off (REVIEWS.md).
 
 **An undo that's refused changes nothing.**
-- Proved, of the page's whole game. Which reason the page gives is only tested.
+- Proved: the whole game is left as it was. Which reason the page gives is only tested.
 
 **A best jar is never lowered, and only a whole summer saves one.**
-- Proved: entering a jar keeps the better of it and the best for that hive and queen, and lowers no
-  other. The page enters only the jar of a living hive, as its day 31 begins.
+- Proved: recording a jar keeps the better of it and the best so far, and lowers no other. The page
+  records only the jar of a living hive, as its day 31 begins.
 - Only tested: that the jar is then saved, under the right hive and queen, and that the summary and
-  Hives show it.
+  Hives show it. Two tabs can lose a save, as "Limits" says.
 
 **A keeper can trust what the page shows.**
-- Proved: each worker is handed to the painter once, with her own posture, mother and drop. A tick
-  wins or loses a hive just as "How to play" says. The cage opens only after the keeper has said yes.
-- Proved: stars are earned only as she's crowned, and are never taken back. Entering a win among the
-  saved stars never lowers a hive's best.
-- Proved: a violet spark is placed only halfway between two workers who touch, and a red one only at
-  a worker who's hurting the queen. A halo is placed only round a bee who wears more of the queen's
-  scent than she has learned, and always when that's by 4% or more.
-- Only tested: the paint itself. One test plays 16 days in the cottage hive with the golden queen, on
-  the page and by the rules alone. Seven times it reads the wings, fur and drop of each bee who stands
-  apart from the rest, and the eggs, grubs and caps of the brood. Others look at that hive after half
-  a day, for the sparks that should be there, for a halo, and at the brood and the empty cells. Three
-  more read each level of honey, honey and pollen in violet comb, and the larders' frames. One reads a
-  larder after an undo, and one tells caps from honey and pollen on a phone. That sees Aurelia's caps
-  only on violet. Selene's and Ember's are checked only by their colors, and the other pictures at a
-  few pixels.
+- Proved: a hive is won or lost just as "How to play" says. The cage opens only after the keeper has
+  said yes.
+- Proved: stars are earned only as she's crowned, and are never taken back. Recording a win never
+  lowers a hive's best stars.
+- Proved: the code that paints a bee is given each worker once, with her own posture, mother and drop.
+  A violet spark is placed only halfway between two workers who touch, and a red one only at a worker
+  who's hurting the queen. A halo is placed only round a bee who wears more of the queen's scent than
+  she has learned, and always when that's by 4% or more.
 - Only tested: that the stars for speed and strength are judged rightly, that a missed one is marked,
   and that the page shows and saves the stars that were earned.
+- Only tested: the picture itself. Tests read the bees' wings, fur and drops, the brood, sparks, a halo,
+  honey, pollen and the larders' frames back from the canvas, in the cottage hive with Aurelia. Her caps
+  are told from honey and pollen only on violet comb. Selene's and Ember's caps are checked only by
+  their colors, and the other pictures at a few pixels.
 
 **The cage goes where its preview shows, or the page says why not.**
-- Proved: a cage move is either refused, and changes nothing, or puts the cage at the resting place
-  for the hand's spot. It's always refused from inside the cage's rim.
-- Only tested: that the preview is painted at that resting place, that a fair move is taken, that a
-  refusal is shown, and what counts as a click.
+- Proved: a cage move is either refused, and changes nothing, or puts the cage at the place that's
+  worked out for its preview. A move to a spot inside the cage's own rim is always refused.
+- Only tested: that this place is by the hand and on the comb, that the preview is painted there, that
+  a move isn't refused without cause, that a refusal is shown, and what counts as a click.
 
 **Begin never replaces a game under way without the keeper's yes.**
 - Proved: the page starts another game only after it has found that this one isn't under way, or has
@@ -185,18 +195,13 @@ the undo is refused and the page says so.
   just as it was after a no.
 
 **No two living workers share a name.**
-- Proved: no two bees in a hive have one name, counting its brood, and no name is in the list twice.
-  A name is part of a bee's birth, so she keeps it for life.
+- Proved: no two bees in a hive have one name, counting its brood, and each keeps hers for life.
 - Only tested: that the glass shows her own name, and that one is always free for an egg. There are
   160 names, and the queen stops laying at 120 bees. If none were free, the tick would panic.
 
 The rest is tested too, and not proved: that each hive can be won with each queen, and with three
 stars, the controls, and the figures and bars that the page shows. Of the sound, only the switch is
 tested.
-
-A claim says nothing of a call that panics. Indexes and sums that aren't proved safe are checked at
-run time. The claims about the painter and the keeper's yes rest on Stet's experimental model of a
-page.
 
 ## Choices where the brief is silent
 
