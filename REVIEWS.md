@@ -51,3 +51,49 @@ nothing panicked. I didn't try the sound, another browser or a real phone.
   five minutes' work.
 - **Two tabs that end their summers at the same instant lose one jar,** as README.md says. I forced
   that twice, and one jar went unsaved each time. It's very unlikely in play.
+
+## 2027-01-08, of a41a1d4: a second look
+
+The code is the same, so the bugs above still stand. I looked where that review didn't. In Chromium I
+tried scrolling by touch, split screens, the sound's signal, keys inside dialogs, double clicks, Back,
+blocked storage, Selene's and Ember's caps, a hive watched to day 181, and 24 new hives in a row. By
+the rules alone, I watched each hive with each queen to day 150, and timed the bees' errands in 160
+summers. Nothing panicked, and the page's heap didn't grow. I didn't try another browser or a real
+phone, and didn't listen to the sound.
+
+### Bugs, worst first
+
+**1. On a phone that's held sideways, the page can stick with only the hive in view.**
+- Input: on a touch screen of 802 by 293, open the page. Flick up from the advice, 120 pixels in a
+  fifth of a second. It comes to rest 173 pixels down, where the hive fills the screen. Now swipe up
+  to reach the tools, and then down to reach Pause.
+- Right answer: the keeper can get back to the controls. The honey summer's ticket says that the game
+  "fits a phone", and it can't be played without the tools, Pause and "Open the cage".
+- What it did: no control was in view, and neither swipe scrolled. Each moved the cage, so the clock
+  started and all four moves were spent. Swipes on the wall and at the screen's very edges didn't
+  scroll either, and said "That's off the comb." The one swipe that I found to work was on that
+  message, in the three seconds that it shows.
+- It sticks at 740 by 280 too, but not at 750 by 342. Slower flicks stopped short of that place, and
+  faster ones passed it. A real phone may gain enough height by hiding its address bar.
+
+**2. On a split screen, "Undo harvest" covers comb, and a tap meant for that comb undoes a harvest.**
+- Input: on a touch screen of 393 by 360, which is half of an upright phone, begin the old chimney.
+  Open the cage, pause, and scroll until the hive's foot is at the foot of the screen. Harvest the top
+  row's second larder. Then tap the middle of the bottom left piece, by the door.
+- Right answer: the tap goes to that piece. The ticket says that the button "covers no comb".
+- What it did: the button lay over about half of the piece. The tap undid the harvest, and the jar
+  went from 153 to 0. It's the same at 360 by 330, and at 412 by 380 the button covers nearly as much.
+  Scrolling further brings the piece out from under it.
+
+### For the owner to decide
+
+- **Opening the cage ends a pause.** I paused, and said "Release her". A second later the clock was
+  running, and she was down to 85%. README.md says that the game "never speeds up by itself", and the
+  other moves leave it paused. Should this one?
+- **An Enter that's meant for the hive can throw a loss away unread.** The verdict opens with the focus
+  on "Try again". I was pouring syrup by Enter as the queen died, and the next press began a new game.
+  The count of bees who had accepted her is given only there.
+- **A bee can still be kept from a door for days,** though README.md says that a fetcher pushes through
+  a crowd. By the rules alone, I played 40 summers with Aurelia, with a larder at a door and a harvest
+  each day. In 12, some bee waited over two days by a door for one drop. Without the swap, one in the
+  old chimney waited over four. It was never more than two bees at once, so it costs little honey.
