@@ -1,5 +1,5 @@
 // Helpers for the page tests.
-import test_tabs { BrowserTab, TestColor, css, open_tab, wait }
+import test_tabs { BrowserTab, TestColor, css, open_blank_tab, open_tab, wait }
 import ./rules/point { Point }
 
 // Few frames and a small window keep a whole game quick.
@@ -8,6 +8,15 @@ pub fn open_game() -> BrowserTab {
   tab.resize(1000, 640)
   tab.set_frame_rate(4)
   wait(500ms)
+  tab
+}
+
+pub fn open_touch_screen(width: Int, height: Int, pixel_ratio: F64 = 1.0) -> BrowserTab {
+  tab = open_blank_tab()
+  tab.add_touch_screen()
+  tab.resize(width, height, pixel_ratio: pixel_ratio)
+  tab.visit("/")
+  tab.set_frame_rate(4)
   tab
 }
 

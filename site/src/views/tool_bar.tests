@@ -1,8 +1,8 @@
 // The "Undo harvest" button, and its key.
-import test_tabs { BrowserTab, becomes_true, css, open_blank_tab, wait }
+import test_tabs { BrowserTab, becomes_true, css, wait }
 import ../camera { Camera }
 import ../luck { Luck }
-import ../playing { click_at, numbers_in, point_at, release_queen, text_of }
+import ../playing { click_at, numbers_in, open_touch_screen, point_at, release_queen, text_of }
 import ../rules/apiary
 import ../rules/breed { Stock }
 import ../rules/calendar { day }
@@ -138,15 +138,6 @@ test "the page says why an undo can't be done, once the bees have refilled the p
   expect (standing(tab), forecast_at(tab, right_larder)) == earlier and tab.is_enabled(button)
 }
 
-fn open_phone() -> BrowserTab {
-  tab = open_blank_tab()
-  tab.add_touch_screen()
-  tab.resize(340, 740)
-  tab.visit("/")
-  tab.set_frame_rate(4)
-  tab
-}
-
 fn is_in_view(tab: BrowserTab, width: Int, height: Int) -> Bool {
   tab.scroll_by(css("html"), 0.0, -2000.0)
   box = tab.bounding_box(button)
@@ -158,7 +149,7 @@ fn is_in_view(tab: BrowserTab, width: Int, height: Int) -> Bool {
 
 test "on a small phone a tap undoes a harvest, and nothing overflows" {
   set_time_limit(2m)
-  tab = open_phone()
+  tab = open_touch_screen(340, 740)
   release_queen(tab)
   tab.tap("Pause")
   tab.tap("Harvest")
@@ -175,7 +166,7 @@ test "on a small phone a tap undoes a harvest, and nothing overflows" {
 
 test "on a small phone the button stays in view, whatever advice the summer brings" {
   set_time_limit(4m)
-  tab = open_phone()
+  tab = open_touch_screen(340, 740)
   tab.tap("Fast forward")
   wait(22s)
   release_queen(tab)
@@ -206,7 +197,7 @@ fn may_cover_comb(tab: BrowserTab) -> Bool {
 
 test "the button is in view and off the comb on short phones, sideways ones and laptops" {
   set_time_limit(2m)
-  tab = open_phone()
+  tab = open_touch_screen(340, 740)
   release_queen(tab)
   tab.tap("Pause")
   for (width, height) in [

@@ -1,0 +1,140 @@
+// Clicks and drags with the Comb tool. What came of each is read back from the canvas.
+import test_tabs { BrowserTab, TestColor, css, open_tab, wait }
+import ./luck { Luck }
+import ./playing { color_of, open_touch_screen, pixel_of, point_at, text_of }
+import ./rules/comb { Purpose, cell_offsets }
+import ./rules/point { Point }
+import ./twin { KnownLuck }
+
+with test_tabs, Luck = KnownLuck()
+
+const larder = Point { x: 0.0, y: -205.4 }
+const nursery = Point { x: -158.2, y: 68.5 }
+const corner = Point { x: -237.2, y: 205.4 }
+const second_row = Point { x: -79.1, y: -68.5 }
+
+type Pointer = mouse | finger
+data Player { tab: BrowserTab, pointer: Pointer }
+
+// The screen is sharp enough for a piece's thin outline.
+fn Player.new(pointer: Pointer) -> Player {
+  tab = if pointer == :mouse {
+    open_tab("/")
+  } else {
+    open_touch_screen(390, 664, pixel_ratio: 2.0)
+  }
+
+  tab.set_frame_rate(4)
+  tab.click("Pause")
+  tab.click("Comb")
+  Player { tab, pointer }
+}
+
+// Presses at the start of the path and follows it, without letting go.
+fn Player.hold(self, path: [Point]) {
+  for i, place in path {
+    pixel = pixel_of(@tab, place)
+    match @pointer {
+      :mouse => {
+        point_at(@tab, place)
+        if i == 0 { @tab.pointer_down() }
+      }
+      :finger if i == 0 => @tab.finger_down(css("#hive"), pixel.x, pixel.y)
+      :finger => @tab.finger_move(css("#hive"), pixel.x, pixel.y)
+    }
+  }
+
+  wait(250ms)
+}
+
+fn Player.let_go(self) {
+  if @pointer == :mouse {
+    @tab.pointer_up()
+    @tab.hover(css("h1"))
+  } else {
+    @tab.finger_up()
+  }
+
+  wait(250ms)
+}
+
+fn Player.press(self, path: [Point]) {
+  @hold(path)
+  @let_go()
+}
+
+// A larder's cells are mostly honey, and the other pieces have floors of their own colors.
+fn purpose_of(color: TestColor) -> Purpose? {
+  [(Purpose.larder, 245, 155, 10), (Purpose.nursery, 220, 168, 92), (Purpose.bare, 230, 199, 131)]
+    .first_where(
+      ((_, r, g, b)) => (color.r - r).abs() + (color.g - g).abs() + (color.b - b).abs() < 16
+    )
+    .map(found => found.0)
+}
+
+// The kind of piece that's painted with its middle here. Bees may hide most of its cells.
+fn Player.piece_at(self, middle: Point) -> Purpose? {
+  var seen = List<Purpose>()
+  for offset in cell_offsets {
+    purpose =
+      purpose_of(color_of(@tab, middle + offset * 0.972 + Point { x: 1.5, y: 3.0 })) else continue
+    seen.push(purpose)
+    if seen.count(other => other == purpose) == 3 { return purpose }
+  }
+
+  none
+}
+
+fn Player.is_picked_up(self, middle: Point) -> Bool {
+  [1.0, -1.0].all(side => color_of(@tab, middle + Point { x: 7.3, y: -88.1 } * side).b > 235)
+}
+
+fn Player.picked_up(self) -> List<Point> {
+  [larder, larder + Point { x: 158.2 }, nursery, corner].filter(middle => @is_picked_up(middle))
+}
+
+// What hangs where the larder, the nursery and the corner began, and the moves that are left.
+fn Player.standing(self) -> Text {
+  kinds = [larder, nursery, corner].map(middle => @piece_at(middle)?.name else "nothing")
+  "{kinds.join(" ")}, {text_of(@tab, ".moves")}"
+}
+
+test "a piece that's dragged away and back isn't picked up, and the next drag carries its own" {
+  set_time_limit(2m)
+  player = Player(each(Pointer.all))
+  player.press([larder, second_row, larder])
+  expect player.standing() == "larder nursery bare, 4 moves left" and player.picked_up() == []
+  player.press([nursery, corner])
+  expect player.standing() == "larder bare nursery, 3 moves left"
+}
+
+test "a drag carries the piece where it began, and one that a click had picked up goes back" {
+  set_time_limit(2m)
+  player = Player(each(Pointer.all))
+  player.press([larder])
+  expect player.picked_up() == [larder]
+  on_the_way = nursery.toward(corner, 0.7)
+  player.hold([nursery, on_the_way])
+  expect player.piece_at(on_the_way) == :nursery and player.picked_up() == []
+  expect player.is_picked_up(on_the_way) and player.piece_at(larder) == :larder
+  player.let_go()
+  expect player.standing() == "larder bare nursery, 3 moves left" and player.picked_up() == []
+}
+
+test "a press that slides a whole cell without leaving its piece is a click" {
+  set_time_limit(2m)
+  player = Player(each(Pointer.all))
+  player.press([larder, larder + Point { x: 26.0 }])
+  expect player.picked_up() == [larder]
+  player.press([corner, corner + Point { x: 26.0 }])
+  expect player.standing() == "bare nursery larder, 3 moves left" and player.picked_up() == []
+}
+
+test "a press that slips less than half a cell onto a neighbor is a click where it began" {
+  set_time_limit(2m)
+  player = Player(each(Pointer.all))
+  player.press([larder + Point { x: 74.5 }, larder + Point { x: 83.5 }])
+  expect player.standing() == "larder nursery bare, 4 moves left" and player.picked_up() == [larder]
+  player.press([larder])
+  expect player.standing() == "larder nursery bare, 4 moves left" and player.picked_up() == []
+}
