@@ -1,4 +1,5 @@
 // Clicks and drags with the Comb tool. What came of each is read back from the canvas.
+import random { Rng }
 import test_tabs { BrowserTab, TestColor, css, open_tab, wait }
 import ./luck { Luck }
 import ./playing { color_of, open_touch_screen, pixel_of, point_at, text_of }
@@ -137,4 +138,89 @@ test "a press that slips less than half a cell onto a neighbor is a click where 
   expect player.standing() == "larder nursery bare, 4 moves left" and player.picked_up() == [larder]
   player.press([larder])
   expect player.standing() == "larder nursery bare, 4 moves left" and player.picked_up() == []
+}
+
+// Three pieces that all touch, and are of three kinds: a larder, a nursery and bare comb.
+const sites: List<Point> = [Point { x: -237.2, y: -68.5 }, nursery, Point { x: -316.3, y: 68.5 }]
+
+// A place to point at, and which of those sites it's in.
+data Spot { at: Point, site: Int? }
+
+// Pairs of spots: 9 units apart or 18 across each shared edge, 26 apart in one piece, and off the
+// comb. The pointer is rounded to a pixel, so no two spots are nearly 13 apart.
+fn spot_pairs() -> List<[Spot; 2]> {
+  var pairs: List<[Spot; 2]> = [
+    [Spot { at: Point { x: -400.0, y: -120.0 }, site: none }, Spot { at: sites[0], site: 0 }],
+  ]
+
+  for site, middle in sites {
+    next = (site + 1) % sites.size
+    pairs.push([Spot { at: middle, site }, Spot { at: middle + Point { y: 26.0 }, site }])
+    for gap in [9.0, 18.0] {
+      share = 0.5 - gap / 2.0 / comb.piece_width
+      pairs.push([
+        Spot { at: middle.toward(sites[next], share), site },
+        Spot { at: sites[next].toward(middle, share), site: next },
+      ])
+    }
+  }
+
+  pairs
+}
+
+// A press mostly keeps to one pair, since that's where a click and a drag are hard to tell apart.
+fn any_path(edit rng: Rng) -> List<Spot> {
+  pairs = spot_pairs()
+  var pair = rng.below(pairs.size), path = List<Spot>()
+  for _ in 0..=rng.below(4) {
+    path.push(pairs[pair][rng.below(2)])
+    if rng.chance(0.25) { pair = rng.below(pairs.size) }
+  }
+
+  path
+}
+
+// The three sites as README.md says that they should be, worked out from each whole press.
+data Model {
+  hung: List<Purpose> = [:larder, :nursery, :bare],
+  picked_up: Int? = none,
+  moves: Int = 4,
+}
+
+fn Model.press(edit self, path: [Spot]) {
+  (first, last) = (path[0], path[path.size - 1])
+  is_drag = path.any(spot => spot.at.distance(first.at) >= 13.0)
+    and path.any(spot => spot.site != first.site)
+  partner = if is_drag { last.site } else { @picked_up }
+  @picked_up = if not is_drag and @picked_up is none { first.site } else { none }
+  if first.site is some(one) and partner is some(other) and one != other {
+    @hung.swap(one, other)
+    @moves -= 1
+  }
+}
+
+test "whatever the presses, only what was dragged or clicked is shown in the hand or swapped" {
+  set_time_limit(4m)
+  var rng = random.new(each(1, 2, 3))
+  player = Player(:mouse)
+  var model = Model {}
+  for _ in 0..40 {
+    path = any_path(edit rng)
+    end = path[path.size - 1].at
+    player.hold(path.map(spot => spot.at))
+    if path[0].site is some(site) { expect player.piece_at(end) == model.hung[site] }
+    player.let_go()
+
+    model.press(path)
+    expect text_of(player.tab, ".moves") == "{model.moves.with_noun("move", "moves")} left"
+    for site, middle in sites {
+      expect player.piece_at(middle) == model.hung[site]
+      expect player.is_picked_up(middle) == (model.picked_up == site)
+    }
+
+    if model.moves == 0 {
+      for control in ["Hives", "Begin", "Leave it", "Pause", "Comb"] { player.tab.click(control) }
+      model = Model {}
+    }
+  }
 }
