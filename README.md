@@ -26,6 +26,11 @@ cage is highlighted, and a drag or an Enter that ends there says "The cage is al
 that begins on the cage and never strays half a cell is a click, even if it slips over the rim. That's
 free and silent.
 
+A press with Comb is a drag once it has both strayed half a cell and left the piece where it began,
+even if it comes back. Any other press is a click on the piece where it began. A drag carries that
+piece, and any that a click had picked up goes back. A drag that ends in its own place, or off the
+comb, is free and leaves nothing picked up.
+
 Spread wings, red or blue, reject her, and folded wings accept her. You earn a move each half day,
 and the cage opens only once. She's crowned when three workers in four are her daughters. The hive is
 lost if her strength runs out, or if fewer than 16 workers are left. That can happen even after she's
@@ -212,6 +217,9 @@ tested.
 - She pipes when she's released, so for two days every doubter comes for her. That carries no scent.
 - A daughter judges like anyone else. If her cell hardly smelled of her mother, she starts out
   rejecting her.
+- A press with Comb needn't stray half a cell and be off its piece at the same moment, to be a drag.
+  Its piece is shown in the hand from the start. One that begins off the comb carries nothing, and
+  puts back any piece that was picked up.
 - A dead bee's name is used again, when its turn comes round.
 - The nearest door or cell is the one that's the shortest walk, round any gap in the comb.
 - A bee who's fetching pushes through a crowd. Otherwise the doors would jam for days.

@@ -1,7 +1,7 @@
 // The keeper's hand: which tool it holds, where it is, and the gesture that it's in the middle of.
 import widgets/toasts
 import ./game
-import ./rules/comb { cell_width }
+import ./rules/comb { Comb, cell_width }
 import ./rules/harvest
 import ./rules/keeper { Move, Refusal }
 import ./rules/point { Point }
@@ -14,14 +14,25 @@ pub table Tool | label: Str | cost: Int {
   harvest      | "Harvest"  | 1
 }
 
-// A pointer that's down. `has_lifted` is whether this very press picked up the piece of comb.
-// `cage_click` is where it came down on the cage, for as long as it counts as a click.
-data Press { pointer: Int, has_lifted: Bool, cage_click: Point? }
-
-// Once a press has strayed half a cell it's a drag, even if it comes back.
-fn Press.follow(edit self, at: Point) {
-  if @cage_click is some(start) and start.distance(at) >= cell_width / 2.0 { @cage_click = none }
+// A pointer that's down, and where it came down. That's on `piece` if the tool is Comb, and on the
+// cage if `is_on_cage`.
+data Press {
+  pointer: Int,
+  start: Point,
+  piece: Size? = none,
+  is_on_cage: Bool = false,
+  has_strayed: Bool = false,
+  has_left_piece: Bool = false,
 }
+
+// Once a press has strayed half a cell, or left its piece, that stays so even if it comes back.
+fn Press.follow(edit self, at: Point, wax: Comb) {
+  if @start.distance(at) >= cell_width / 2.0 { @has_strayed = true }
+  if @piece is not none and wax.piece_at(at) != @piece { @has_left_piece = true }
+}
+
+fn Press.is_clicking_cage(self) -> Bool { @is_on_cage and not @has_strayed }
+fn Press.is_dragging_piece(self) -> Bool { @has_strayed and @has_left_piece }
 
 const keyboard_pointer = -1
 
@@ -29,11 +40,21 @@ var chosen_tool = Tool.cage
 var press: Press? = none
 var examined_id = 1
 pub var place: Point? = none
+
+// The piece that a click has picked up. It stays in its place until the next press is over.
 pub var lifted_piece: Size? = none
 
 pub live tool = if is_usable(@chosen_tool) { @chosen_tool } else { Tool.glass }
-pub live is_carrying = @press is not none and (@tool == :cage or @lifted_piece is not none)
-pub live is_clicking_cage = @press is some(held) and held.cage_click is not none
+pub live carried_piece = @press?.piece
+pub live is_carrying = @press is not none and (@tool == :cage or @carried_piece is not none)
+pub live is_clicking_cage = @press is some(held) and held.is_clicking_cage()
+
+// The piece that Comb is aimed at. A click is on the one where it began, wherever it has slipped.
+pub live aimed_piece = if @press is some(held) and not held.is_dragging_piece() {
+  held.piece
+} else {
+  if @place is some(at) { game.hive.comb.piece_at(at) } else { none }
+}
 
 // Whether letting go here would leave the cage where it is.
 pub live is_on_cage = @tool == :cage
@@ -92,26 +113,31 @@ fn is_bystander(pointer: Int) -> Bool { @press is some(held) and held.pointer !=
 pub fn move_to(at: Point, pointer: Int) {
   if is_bystander(pointer) { return }
   @place = at
-  if edit @press is some(held) { held.follow(at) }
+  if edit @press is some(held) {
+    held.follow(at, game.hive.comb)
+    if held.is_dragging_piece() { @lifted_piece = none }
+  }
 }
 
 pub fn press_at(at: Point, pointer: Int) {
   if is_bystander(pointer) { return }
   @place = at
-  has_lifted = @tool == :comb and @lifted_piece is none
-  if has_lifted { @lifted_piece = game.hive.comb.piece_at(at) }
-  is_click = @tool == :cage and keeper.is_on_cage(game.hive, at) and pointer != keyboard_pointer
-  @press = Press { pointer, has_lifted, cage_click: if is_click { at } else { none } }
+  @press = Press {
+    pointer,
+    start: at,
+    piece: if @tool == :comb { game.hive.comb.piece_at(at) } else { none },
+    is_on_cage: @tool == :cage and keeper.is_on_cage(game.hive, at) and pointer != keyboard_pointer,
+  }
 }
 
 pub fn release_at(at: Point, pointer: Int) {
   if is_bystander(pointer) { return }
   var held = @press.take() else return
-  held.follow(at)
+  held.follow(at, game.hive.comb)
   match @tool {
-    :cage => if held.cage_click is none { attempt(:move_cage(at)) }
+    :cage => if not held.is_clicking_cage() { attempt(:move_cage(at)) }
     :syrup => attempt(:offer_syrup(at))
-    :comb => put_comb_down(at, held.has_lifted)
+    :comb => put_comb_down(held, at)
     :glass => if game.hive.worker_nearest(at) is some(bee) { @examined_id = bee.birth.id }
     // It takes the piece that's shown, even if the pointer has jumped as it comes up.
     :harvest => attempt(:harvest(@place else at))
@@ -130,14 +156,22 @@ pub fn tap() {
 }
 
 // A piece can be dragged onto another, or picked up by one click and put down by the next.
-fn put_comb_down(at: Point, has_just_lifted: Bool) {
-  lifted = @lifted_piece else return
-  target = game.hive.comb.piece_at(at)
-  if target == lifted and has_just_lifted { return }
-  @lifted_piece = none
-  if target is some(other) and other != lifted {
-    attempt(:swap_comb(game.hive.comb.pieces[lifted].at, at))
+fn put_comb_down(held: Press, at: Point) {
+  lifted = @lifted_piece.take()
+  pressed = held.piece else return
+  if held.is_dragging_piece() {
+    if game.hive.comb.piece_at(at) is some(target) { swap(pressed, target) }
+  } else if lifted is some(first) {
+    swap(first, pressed)
+  } else {
+    @lifted_piece = pressed
   }
+}
+
+// A piece that's put down in its own place just goes back.
+fn swap(first: Size, second: Size) {
+  if first == second { return }
+  attempt(:swap_comb(game.hive.comb.pieces[first].at, game.hive.comb.pieces[second].at))
 }
 
 fn attempt(move: Move) {

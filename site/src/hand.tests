@@ -2,6 +2,7 @@ import test_tabs { BrowserTab, TestColor, css, wait }
 import ./playing {
   cage_start, click_at, color_of, is_cage_at, open_game, pixel_of, point_at, text_of,
 }
+import ./rules/apiary
 
 with test_tabs
 
@@ -296,10 +297,26 @@ test "near the comb's edge, the cage is previewed further in, where it will land
   expect is_cage_at(tab, landing)
 }
 
+fn cottage_comb() -> Comb { apiary.open_hive(:cottage, :golden, 1).comb }
+
 test "a press on the cage becomes a drag at just 13 units" {
-  var held = Press { pointer: 1, has_lifted: false, cage_click: Point {} }
-  held.follow(Point { x: 12.9 })
-  expect held.cage_click is not none
-  held.follow(Point { x: 5.0, y: 12.0 })
-  expect held.cage_click is none
+  cottage = cottage_comb()
+  var held = Press { pointer: 1, start: Point {}, is_on_cage: true }
+  held.follow(Point { x: 12.9 }, cottage)
+  expect held.is_clicking_cage()
+  held.follow(Point { x: 5.0, y: 12.0 }, cottage)
+  expect not held.is_clicking_cage()
+}
+
+test "a press on comb becomes a drag once it has strayed 13 units and left, in either order" {
+  cottage = cottage_comb()
+  start = Point { x: 75.0, y: -205.0 }
+  (slip, slide) = (start + Point { x: 12.9 }, start + Point { x: -13.0 })
+  (first, second) = each((slip, slide), (slide, slip))
+  var held = Press { pointer: 1, start, piece: cottage.piece_at(start) }
+  held.follow(first, cottage)
+  expect not held.is_dragging_piece()
+  held.follow(second, cottage)
+  held.follow(start, cottage)
+  expect held.is_dragging_piece()
 }

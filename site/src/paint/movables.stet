@@ -24,7 +24,7 @@ pub fn destinations() -> Movables {
 
   if hand.is_carrying and hand.place is some(at) {
     if hand.tool == :cage and not hand.is_clicking_cage { found.cage = at }
-    if hand.lifted_piece is some(piece) { found.pieces[piece] = at }
+    if hand.carried_piece is some(piece) { found.pieces[piece] = at }
   }
 
   found
@@ -38,7 +38,14 @@ pub fn Movables.glide(edit self, seconds: F64) {
 }
 
 pub fn Movables.is_aloft(self, piece: Int) -> Bool {
-  hand.lifted_piece == piece or not @pieces[piece].is_within(3.0, game.hive.comb.pieces[piece].at)
+  hand.lifted_piece == piece or hand.carried_piece == piece or not @pieces[piece].is_within(3.0, game.hive.comb.pieces[piece].at)
+}
+
+// The one in the hand comes last, so that it's painted over the others.
+pub fn Movables.pieces_aloft(self) -> List<Int> {
+  List.filled_by(@pieces.size, piece => piece)
+    .filter(piece => @is_aloft(piece))
+    .sorted_by(piece => hand.carried_piece == piece)
 }
 
 // Shows what the tool would do where the hand is.
@@ -60,7 +67,7 @@ pub fn paint_preview(pen: Pen) {
       ring(pen, spot, syrup_lure, 3.0, "#2fbf98")
       pen.set_line_dash(List<F64>())
     }
-    :comb => if game.hive.comb.piece_at(at) is some(piece) {
+    :comb => if hand.aimed_piece is some(piece) {
       wax.outline_piece(pen, game.hive.comb.pieces[piece].at)
     }
     :harvest => if game.hive.comb.piece_at(at) is some(piece) {

@@ -87,10 +87,8 @@ fn paint_frame(pen: Pen, scenery: Scenery, shown: Movables) {
   crowd.paint_workers(pen, hive, now)
   if hand.examined is some(bee) { movables.paint_glass(pen, crowd.place_of(bee.stride, now)) }
   movables.paint_preview(pen)
-  for piece, sprite in scenery.pieces {
-    if shown.is_aloft(piece) {
-      wax.paint_lifted_piece(pen, hive, piece, sprite, shown.pieces[piece])
-    }
+  for piece in shown.pieces_aloft() {
+    wax.paint_lifted_piece(pen, hive, piece, scenery.pieces[piece], shown.pieces[piece])
   }
 
   paint_court(pen, shown.cage, now)
