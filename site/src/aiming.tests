@@ -1,0 +1,90 @@
+// A tool acts on what's drawn under the pointer. These tests find things by looking at the canvas,
+// since a canvas that's all but square could have the hive either way up.
+import test_tabs { BrowserTab, TestColor, css, open_tab, wait }
+import ./luck { Luck }
+import ./playing { numbers_in, release_queen, text_of }
+import ./rules/apiary
+import ./rules/comb { cell_offsets }
+import ./rules/point { Point }
+import ./twin { KnownLuck }
+
+with test_tabs, Luck = KnownLuck()
+
+const door = Point { x: 237.2, y: 314.4 }
+const larder = Point { x: 0.0, y: -205.4 }
+
+data Picture { tab: BrowserTab, middle: Point, zoom: F64, is_sideways: Bool }
+
+// The daylight at the cottage's door tells which way the hive lies.
+fn picture_in(tab: BrowserTab) -> Picture {
+  wait(250ms)
+  box = tab.bounding_box(css("#hive"))
+  middle = Point { x: box.width, y: box.height } / 2.0
+  zoom = min(max(box.width, box.height) / 940.0, min(box.width, box.height) / 690.0)
+  [false, true]
+      .map(is_sideways => Picture { tab, middle, zoom, is_sideways })
+      .first_where(picture => picture.color_of(door).b > 240)
+    else panic("no door is drawn")
+}
+
+fn Picture.pixel_of(self, place: Point) -> Point {
+  @middle + (if @is_sideways { Point { x: place.y, y: place.x } } else { place }) * @zoom
+}
+
+fn Picture.color_of(self, place: Point) -> TestColor {
+  pixel = @pixel_of(place)
+  @tab.color_at(css("#hive"), pixel.x, pixel.y)
+}
+
+fn Picture.point_at(self, place: Point) {
+  pixel = @pixel_of(place)
+  @tab.point_at(css("#hive"), pixel.x, pixel.y)
+  wait(250ms)
+}
+
+fn Picture.click_at(self, place: Point) {
+  @point_at(place)
+  @tab.pointer_down()
+  @tab.pointer_up()
+  @tab.hover(css("h1"))
+  wait(250ms)
+}
+
+fn Picture.is_outlined(self, middle: Point) -> Bool {
+  [1.0, -1.0].all(side => @color_of(middle + Point { x: 7.3, y: -89.0 } * side).b > 190)
+}
+
+fn Picture.has_honey(self, middle: Point) -> Bool {
+  cell_offsets.any(offset => {
+    color = @color_of(middle + offset * 0.972 + Point { x: 1.5, y: 3.0 })
+    (color.r - 245).abs() + (color.g - 155).abs() + (color.b - 10).abs() < 8
+  })
+}
+
+fn open_window(width: Int, height: Int, pixel_ratio: F64) -> BrowserTab {
+  tab = open_tab("/")
+  tab.set_frame_rate(4)
+  tab.click("Pause")
+  tab.resize(width, height, pixel_ratio: pixel_ratio)
+  tab
+}
+
+test "Harvest outlines and empties the larder that's under the pointer, in a square canvas" {
+  set_time_limit(2m)
+  (width, height) =
+    each((1280, 1036), (1280, 1037), (1280, 1038), (1280, 1039), (1280, 1040), (1442, 1200))
+  tab = open_window(width, height, each(1.0, 1.25, 2.0))
+  release_queen(tab)
+  tab.click("Pause")
+  tab.click("Harvest")
+  picture = picture_in(tab)
+  picture.point_at(larder)
+  expect picture.is_outlined(larder)
+  promised = numbers_in(text_of(tab, ".forecast"))[0]
+
+  picture.click_at(larder)
+  expect promised > 80 and text_of(tab, ".jar, .moves") == "Jar {promised} | 3 moves left"
+  for piece in apiary.pieces_of(:cottage).filter(piece => piece.purpose == :larder) {
+    expect picture.has_honey(piece.at) != piece.at.is_within(1.0, larder)
+  }
+}
