@@ -7,6 +7,7 @@ import ./rules/apiary
 import ./rules/comb { cell_offsets }
 import ./rules/point { Point }
 import ./twin { KnownLuck }
+import ./words
 
 with test_tabs, Luck = KnownLuck()
 
@@ -50,15 +51,33 @@ fn Picture.click_at(self, place: Point) {
   wait(250ms)
 }
 
+// Whether white shows at the piece's top and at its bottom. The line may be only two pixels wide.
 fn Picture.is_outlined(self, middle: Point) -> Bool {
-  [1.0, -1.0].all(side => @color_of(middle + Point { x: 7.3, y: -89.0 } * side).b > 190)
+  [1.0, -1.0].all(side => {
+    [87.5, 89.0].any(up => @color_of(middle + Point { x: 7.3, y: -up } * side).b > 200)
+  })
+}
+
+fn Picture.shows(self, place: Point, r: Int, g: Int, b: Int) -> Bool {
+  color = @color_of(place)
+  (color.r - r).abs() + (color.g - g).abs() + (color.b - b).abs() < 8
 }
 
 fn Picture.has_honey(self, middle: Point) -> Bool {
-  cell_offsets.any(offset => {
-    color = @color_of(middle + offset * 0.972 + Point { x: 1.5, y: 3.0 })
-    (color.r - 245).abs() + (color.g - 155).abs() + (color.b - 10).abs() < 8
-  })
+  cell_offsets.any(
+    offset => @shows(middle + offset * 0.972 + Point { x: 1.5, y: 3.0 }, 245, 155, 10)
+  )
+}
+
+fn Picture.has_cage(self, middle: Point) -> Bool {
+  [0.4, 2.0, 3.5, 5.1].all(angle => @shows(middle + point.polar(angle, 41.0), 243, 201, 92))
+}
+
+// A bee may be standing over part of it.
+fn Picture.has_syrup(self, middle: Point) -> Bool {
+  [0.0, 2.1, 4.2]
+    .map(angle => @color_of(middle + point.polar(angle, 9.0)))
+    .any(color => color.g > color.r + 40)
 }
 
 fn open_window(width: Int, height: Int, pixel_ratio: F64) -> BrowserTab {
@@ -87,4 +106,41 @@ test "Harvest outlines and empties the larder that's under the pointer, in a squ
   for piece in apiary.pieces_of(:cottage).filter(piece => piece.purpose == :larder) {
     expect picture.has_honey(piece.at) != piece.at.is_within(1.0, larder)
   }
+}
+
+test "every tool acts under the pointer, at each height round the one where the hive turns over" {
+  set_time_limit(3m)
+  (width, pixel_ratio) = each((500, 2.0), (760, 1.0), (900, 1.25), (1280, 1.0), (1442, 1.0))
+  tab = open_window(width, 850, pixel_ratio)
+  bee = apiary.open_hive(:cottage, :golden, Luck.seed()).colony.workers[10]
+  box = tab.bounding_box(css("#hive"))
+  square = 850 + (box.width - box.height).round().to_int_clamped(-999, 999)
+  var ways = Set<Bool>()
+  for height in square - 1..=square + 1 {
+    tab.resize(width, height, pixel_ratio: pixel_ratio)
+    picture = picture_in(tab)
+    ways.add(picture.is_sideways)
+
+    corner = Point { x: -237.2, y: 205.4 }
+    tab.click("Comb")
+    picture.click_at(larder)
+    expect picture.is_outlined(larder)
+    picture.click_at(corner)
+
+    tab.click("Syrup")
+    picture.click_at(corner)
+    expect picture.has_syrup(corner)
+
+    top_right = Point { x: 158.2, y: -205.4 }
+    tab.click("Cage")
+    picture.click_at(top_right)
+    expect picture.has_cage(top_right)
+
+    tab.click("Glass")
+    picture.click_at(bee.stride.at)
+    expect text_of(tab, ".subject h2") == words.worker_name(bee.birth.name)
+    for control in ["Hives", "Begin", "Leave it", "Pause"] { tab.click(control) }
+  }
+
+  expect ways.size == 2
 }

@@ -1,9 +1,11 @@
 import widgets/dialog
 import widgets/toasts
 import widgets/tooltips
+import ./camera { Camera }
 import ./game
 import ./keys
 import ./luck { Luck, RandomLuck }
+import ./paint/scene
 import ./rules/apiary
 import ./rules/colony { Colony }
 import ./rules/fetching
@@ -45,6 +47,9 @@ claim never uses Colony.inherit_egg except [apiary.open_hive]
 // Nectar changes hands only there, so what's claimed of it covers every drop.
 claim never uses Colony.take_drop except [fetching.fetch]
 claim never uses Colony.deliver_drop except [fetching.fetch]
+
+// The canvas is measured in one place, so the picture, the pointer and the keys share a camera.
+claim never uses Camera.new except [scene.camera_of]
 
 view Page() {
   <main class="dark" on.keydown={keys.press(event)}>

@@ -5,7 +5,9 @@ const scene_height = 690.0
 
 // Fits the hive to a canvas of this size, in the page's pixels. On a tall canvas, such as a
 // phone's, the hive lies on its side so that the bees stay large enough to read.
-pub data Camera { width: F64, height: F64 }
+pub type Camera { pub readonly width: F64, pub readonly height: F64 }
+
+pub fn Camera.new(width: F64, height: F64) -> Camera { Camera { width, height } }
 
 pub fn Camera.is_sideways(self) -> Bool { @height > @width }
 pub fn Camera.middle(self) -> Point { Point { x: @width / 2.0, y: @height / 2.0 } }

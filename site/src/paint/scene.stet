@@ -39,7 +39,7 @@ pub fn animate(canvas: HTMLCanvasElement) {
 }
 
 pub fn camera_of(canvas: HTMLCanvasElement) -> Camera {
-  Camera { width: F64(max(canvas.client_width, 100)), height: F64(max(canvas.client_height, 100)) }
+  Camera(F64(max(canvas.client_width, 100)), F64(max(canvas.client_height, 100)))
 }
 
 fn pixel_ratio() -> F64 { min(window.device_pixel_ratio, 2.5) }

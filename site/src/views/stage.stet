@@ -38,7 +38,7 @@ pub view Stage() {
 }
 
 fn place_of(event: PointerEvent) -> Point {
-  Camera { width: event.width, height: event.height }.place_under(Point { x: event.x, y: event.y })
+  Camera(event.width, event.height).place_under(Point { x: event.x, y: event.y })
 }
 
 fn nudge(on_screen: Point) {

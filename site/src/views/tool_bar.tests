@@ -188,7 +188,7 @@ fn may_cover_comb(tab: BrowserTab) -> Bool {
   stage = tab.bounding_box(css("#hive"))
   box = tab.bounding_box(button)
   if box.y >= stage.y + stage.height { return false }
-  zoom = Camera { width: stage.width, height: stage.height }.zoom()
+  zoom = Camera(stage.width, stage.height).zoom()
   Stock.all.flat_map(apiary.pieces_of).any(piece => {
     middle = stage.x + stage.width / 2.0 + piece.at.x * zoom
     box.x < middle + 92.0 * zoom and middle - 92.0 * zoom < box.x + box.width
