@@ -51,10 +51,12 @@ fn Picture.click_at(self, place: Point) {
   wait(250ms)
 }
 
-// Whether white shows at the piece's top and at its bottom. The line may be only two pixels wide.
+// Whether white shows at the piece's top and at its bottom. The line may be only two pixels wide,
+// and Harvest's is a little see-through.
 fn Picture.is_outlined(self, middle: Point) -> Bool {
   [1.0, -1.0].all(side => {
-    [87.5, 89.0].any(up => @color_of(middle + Point { x: 7.3, y: -up } * side).b > 200)
+    colors = [87.5, 89.0].map(up => @color_of(middle + Point { x: 7.3, y: -up } * side))
+    colors.any(color => color.b > 185 and color.r < color.b + 25)
   })
 }
 
@@ -97,6 +99,7 @@ test "Harvest outlines and empties the larder that's under the pointer, in a squ
   tab.click("Pause")
   tab.click("Harvest")
   picture = picture_in(tab)
+  expect not picture.is_outlined(larder)
   picture.point_at(larder)
   expect picture.is_outlined(larder)
   promised = numbers_in(text_of(tab, ".forecast"))[0]

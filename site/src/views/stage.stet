@@ -37,11 +37,15 @@ pub view Stage() {
   </div>
 }
 
+fn camera() -> Camera { scene.camera_of(document.element("canvas#hive")) }
+
+// The picture has whole pixels, and is stretched over a canvas that may not.
 fn place_of(event: PointerEvent) -> Point {
-  Camera(event.width, event.height).place_under(Point { x: event.x, y: event.y })
+  lens = camera()
+  lens.place_under(Point {
+    x: event.x * lens.width / event.width,
+    y: event.y * lens.height / event.height,
+  })
 }
 
-fn nudge(on_screen: Point) {
-  canvas = document.element("canvas#hive")
-  hand.nudge(scene.camera_of(canvas).orient(on_screen))
-}
+fn nudge(on_screen: Point) { hand.nudge(camera().orient(on_screen)) }
