@@ -1,4 +1,5 @@
 // What has to hold on any screen of at least 320 by 330, or at least 568 by 280.
+import random
 import test_tabs { BoundingBox, BrowserTab, css, wait }
 import ./luck { Luck }
 import ./playing { cage_start, is_cage_at, open_touch_screen, pixel_of, text_of }
@@ -17,6 +18,11 @@ fn Screen.new(width: Int, height: Int) -> Screen {
   }
 }
 
+fn Screen.resize(edit self, width: Int, height: Int) {
+  @tab.resize(width, height)
+  (@width, @height) = (F64(width), F64(height))
+}
+
 fn Screen.box(self, selector: Str) -> BoundingBox { @tab.bounding_box(css(selector)) }
 fn Screen.scrolled(self) -> F64 { -@box("html").y }
 fn Screen.scroll_range(self) -> F64 { max(@box("html").height - @height, 0.0) }
@@ -28,12 +34,13 @@ fn Screen.shows(self, box: BoundingBox) -> Bool {
   0.0 <= box.x and box.x + box.width <= @width and 0.0 <= box.y and box.y + box.height <= @height
 }
 
-// Swipes from the middle of this part of the screen, and says whether the page scrolled.
-fn Screen.swipe(self, from: BoundingBox, down: F64) -> Bool {
+// Swipes across this part of the screen, to scroll down or else up. It says whether the page did.
+fn Screen.swipe(self, part: BoundingBox, down: F64) -> Bool {
   earlier = @scrolled()
-  (x, y) = (from.x + from.width / 2.0, from.y + from.height / 2.0 + earlier)
-  @tab.finger_down(css("html"), x, y)
-  @tab.finger_move(css("html"), x, y - down)
+  x = part.x + part.width / 2.0
+  from = part.y + if down > 0.0 { part.height - 1.0 } else { 1.0 }
+  @tab.finger_down(css("html"), x, earlier + from)
+  @tab.finger_move(css("html"), x, earlier + (from - down).clamp(1.0, @height - 1.0))
   @tab.finger_up()
   (@scrolled() - earlier) * down > 0.0
 }
@@ -41,8 +48,9 @@ fn Screen.swipe(self, from: BoundingBox, down: F64) -> Bool {
 // Whether a corner of the screen, 44 pixels each way, is off the hive and scrolls the page.
 fn Screen.swipe_a_corner(self, down: F64) -> Bool {
   hive = @box("#hive")
+  tops = if down > 0.0 { [@height - 44.0, 0.0] } else { [0.0, @height - 44.0] }
   [0.0, @width - 44.0]
-    .flat_map(x => [0.0, @height - 44.0].map(y => BoundingBox { x, y, width: 44.0, height: 44.0 }))
+    .flat_map(x => tops.map(y => BoundingBox { x, y, width: 44.0, height: 44.0 }))
     .any(corner => not corner.overlaps(hive) and @swipe(corner, down))
 }
 
@@ -82,4 +90,35 @@ test "on a sideways phone, swipes reach every control for free, and a drag still
   wait(250ms)
   expect text_of(tab, ".moves") == "2 moves left" and screen.scrolled() == 173.0
   expect is_cage_at(tab, nursery)
+}
+
+// The smallest screens, those on each side of a change of layout, and others that are drawn.
+fn many_sizes() -> List<(Int, Int)> {
+  var sizes = [320, 385, 456, 568, 641, 832, 833, 1280].flat_map(width => {
+    [280, 330, 496, 497, 608, 609, 1100].map(height => (width, height))
+  })
+
+  var rng = random.new(1)
+  for _ in 0..40 { sizes.push((320 + rng.below(700), 280 + rng.below(400))) }
+  for _ in 0..20 { sizes.push((320 + rng.below(1600), 280 + rng.below(1000))) }
+  sizes.filter(((width, height)) => width >= 568 or height >= 330)
+}
+
+test "on any screen, a swipe scrolls the page away from the hive, either way, and makes no move" {
+  set_time_limit(4m)
+  var screen = Screen(320, 330), stuck = List<(Int, Int)>()
+  share = each(0..4)
+  for i, (width, height) in many_sizes() {
+    if i % 4 != share { continue }
+    screen.resize(width, height)
+    for down in [-40.0, 40.0] {
+      // The least room is left round the hive when it's in the middle of the screen.
+      hive = screen.box("#hive")
+      screen.scroll_to(screen.scrolled() + hive.y + (hive.height - screen.height) / 2.0)
+      room = if down < 0.0 { screen.scrolled() } else { screen.scroll_range() - screen.scrolled() }
+      if room >= 1.0 and not screen.swipe_a_corner(down) { stuck.push((width, height)) }
+    }
+  }
+
+  expect stuck == [] and text_of(screen.tab, ".moves") == "4 moves left"
 }
