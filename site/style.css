@@ -156,3 +156,12 @@ dialog h2 {
     --toasts-inset: 0.5rem 0.5rem auto 0.5rem;
   }
 }
+
+/* On a short screen the hive could leave nowhere to swipe, so a strip beside it scrolls the page.
+   There's one on the right too, if the hive doesn't need the room. */
+@media (max-height: 31rem) {
+  main.dark .stage {
+    --strip: 3.5rem;
+    margin-inline: var(--strip) clamp(0px, 100% - 26rem - var(--strip), var(--strip));
+  }
+}

@@ -34,6 +34,22 @@ fn Screen.shows(self, box: BoundingBox) -> Bool {
   0.0 <= box.x and box.x + box.width <= @width and 0.0 <= box.y and box.y + box.height <= @height
 }
 
+// Follows a path through the hive. The steps name the page, or they'd scroll the canvas into view.
+fn Screen.touch(self, path: [Point]) {
+  hive = @box("#hive")
+  for i, place in path {
+    at = pixel_of(@tab, place) + Point { x: hive.x, y: hive.y + @scrolled() }
+    if i == 0 {
+      @tab.finger_down(css("html"), at.x, at.y)
+    } else {
+      @tab.finger_move(css("html"), at.x, at.y)
+    }
+  }
+
+  @tab.finger_up()
+  wait(250ms)
+}
+
 // Swipes across this part of the screen, to scroll down or else up. It says whether the page did.
 fn Screen.swipe(self, part: BoundingBox, down: F64) -> Bool {
   earlier = @scrolled()
@@ -83,11 +99,7 @@ test "on a sideways phone, swipes reach every control for free, and a drag still
 
   screen.scroll_to(173.0)
   nursery = Point { y: 68.5 }
-  (from, to) = (pixel_of(tab, cage_start), pixel_of(tab, nursery))
-  tab.finger_down(css("#hive"), from.x, from.y)
-  tab.finger_move(css("#hive"), to.x, to.y)
-  tab.finger_up()
-  wait(250ms)
+  screen.touch([cage_start, nursery])
   expect text_of(tab, ".moves") == "2 moves left" and screen.scrolled() == 173.0
   expect is_cage_at(tab, nursery)
 }

@@ -38,12 +38,15 @@ pub fn Movables.glide(edit self, seconds: F64) {
 }
 
 pub fn Movables.is_aloft(self, piece: Int) -> Bool {
-  hand.lifted_piece == piece or hand.carried_piece == piece or not @pieces[piece].is_within(3.0, game.hive.comb.pieces[piece].at)
+  hand.lifted_piece == piece
+    or hand.carried_piece == piece
+    or not @pieces[piece].is_within(3.0, game.hive.comb.pieces[piece].at)
 }
 
 // The one in the hand comes last, so that it's painted over the others.
 pub fn Movables.pieces_aloft(self) -> List<Int> {
-  List.filled_by(@pieces.size, piece => piece)
+  List
+    .filled_by(@pieces.size, piece => piece)
     .filter(piece => @is_aloft(piece))
     .sorted_by(piece => hand.carried_piece == piece)
 }
