@@ -2,7 +2,11 @@
 import random
 import test_tabs { BoundingBox, BrowserTab, css, wait }
 import ./luck { Luck }
-import ./playing { cage_start, is_cage_at, open_touch_screen, pixel_of, text_of }
+import ./playing {
+  cage_start, is_cage_at, numbers_in, open_touch_screen, pixel_of, release_queen, text_of,
+}
+import ./rules/apiary
+import ./rules/breed { Stock }
 import ./rules/point { Point }
 import ./twin { KnownLuck }
 
@@ -133,4 +137,58 @@ test "on any screen, a swipe scrolls the page away from the hive, either way, an
   }
 
   expect stuck == [] and text_of(screen.tab, ".moves") == "4 moves left"
+}
+
+// A square round each piece of comb in these hives, on the screen. A piece reaches 92 units.
+fn Screen.comb_of(self, stocks: [Stock]) -> List<BoundingBox> {
+  hive = @box("#hive")
+  middle = pixel_of(@tab, Point {})
+  step = pixel_of(@tab, Point { x: 1.0 }) - middle
+  reach = 92.0 * step.length()
+  stocks.flat_map(apiary.pieces_of).map(piece => {
+    at = middle + step * piece.at.x + Point { x: step.y, y: step.x } * piece.at.y
+    BoundingBox {
+      x: hive.x + at.x - reach,
+      y: hive.y + at.y - reach,
+      width: 2.0 * reach,
+      height: 2.0 * reach,
+    }
+  })
+}
+
+fn Screen.is_undo_on_comb(self, stocks: [Stock]) -> Bool {
+  button = @box(".undo")
+  @comb_of(stocks).any(piece => piece.overlaps(button))
+}
+
+fn Screen.start_summer(self) {
+  release_queen(@tab)
+  @tab.tap("Pause")
+  @tab.tap("Harvest")
+}
+
+fn Screen.jar(self) -> Int { numbers_in(text_of(@tab, ".jar"))[0] }
+
+test "on a split screen \"Undo harvest\" covers no comb, and a tap on the comb undoes nothing" {
+  set_time_limit(2m)
+  (width, height) = each((393, 360), (360, 330), (412, 380))
+  screen = Screen(width, height)
+  for control in ["Hives", "The old chimney", "Begin"] { screen.tab.click(control) }
+  screen.start_summer()
+  screen.scroll_to(0.0)
+  hive = screen.box("#hive")
+  foot_to_foot = (hive.y + hive.height - screen.height).ceil()
+  screen.scroll_to(foot_to_foot)
+  screen.touch([Point { x: -118.6, y: -205.4 }])
+  kept = screen.jar()
+  expect kept > 80 and screen.shows(screen.box("#hive")) and screen.shows(screen.box(".undo"))
+
+  for step in 0..20 {
+    screen.scroll_to(25.0 * F64(step))
+    expect not screen.is_undo_on_comb([Stock.soot])
+  }
+
+  screen.scroll_to(foot_to_foot)
+  screen.touch([Point { x: -355.9, y: 205.4 }])
+  expect screen.jar() >= kept
 }
