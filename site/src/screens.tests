@@ -108,7 +108,8 @@ test "on a sideways phone, swipes reach every control for free, and a drag still
   expect is_cage_at(tab, nursery)
 }
 
-// The smallest screens, those on each side of a change of layout, and others that are drawn.
+// The smallest screens, those on each side of a change of layout, and others that are drawn. A
+// test is run four times, with a quarter of them each time.
 fn many_sizes() -> List<(Int, Int)> {
   var sizes = [320, 385, 456, 568, 641, 832, 833, 1280].flat_map(width => {
     [280, 330, 496, 497, 608, 609, 1100].map(height => (width, height))
@@ -117,15 +118,15 @@ fn many_sizes() -> List<(Int, Int)> {
   var rng = random.new(1)
   for _ in 0..40 { sizes.push((320 + rng.below(700), 280 + rng.below(400))) }
   for _ in 0..20 { sizes.push((320 + rng.below(1600), 280 + rng.below(1000))) }
-  sizes.filter(((width, height)) => width >= 568 or height >= 330)
+  sizes.retain(((width, height)) => width >= 568 or height >= 330)
+  share = each(0..4)
+  sizes.chunks(4).list().filter_map(four => four.get(share))
 }
 
 test "on any screen, a swipe scrolls the page away from the hive, either way, and makes no move" {
   set_time_limit(4m)
   var screen = Screen(320, 330), stuck = List<(Int, Int)>()
-  share = each(0..4)
-  for i, (width, height) in many_sizes() {
-    if i % 4 != share { continue }
+  for (width, height) in many_sizes() {
     screen.resize(width, height)
     for down in [-40.0, 40.0] {
       // The least room is left round the hive when it's in the middle of the screen.
@@ -191,4 +192,32 @@ test "on a split screen \"Undo harvest\" covers no comb, and a tap on the comb u
   screen.scroll_to(foot_to_foot)
   screen.touch([Point { x: -355.9, y: 205.4 }])
   expect screen.jar() >= kept
+}
+
+// The two ends of the scrolling that has the whole comb in view, if the screen is high enough.
+fn Screen.scrolls_to_comb(self) -> [F64; 2] {
+  pieces = @comb_of(Stock.all)
+  top = pieces.map(piece => piece.y).min() else panic("there's no comb")
+  foot = pieces.map(piece => piece.y + piece.height).max() else panic("there's no comb")
+  [(@scrolled() + foot - @height).floor(), (@scrolled() + top).ceil()]
+}
+
+test "on any screen, \"Undo harvest\" covers no comb of any hive, and no control" {
+  set_time_limit(4m)
+  var screen = Screen(320, 330), covered = Set<(Int, Int)>()
+  screen.start_summer()
+  for (width, height) in many_sizes() {
+    screen.resize(width, height)
+    [first, last] = screen.scrolls_to_comb()
+    for goal in [0.0, first, last, last + 100.0, last + 300.0] {
+      screen.scroll_to(goal)
+      button = screen.box(".undo")
+      controls = screen.tab.bounding_boxes(css("button:not(.undo), .moves"))
+      if screen.is_undo_on_comb(Stock.all) or controls.any(other => other.overlaps(button)) {
+        covered.add((width, height))
+      }
+    }
+  }
+
+  expect covered == Set()
 }
