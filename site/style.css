@@ -157,11 +157,31 @@ dialog h2 {
   }
 }
 
-/* On a short screen the hive could leave nowhere to swipe, so a strip beside it scrolls the page.
-   There's one on the right too, if the hive doesn't need the room. */
-@media (max-height: 31rem) {
-  main.dark .stage {
+/* A short screen has a strip beside the hive. A swipe there scrolls the page, even when the hive is
+   as high as the screen, and "Undo harvest" slides along it, so that it's in view and covers nothing.
+   There's a strip on the right too, if the hive doesn't need the room. */
+@media (max-height: 31rem), (max-width: 52rem) and (max-height: 38rem) and (min-aspect-ratio: 3/4) {
+  main.dark {
     --strip: 3.5rem;
+    position: relative;
+  }
+
+  main.dark .stage {
     margin-inline: var(--strip) clamp(0px, 100% - 26rem - var(--strip), var(--strip));
+  }
+
+  main.dark .berth {
+    position: absolute;
+    grid-area: stage;
+    inset: 0 auto 0 0;
+    width: calc(var(--strip) - 4px);
+  }
+
+  main.dark .undo {
+    position: sticky;
+    top: 8px;
+    width: 100%;
+    padding-inline: 0;
+    font-size: 0.8rem;
   }
 }

@@ -32,7 +32,7 @@ fn Screen.scrolled(self) -> F64 { -@box("html").y }
 fn Screen.scroll_range(self) -> F64 { max(@box("html").height - @height, 0.0) }
 
 // It stops short if the page does.
-fn Screen.scroll_to(self, goal: F64) { @tab.scroll_by(css("#hive"), 0.0, goal - @scrolled()) }
+fn Screen.scroll_to(self, goal: F64) { @tab.scroll_by(css("html"), 0.0, goal - @scrolled()) }
 
 fn Screen.shows(self, box: BoundingBox) -> Bool {
   0.0 <= box.x and box.x + box.width <= @width and 0.0 <= box.y and box.y + box.height <= @height

@@ -91,20 +91,3 @@ small {
     display: none;
   }
 }
-
-/* On a phone that's held sideways the bar is off the screen, so the button stays beside the hive. */
-@media (orientation: landscape) and (max-height: 31rem) {
-  .pinned {
-    position: fixed;
-    inset: auto 8px 8px auto;
-  }
-}
-
-/* This layout has room on both sides, and on the left the only tool to scroll under it is Cage. */
-@media (orientation: landscape) and (max-height: 36rem) and (max-width: 52rem) {
-  .pinned {
-    position: fixed;
-    inset: auto auto 8px 8px;
-    width: min-content;
-  }
-}

@@ -67,13 +67,11 @@ view Moves() {
   </div>
 }
 
+// On a short screen, style.css lays the berth along the side of the hive.
 view UndoButton() {
-  <button
-    class="undo"
-    class.pinned={game.hive.is_summer()}
-    disabled={undo.on_offer(game.hive) is none}
-    on.click={hand.undo_harvest()}
-  >
-    "Undo harvest"
-  </button>
+  <div class="berth">
+    <button class="undo" disabled={undo.on_offer(game.hive) is none} on.click={hand.undo_harvest()}>
+      "Undo harvest"
+    </button>
+  </div>
 }
