@@ -221,3 +221,26 @@ test "on any screen, \"Undo harvest\" covers no comb of any hive, and no control
 
   expect covered == Set()
 }
+
+test "on upright tablets and short phones \"Undo harvest\" shows unscrolled, and a tap works" {
+  set_time_limit(2m)
+  (width, height) = each((744, 1047), (712, 1138), (800, 1180), (360, 512), (320, 454))
+  screen = Screen(width, height)
+  screen.start_summer()
+  screen.scroll_to(0.0)
+  screen.touch([Point { y: -205.4 }])
+  expect screen.jar() > 80 and screen.scrolled() == 0.0 and screen.shows(screen.box(".undo"))
+  screen.tab.tap("Undo harvest")
+  expect screen.jar() == 0 and text_of(screen.tab, ".moves") == "4 moves left"
+  for part in ["html", ".tool-bar", ".undo"] {
+    expect not screen.tab.overflows_horizontally(css(part))
+  }
+}
+
+test "where there's room for it, the hive gives up nothing to the controls" {
+  (width, height, across, down) =
+    each((340, 740, 324.0, 436.0), (390, 664, 374.0, 360.0), (1280, 800, 898.0, 590.0))
+  screen = Screen(width, height)
+  screen.start_summer()
+  expect screen.box("#hive").width >= across and screen.box("#hive").height >= down
+}
