@@ -3,7 +3,8 @@ import random
 import test_tabs { BoundingBox, BrowserTab, css, wait }
 import ./luck { Luck }
 import ./playing {
-  cage_start, is_cage_at, numbers_in, open_touch_screen, pixel_of, release_queen, text_of,
+  cage_start, is_cage_at, numbers_in, open_game, open_touch_screen, pixel_of, release_queen,
+  text_of,
 }
 import ./rules/apiary
 import ./rules/breed { Stock }
@@ -243,4 +244,23 @@ test "where there's room for it, the hive gives up nothing to the controls" {
   screen = Screen(width, height)
   screen.start_summer()
   expect screen.box("#hive").width >= across and screen.box("#hive").height >= down
+}
+
+test "on any screen, all of \"Undo harvest\" shows unscrolled, and whenever the whole comb does" {
+  set_time_limit(4m)
+  tab = if each(true, false) { open_touch_screen(1000, 640) } else { open_game() }
+  var screen = Screen { tab, width: 1000.0, height: 640.0 }, cut_off = Set<(Int, Int)>()
+  screen.start_summer()
+  for (width, height) in many_sizes() {
+    screen.resize(width, height)
+    [first, last] = screen.scrolls_to_comb()
+    for goal in [last, first, 0.0] {
+      screen.scroll_to(goal)
+      if not screen.shows(screen.box(".undo")) { cut_off.add((width, height)) }
+    }
+
+    expect not tab.overflows_horizontally(css("html"))
+  }
+
+  expect cut_off == Set()
 }

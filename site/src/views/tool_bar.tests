@@ -175,7 +175,16 @@ test "on a small phone the button stays in view, whatever advice the summer brin
   for _ in 0..70 {
     if tab.is_visible("Long live Queen Aurelia") { break }
     expect is_in_view(tab, 340, 740)
-    titles.add(text_of(tab, ".advice h2"))
+    title = text_of(tab, ".advice h2")
+    if not titles.has(title) {
+      // The advice takes the most lines on the narrowest screens.
+      for (width, height) in [(320, 330), (320, 497), (568, 280), (340, 740)] {
+        tab.resize(width, height)
+        expect is_in_view(tab, width, height)
+      }
+    }
+
+    titles.add(title)
     wait(1s)
   }
 
