@@ -167,6 +167,7 @@ dialog h2 {
   }
 
   main.dark .stage {
+    --least-height: min(19rem, 64vw);
     margin-inline: var(--strip) clamp(0px, 100% - 26rem - var(--strip), var(--strip));
   }
 

@@ -43,9 +43,10 @@ canvas {
 }
 
 @media (max-width: 52rem) {
-  /* It leaves room on the screen for the tools, and for "Undo harvest" below them. */
+  /* It leaves room on the screen for the tools, and for "Undo harvest" below them. Only a short
+     screen sets a least height, since that has the button beside the hive. */
   .stage {
-    height: clamp(min(19rem, 64vw), 100svh - 19rem, 130vw);
+    height: clamp(var(--least-height, 0px), 100svh - 19rem, 130vw);
   }
 
   .forecast p {

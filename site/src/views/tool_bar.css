@@ -65,6 +65,11 @@ small {
 }
 
 @media (max-width: 52rem) {
+  /* The postures are taller than "Undo harvest", and mustn't push it down. */
+  .tool-bar {
+    align-items: start;
+  }
+
   .tools {
     width: 100%;
   }

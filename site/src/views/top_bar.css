@@ -65,7 +65,7 @@ h1 em {
   color: var(--night);
 }
 
-@media (max-width: 40rem) {
+@media (max-width: 52rem) {
   header {
     position: relative;
     gap: 4px;
@@ -91,8 +91,8 @@ h1 em {
   }
 }
 
-/* A finger's buttons are wider, and a second row of them would push "Undo harvest" off the screen. */
-@media (max-width: 24rem) and (pointer: coarse) {
+/* The buttons narrow to fit, since a second row of them would push "Undo harvest" off the screen. */
+@media (max-width: 24rem) {
   button {
     flex: 1 1 0;
     min-width: 0;
