@@ -3,6 +3,7 @@ import widgets/toasts
 import widgets/tooltips
 import ./camera { Camera }
 import ./game
+import ./hand
 import ./keys
 import ./luck { Luck, RandomLuck }
 import ./paint/scene
@@ -47,6 +48,9 @@ claim never uses Colony.inherit_egg except [apiary.open_hive]
 // Nectar changes hands only there, so what's claimed of it covers every drop.
 claim never uses Colony.take_drop except [fetching.fetch]
 claim never uses Colony.deliver_drop except [fetching.fetch]
+
+// A move is made only as a press ends, whether that's a click, a drag or an Enter.
+claim never uses Introduction.make except [hand.release_at]
 
 // The canvas is measured in one place, so the picture, the pointer and the keys share a camera.
 claim never uses Camera.new except [scene.camera_of]

@@ -41,7 +41,7 @@ var press: Press? = none
 var examined_id = 1
 pub var place: Point? = none
 
-// The piece that a click has picked up. It stays in its place until the next press is over.
+// The piece that a click has picked up. It's shown raised in its own place, and not in the hand.
 pub var lifted_piece: Size? = none
 
 pub live tool = if is_usable(@chosen_tool) { @chosen_tool } else { Tool.glass }
@@ -52,8 +52,10 @@ pub live is_clicking_cage = @press is some(held) and held.is_clicking_cage()
 // The piece that Comb is aimed at. A click is on the one where it began, wherever it has slipped.
 pub live aimed_piece = if @press is some(held) and not held.is_dragging_piece() {
   held.piece
+} else if @place is some(at) {
+  game.hive.comb.piece_at(at)
 } else {
-  if @place is some(at) { game.hive.comb.piece_at(at) } else { none }
+  none
 }
 
 // Whether letting go here would leave the cage where it is.
