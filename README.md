@@ -38,8 +38,9 @@ crowned, but you keep the stars that you earned then. A star's goal is struck ou
 
 Capped brood is dark, unlike honey and pollen, and has the stripes of the bee that's under it.
 
-P pauses and F fast-forwards, and the game never speeds up by itself. With the focus on the hive, the
-arrow keys and Enter stand in for the pointer, unless that's down.
+P pauses and F fast-forwards. Opening the cage ends a pause, and otherwise the game never speeds up by
+itself. With the focus on the hive, the arrow keys and Enter stand in for the pointer, unless that's
+down.
 
 A game is under way once time has passed in it or a move has been made, until it's lost or its summer
 ends. While one is, Begin asks "Leave this hive?", and the clock waits for the answer. "Keep playing"
@@ -80,10 +81,26 @@ hive is lost or you begin another. Pausing, the glass, dialogs and refused moves
 
 Meanwhile the bees may have stored nectar in that piece, or the queen may have laid there. Those stay,
 and the drops that they displace go into the piece's other cells. If it hasn't room for every drop,
-the undo is refused and the page says so.
+the undo is refused and the page says so. It's all or nothing, and it doesn't win over new nectar or
+keep bees off the piece.
+
+### Screens
+
+These hold on any screen of at least 320 by 330, or at least 568 by 280, in the page's pixels.
+
+- Every tool acts on what's drawn under the pointer.
+- However the page is scrolled, some part of the screen, at least 44 pixels each way, scrolls it by a
+  swipe and makes no move. A drag that begins on the comb uses the tool, and doesn't scroll.
+- "Undo harvest" covers no comb, in any hive, however the page is scrolled.
+- All summer the whole button shows while the page is unscrolled, and whenever the whole hive is in
+  view.
 
 ## Limits
 
+- A refusal's message may cover some controls for three seconds.
+- A loss opens with the focus on "Try again", so an Enter that was meant for the hive can begin a new
+  game.
+- A bee may wait for days at a crowded door.
 - The browser keeps your best stars and jars, but not a game in progress. A reload ends that without
   asking.
 - Bees soon refill a harvested larder. If it was full and the game isn't paused, they often leave too
@@ -97,7 +114,7 @@ queen's and the syrup's anise.
 
 These gaps are shared by the rules below:
 - The proofs start from a move at a place in the hive. Turning a click, a drag or a key into that move
-  is only tested, and REVIEWS.md has two ways in which it goes wrong.
+  is only tested.
 - What each move costs is only tested. So is when it's summer, for a harvest or an undo.
 - What the page prints, paints and saves in the browser is only tested.
 - A proof says nothing of a call that panics, as one does if an index or a sum is out of range. The
@@ -159,8 +176,6 @@ These gaps are shared by the rules below:
   and not the clock. If the piece is as the harvest left it, no cell ends up with more than it had
   before the harvest.
 - Only tested: that the button and U do it, when the button is enabled, and where displaced drops go.
-  The button is tested to be in view and off the comb at 13 sizes of screen. At some others it's cut
-  off (REVIEWS.md).
 
 **An undo that's refused changes nothing.**
 - Proved: the whole game is left as it was. Which reason the page gives is only tested.
@@ -193,6 +208,18 @@ These gaps are shared by the rules below:
 - Only tested: that this place is by the hand and on the comb, that the preview is painted there, that
   a move isn't refused without cause, that a refusal is shown, and what counts as a click.
 
+**A move is made only on what was dragged, clicked or tapped.**
+- Proved: the page makes a move only as a press ends. One function measures the canvas for the picture,
+  the pointer and the arrow keys.
+- Only tested: that a press with Comb is rightly a click or a drag, which piece it shows in the hand,
+  and which it swaps. Drawn presses are checked against a plain model, by mouse.
+- Only tested: that each tool acts on what's drawn under the pointer, even where the canvas is all but
+  square, which is where the hive turns on its side.
+
+**The controls can always be reached without spending a move.**
+- Only tested: that a swipe scrolls the page, and that "Undo harvest" shows and covers nothing, as
+  "Screens" says. That's tried at over a hundred sizes, with touch emulated and not on a real phone.
+
 **Begin never replaces a game under way without the keeper's yes.**
 - Proved: the page starts another game only after it has found that this one isn't under way, or has
   had a yes to "Leave this hive?".
@@ -222,15 +249,17 @@ tested.
   puts back any piece that was picked up.
 - A dead bee's name is used again, when its turn comes round.
 - The nearest door or cell is the one that's the shortest walk, round any gap in the comb.
-- A bee who's fetching pushes through a crowd. Otherwise the doors would jam for days.
+- A bee who's fetching pushes through a crowd. Otherwise the doors would jam far more often.
 - A bee's daily limit starts afresh at each dawn. She still takes a drop when no larder has room, and
   one that she's carrying when summer ends is still put away.
 - The queen may lay in a larder's empty cells, as she may in any other.
 - "There's no honey there." is said even when there are no moves left.
-- An undo is all or nothing. One that's refused for want of room stays on offer.
+- An undo that's refused for want of room stays on offer.
 - A game whose only move has been undone is still under way.
-- "Undo harvest" is beside the moves, and is there, disabled, before summer too. On a phone that's held
-  sideways it stays in a corner of the screen all summer.
+- "Undo harvest" is beside the moves, and is there, disabled, before summer too. On a short screen it's
+  in a strip beside the hive.
+- That strip is also where a swipe scrolls the page. The hive's wall is part of the canvas, so a swipe
+  there doesn't scroll.
 - The days left include today. A summer with no harvest saves a jar of 0.
 - A crowned hive can be watched for ever. Its chart shows the latest 30 days.
 
@@ -243,5 +272,5 @@ so that twin.tests can play one game on the page and beside it.
 
 The page uses Stet's look, icons, dialog, toasts, tooltips and shortcuts. It leaves out
 extra/sortable, which reorders rows of markup, while the comb is swapped on a canvas. It also leaves
-out extra/zoomable and extra/gestures, since the whole hive is always in view and a drag moves a thing
-in it.
+out extra/zoomable and extra/gestures, since the canvas always has the whole hive and a drag moves
+a thing in it.

@@ -1,5 +1,7 @@
 # Reviews
 
+The five bugs below have since been fixed, and README.md has the owner's answers to the questions.
+
 ## 2027-01-08, of 35b7bcd
 
 I read the rules and the page, and played it in Chromium by mouse, keys and touch. I tried about 700
