@@ -15,7 +15,7 @@ fn latest_height(tab: BrowserTab, shape: Str) -> Int {
 
 // Does as the advice says: the cage in the middle, syrup beside it, and its comb to the guards.
 fn follow_the_advice(tab: BrowserTab) {
-  middle = Point { y: 68.0 }
+  middle = Point { y: 69.5 }
   click_at(tab, middle)
   tab.click("Fast forward")
   for _ in 0..4 {
