@@ -1,10 +1,10 @@
 // A tool acts on what's drawn under the pointer. These tests find things by looking at the canvas,
 // since a canvas that's all but square could have the hive either way up.
 import test_tabs { BrowserTab, TestColor, css, open_tab, wait }
+import ./colors { is_about, is_honey, is_syrup }
 import ./luck { Luck }
-import ./playing { numbers_in, release_queen, text_of }
+import ./playing { floors_round, numbers_in, release_queen, text_of }
 import ./rules/apiary
-import ./rules/comb { cell_offsets }
 import ./rules/point { Point }
 import ./twin { KnownLuck }
 import ./words
@@ -60,26 +60,19 @@ fn Picture.is_outlined(self, middle: Point) -> Bool {
   })
 }
 
-fn Picture.shows(self, place: Point, r: Int, g: Int, b: Int) -> Bool {
-  color = @color_of(place)
-  (color.r - r).abs() + (color.g - g).abs() + (color.b - b).abs() < 8
-}
-
 fn Picture.has_honey(self, middle: Point) -> Bool {
-  cell_offsets.any(
-    offset => @shows(middle + offset * 0.972 + Point { x: 1.5, y: 3.0 }, 245, 155, 10)
-  )
+  floors_round(middle).any(floor => is_honey(@color_of(floor), 8))
 }
 
 fn Picture.has_cage(self, middle: Point) -> Bool {
-  [0.4, 2.0, 3.5, 5.1].all(angle => @shows(middle + point.polar(angle, 41.0), 243, 201, 92))
+  [0.4, 2.0, 3.5, 5.1].all(
+    angle => is_about(@color_of(middle + point.polar(angle, 41.0)), 243, 201, 92, within: 8)
+  )
 }
 
 // A bee may be standing over part of it.
 fn Picture.has_syrup(self, middle: Point) -> Bool {
-  [0.0, 2.1, 4.2]
-    .map(angle => @color_of(middle + point.polar(angle, 9.0)))
-    .any(color => color.g > color.r + 40)
+  [0.0, 2.1, 4.2].map(angle => @color_of(middle + point.polar(angle, 9.0))).any(is_syrup)
 }
 
 fn open_window(width: Int, height: Int, pixel_ratio: F64) -> BrowserTab {

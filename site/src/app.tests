@@ -1,4 +1,5 @@
 import test_tabs { css, open_blank_tab, wait }
+import ./colors { is_syrup }
 import ./playing { color_of, open_game, text_of }
 import ./rules/point { Point }
 
@@ -50,8 +51,8 @@ test "on a phone the hive lies on its side, with its tools in view, and a tap po
   tab.finger_down(css("#hive"), 80.0, 340.0)
   tab.finger_up()
   wait(500ms)
-  color = tab.color_at(css("#hive"), 80.0, 340.0)
-  expect color.g > color.r + 40 and text_of(tab, ".moves") == "3 moves left"
+  expect is_syrup(tab.color_at(css("#hive"), 80.0, 340.0))
+    and text_of(tab, ".moves") == "3 moves left"
 }
 
 test "nothing that a person does at random breaks the page" {

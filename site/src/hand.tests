@@ -1,4 +1,5 @@
 import test_tabs { BrowserTab, TestColor, css, wait }
+import ./colors { is_syrup }
 import ./playing {
   cage_start, click_at, color_of, is_cage_at, open_game, pixel_of, point_at, text_of,
 }
@@ -62,8 +63,7 @@ test "syrup shows where it's poured, until the moves run out" {
   tab = paused_game()
   tab.click("Syrup")
   for _ in 0..5 { click_at(tab, top_right) }
-  color = color_of(tab, top_right)
-  expect color.g > color.r + 40
+  expect is_syrup(color_of(tab, top_right))
   expect text_of(tab, ".moves") == "0 moves left"
   expect tab.is_visible("Not enough moves. Another comes every half day.")
 }

@@ -1,5 +1,7 @@
 // Helpers for the page tests.
 import test_tabs { BrowserTab, TestColor, css, open_blank_tab, open_tab, wait }
+import ./colors { is_about }
+import ./rules/comb { cell_offsets }
 import ./rules/point { Point }
 
 // Few frames and a small window keep a whole game quick.
@@ -61,10 +63,20 @@ pub fn click_at(tab: BrowserTab, place: Point) {
 
 // Whether the cage's brass rim shows on all four sides of a place.
 pub fn is_cage_at(tab: BrowserTab, place: Point) -> Bool {
-  [0.4, 2.0, 3.5, 5.1].all(angle => {
-    color = color_of(tab, place + point.polar(angle, 41.0))
-    (color.r - 243).abs() + (color.g - 201).abs() + (color.b - 92).abs() < 20
-  })
+  [0.4, 2.0, 3.5, 5.1].all(
+    angle => is_about(color_of(tab, place + point.polar(angle, 41.0)), 243, 201, 92)
+  )
+}
+
+// Where the cells are painted, in a piece that has its middle here. A piece is drawn a little
+// small.
+pub fn cells_round(middle: Point) -> List<Point> {
+  cell_offsets.map(offset => middle + offset * 0.972)
+}
+
+// The spot in each of those cells where its floor, or its honey, has its own color.
+pub fn floors_round(middle: Point) -> List<Point> {
+  cells_round(middle).map(cell => cell + Point { x: 1.5, y: 3.0 })
 }
 
 pub fn release_queen(tab: BrowserTab) {

@@ -1,9 +1,10 @@
 // Clicks and drags with the Comb tool. What came of each is read back from the canvas.
 import random { Rng }
 import test_tabs { BrowserTab, TestColor, css, open_tab, wait }
+import ./colors { is_about, is_honey }
 import ./luck { Luck }
-import ./playing { color_of, open_touch_screen, pixel_of, point_at, text_of }
-import ./rules/comb { Purpose, cell_offsets }
+import ./playing { color_of, floors_round, open_touch_screen, pixel_of, point_at, text_of }
+import ./rules/comb { Purpose }
 import ./rules/point { Point }
 import ./twin { KnownLuck }
 
@@ -66,19 +67,16 @@ fn Player.press(self, path: [Point]) {
 
 // A larder's cells are mostly honey, and the other pieces have floors of their own colors.
 fn purpose_of(color: TestColor) -> Purpose? {
-  [(Purpose.larder, 245, 155, 10), (Purpose.nursery, 220, 168, 92), (Purpose.bare, 230, 199, 131)]
-    .first_where(
-      ((_, r, g, b)) => (color.r - r).abs() + (color.g - g).abs() + (color.b - b).abs() < 16
-    )
-    .map(found => found.0)
+  if is_honey(color, 16) { return :larder }
+  if is_about(color, 220, 168, 92, within: 16) { return :nursery }
+  if is_about(color, 230, 199, 131, within: 16) { :bare } else { none }
 }
 
 // The kind of piece that's painted with its middle here. Bees may hide most of its cells.
 fn Player.piece_at(self, middle: Point) -> Purpose? {
   var seen = List<Purpose>()
-  for offset in cell_offsets {
-    purpose =
-      purpose_of(color_of(@tab, middle + offset * 0.972 + Point { x: 1.5, y: 3.0 })) else continue
+  for floor in floors_round(middle) {
+    purpose = purpose_of(color_of(@tab, floor)) else continue
     seen.push(purpose)
     if seen.count(other => other == purpose) == 3 { return purpose }
   }

@@ -2,8 +2,9 @@
 // the same ticks, so a test knows where each bee on the canvas is, and what she thinks.
 import test_tabs { BrowserTab, css, open_tab, wait }
 import ./luck { Luck }
-import ./playing { click_at, release_queen, text_of }
+import ./playing { cells_round, click_at, release_queen, text_of }
 import ./rules/apiary
+import ./rules/comb { cells_per_piece }
 import ./rules/hive { Hive }
 import ./rules/keeper
 import ./rules/life
@@ -84,4 +85,9 @@ pub fn Twin.harvest(edit self, at: Point) {
   @tab.click("Harvest")
   click_at(@tab, at)
   keeper.make(edit @hive, :harvest(at))
+}
+
+// Where the page paints one of this hive's cells.
+pub fn middle_of(hive: Hive, cell: Int) -> Point {
+  cells_round(hive.comb.pieces[cell / cells_per_piece].at)[cell % cells_per_piece]
 }

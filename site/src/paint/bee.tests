@@ -1,11 +1,14 @@
 import codec
+import test_tabs { TestColor }
+import ../colors { color_distance }
 import ./brood { cap_color }
 
-fn contrast(one: Str, other: Str) -> Int {
-  first = codec.from_hex(one[1..]) else panic("a color isn't in hex")
-  second = codec.from_hex(other[1..]) else panic("a color isn't in hex")
-  [0, 1, 2].sum(channel => (Int(first[channel]) - Int(second[channel])).abs())
+fn from_hex(color: Str) -> TestColor {
+  [r, g, b, ..] = codec.from_hex(color[1..]) else panic("a color isn't in hex")
+  TestColor { r, g, b }
 }
+
+fn contrast(one: Str, other: Str) -> Int { color_distance(from_hex(one), from_hex(other)) }
 
 test "each queen's daughters can be told from the old workers, and from another queen's" {
   mothers = [Mother.old_queen(:cottage)] + Line.all.map(line => Mother.new_queen(line))

@@ -1,5 +1,6 @@
 // Reads the canvas as a keeper would, and compares it with what the rules say is in the hive.
 import test_tabs { BrowserTab, TestColor, css, wait }
+import ../colors { is_about }
 import ../luck { Luck }
 import ../playing { cage_start, color_of, open_game, text_of }
 import ../rules/breed { Mother }
@@ -7,14 +8,10 @@ import ../rules/calendar { day }
 import ../rules/comb { cells_per_piece }
 import ../rules/hive { Hive }
 import ../rules/worker { Posture, Worker }
-import ../twin { KnownLuck, Twin, after_half_a_day }
+import ../twin { KnownLuck, Twin, after_half_a_day, middle_of }
 
 const old_mother = Mother.old_queen(:cottage)
 const new_mother = Mother.new_queen(:golden)
-
-fn is_about(color: TestColor, r: Int, g: Int, b: Int) -> Bool {
-  (color.r - r).abs() + (color.g - g).abs() + (color.b - b).abs() < 20
-}
 
 // The color this far ahead of a bee, and this far to her side. Just as a tick ends, she's painted
 // at the start of her step.
@@ -109,9 +106,9 @@ fn young_shown(tab: BrowserTab, middle: Point) -> Young? {
   if is_speck { :egg } else if is_curled { :grub } else { none }
 }
 
-// Where a cell is painted, unless a bee may be covering it. A piece is drawn a little small.
+// Where a cell is painted, unless a bee may be covering it.
 fn bare_middle_of(hive: Hive, cell: Int) -> Point? {
-  middle = hive.comb.pieces[cell / cells_per_piece].at.toward(hive.comb.place_of(cell), 0.972)
+  middle = middle_of(hive, cell)
   is_covered = hive.queen.stride.was.is_within(60.0, middle)
     or hive.colony.workers.any(one => one.stride.was.is_within(30.0, middle))
   if is_covered { none } else { middle }

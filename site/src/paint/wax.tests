@@ -1,10 +1,11 @@
-import test_tabs { BrowserTab, TestColor, wait }
+import test_tabs { BrowserTab, wait }
+import ../colors { is_about, is_honey }
 import ../luck { Luck }
 import ../playing { cage_start, color_of }
 import ../rules/calendar { day }
 import ../rules/life
 import ../rules/undo
-import ../twin { KnownLuck, Twin }
+import ../twin { KnownLuck, Twin, middle_of }
 
 with test_tabs, Luck = KnownLuck()
 
@@ -14,19 +15,10 @@ fn is_clear(hive: Hive, place: Point) -> Bool {
     and not hive.colony.workers.any(one => one.stride.was.is_within(43.0, place))
 }
 
-// Where a cell is painted. A piece is drawn a little small.
-fn middle_of(hive: Hive, cell: Int) -> Point {
-  hive.comb.pieces[cell / cells_per_piece].at.toward(hive.comb.place_of(cell), 0.972)
-}
-
-fn is_honey(color: TestColor) -> Bool {
-  (color.r - 245).abs() + (color.g - 155).abs() + (color.b - 10).abs() < 40
-}
-
 // Each drop takes the honey 1.75 units nearer to the cell's corner.
 fn drops_shown(tab: BrowserTab, middle: Point) -> Int {
   outward = polar(comb.tilt + 90.0.to_radians(), 1.0)
-  [2.2, 4.2, 6.0, 7.7, 9.4].count(units => is_honey(color_of(tab, middle + outward * units)))
+  [2.2, 4.2, 6.0, 7.7, 9.4].count(units => is_honey(color_of(tab, middle + outward * units), 40))
 }
 
 fn is_ringed_with_violet(tab: BrowserTab, middle: Point) -> Bool {
@@ -102,12 +94,7 @@ test "a cell shows how many drops it holds" {
 fn framed_pieces(both: Twin) -> List<Bool> {
   both.hive.comb.pieces.map(piece => {
     spots = List.filled_by(7, i => piece.at + piece_corners[6 * i] * 0.95)
-    framed = spots.count(spot => {
-      color = color_of(both.tab, spot)
-      (color.r - 143).abs() + (color.g - 63).abs() + (color.b - 18).abs() < 20
-    })
-
-    framed >= 2
+    spots.count(spot => is_about(color_of(both.tab, spot), 143, 63, 18)) >= 2
   })
 }
 
