@@ -2,17 +2,15 @@
 // since a canvas that's all but square could have the hive either way up.
 import test_tabs { BrowserTab, TestColor, css, open_tab, wait }
 import ./colors { is_about, is_honey, is_syrup }
+import ./cottage { bottom_left, daylight, top_larder, top_right_larder }
 import ./luck { Luck }
-import ./playing { floors_round, numbers_in, release_queen, text_of }
+import ./playing { color_of, floors_round, numbers_in, pixel_of, point_at, release_queen, text_of }
 import ./rules/apiary
 import ./rules/point { Point }
 import ./twin { KnownLuck }
 import ./words
 
 with test_tabs, Luck = KnownLuck()
-
-const door = Point { x: 237.2, y: 314.4 }
-const larder = Point { x: 0.0, y: -205.4 }
 
 data Picture { tab: BrowserTab, middle: Point, zoom: F64, is_sideways: Bool }
 
@@ -24,7 +22,7 @@ fn picture_in(tab: BrowserTab) -> Picture {
   zoom = min(max(box.width, box.height) / 940.0, min(box.width, box.height) / 690.0)
   [false, true]
       .map(is_sideways => Picture { tab, middle, zoom, is_sideways })
-      .first_where(picture => picture.color_of(door).b > 240)
+      .first_where(picture => picture.color_of(daylight).b > 240)
     else panic("no door is drawn")
 }
 
@@ -92,15 +90,15 @@ test "Harvest outlines and empties the larder that's under the pointer, in a squ
   tab.click("Pause")
   tab.click("Harvest")
   picture = picture_in(tab)
-  expect not picture.is_outlined(larder)
-  picture.point_at(larder)
-  expect picture.is_outlined(larder)
+  expect not picture.is_outlined(top_larder)
+  picture.point_at(top_larder)
+  expect picture.is_outlined(top_larder)
   promised = numbers_in(text_of(tab, ".forecast"))[0]
 
-  picture.click_at(larder)
+  picture.click_at(top_larder)
   expect promised > 80 and text_of(tab, ".jar, .moves") == "Jar {promised} | 3 moves left"
   for piece in apiary.pieces_of(:cottage).filter(piece => piece.purpose == :larder) {
-    expect picture.has_honey(piece.at) != piece.at.is_within(1.0, larder)
+    expect picture.has_honey(piece.at) != piece.at.is_within(1.0, top_larder)
   }
 }
 
@@ -117,20 +115,18 @@ test "every tool acts under the pointer, at each height round the one where the 
     picture = picture_in(tab)
     ways.add(picture.is_sideways)
 
-    corner = Point { x: -237.2, y: 205.4 }
     tab.click("Comb")
-    picture.click_at(larder)
-    expect picture.is_outlined(larder)
-    picture.click_at(corner)
+    picture.click_at(top_larder)
+    expect picture.is_outlined(top_larder)
+    picture.click_at(bottom_left)
 
     tab.click("Syrup")
-    picture.click_at(corner)
-    expect picture.has_syrup(corner)
+    picture.click_at(bottom_left)
+    expect picture.has_syrup(bottom_left)
 
-    top_right = Point { x: 158.2, y: -205.4 }
     tab.click("Cage")
-    picture.click_at(top_right)
-    expect picture.has_cage(top_right)
+    picture.click_at(top_right_larder)
+    expect picture.has_cage(top_right_larder)
 
     tab.click("Glass")
     picture.click_at(bee.stride.at)

@@ -1,8 +1,8 @@
 import test_tabs { css }
+import ./cottage { by_the_door, cage_start }
 import ./luck { Luck }
-import ./playing { cage_start, click_at, open_game, text_of }
+import ./playing { click_at, open_game, text_of }
 import ./rules/calendar { day }
-import ./rules/point { Point }
 import ./rules/scent { Scent }
 import ./rules/worker { Posture }
 import ./twin { KnownLuck, Twin }
@@ -21,7 +21,7 @@ test "the page's game is the one that the rules play, as the glass shows"
   var both = Twin()
   both.pour()
   both.run(day)
-  both.swap(cage_start, Point { x: 237.0, y: 205.0 })
+  both.swap(cage_start, by_the_door)
   both.pour()
   both.run(2 * day)
 

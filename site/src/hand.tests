@@ -1,15 +1,10 @@
 import test_tabs { BrowserTab, TestColor, css, wait }
 import ./colors { is_syrup }
-import ./playing {
-  cage_start, click_at, color_of, is_cage_at, open_game, pixel_of, point_at, text_of,
-}
+import ./cottage { cage_start, far_left, on_the_wall, top_larder, top_right_larder }
+import ./playing { click_at, color_of, is_cage_at, open_game, pixel_of, point_at, text_of }
 import ./rules/apiary
 
 with test_tabs
-
-// The middles of two pieces of the cottage hive, where there are few bees.
-const top_right = Point { x: 158.0, y: -205.0 }
-const far_left = Point { x: -316.0, y: 68.0 }
 
 fn drag(tab: BrowserTab, from: Point, to: Point) {
   point_at(tab, from)
@@ -28,9 +23,9 @@ fn paused_game() -> BrowserTab {
 
 test "dragging the cage moves it, costs two moves and starts the clock" {
   tab = open_game()
-  expect is_cage_at(tab, cage_start) and not is_cage_at(tab, top_right)
-  drag(tab, cage_start, top_right)
-  expect is_cage_at(tab, top_right) and not is_cage_at(tab, cage_start)
+  expect is_cage_at(tab, cage_start) and not is_cage_at(tab, top_right_larder)
+  drag(tab, cage_start, top_right_larder)
+  expect is_cage_at(tab, top_right_larder) and not is_cage_at(tab, cage_start)
   expect text_of(tab, ".moves") == "2 moves left"
   expect tab.is_visible("Bribe them")
   wait(5s)
@@ -42,7 +37,7 @@ test "no time passes while the cage is in the air" {
   tab.click("Fast forward")
   point_at(tab, cage_start)
   tab.pointer_down()
-  point_at(tab, top_right)
+  point_at(tab, top_right_larder)
   wait(3s)
   expect text_of(tab, ".day") == "Day 1"
   tab.pointer_up()
@@ -54,7 +49,7 @@ test "a right click, a click on the cage and a drop off the comb cost nothing" {
   tab = paused_game()
   tab.right_click(css("#hive"))
   click_at(tab, cage_start)
-  drag(tab, cage_start, Point { x: -420.0, y: -300.0 })
+  drag(tab, cage_start, on_the_wall)
   expect tab.is_visible("That's off the comb.")
   expect is_cage_at(tab, cage_start) and text_of(tab, ".moves") == "4 moves left"
 }
@@ -62,8 +57,8 @@ test "a right click, a click on the cage and a drop off the comb cost nothing" {
 test "syrup shows where it's poured, until the moves run out" {
   tab = paused_game()
   tab.click("Syrup")
-  for _ in 0..5 { click_at(tab, top_right) }
-  expect is_syrup(color_of(tab, top_right))
+  for _ in 0..5 { click_at(tab, top_right_larder) }
+  expect is_syrup(color_of(tab, top_right_larder))
   expect text_of(tab, ".moves") == "0 moves left"
   expect tab.is_visible("Not enough moves. Another comes every half day.")
 }
@@ -100,18 +95,18 @@ test "the comb from under the cage takes its stain along, by a drag or by two cl
 test "a lifted piece goes back if it's clicked again, or another tool is chosen" {
   tab = paused_game()
   tab.click("Comb")
-  click_at(tab, top_right)
-  click_at(tab, top_right)
+  click_at(tab, top_right_larder)
+  click_at(tab, top_right_larder)
   click_at(tab, far_left)
   tab.click("Syrup")
   tab.click("Comb")
-  click_at(tab, top_right)
+  click_at(tab, top_right_larder)
   expect text_of(tab, ".moves") == "4 moves left"
 }
 
 test "an interrupted touch moves nothing, and nor does a second finger" {
   tab = paused_game()
-  (from, to) = (pixel_of(tab, cage_start), pixel_of(tab, top_right))
+  (from, to) = (pixel_of(tab, cage_start), pixel_of(tab, top_right_larder))
   tab.finger_down(css("#hive"), from.x, from.y)
   tab.finger_move(css("#hive"), to.x, to.y)
   tab.finger_down(css("#hive"), to.x, to.y + 90.0, finger: 2)
@@ -261,19 +256,19 @@ test "a dragged cage lands where it's shown, even if an arrow key is pressed on 
   tab = paused_game()
   point_at(tab, cage_start)
   tab.pointer_down()
-  point_at(tab, top_right)
+  point_at(tab, top_right_larder)
   tab.press("down")
   wait(250ms)
-  expect is_cage_at(tab, top_right)
+  expect is_cage_at(tab, top_right_larder)
   tab.pointer_up()
   wait(250ms)
-  expect is_cage_at(tab, top_right)
+  expect is_cage_at(tab, top_right_larder)
 }
 
 test "the hand shows on the cage, even over the comb's edge and with no moves left" {
   tab = paused_game()
   edge = beside_cage(-75.0)
-  click_at(tab, top_right)
+  click_at(tab, top_right_larder)
   click_at(tab, edge)
   expect text_of(tab, ".moves") == "0 moves left"
 
@@ -310,7 +305,7 @@ test "a press on the cage becomes a drag at just 13 units" {
 
 test "a press on comb becomes a drag once it has strayed 13 units and left, in either order" {
   cottage = cottage_comb()
-  start = Point { x: 75.0, y: -205.0 }
+  start = top_larder + Point { x: 75.0 }
   (slip, slide) = (start + Point { x: 12.9 }, start + Point { x: -13.0 })
   (first, second) = each((slip, slide), (slide, slip))
   var held = Press { pointer: 1, start, piece: cottage.piece_at(start) }

@@ -1,5 +1,6 @@
 import test_tabs { css, wait }
-import ./playing { cage_start, is_cage_at, open_game, point_at, release_queen, text_of }
+import ./cottage { cage_start }
+import ./playing { is_cage_at, open_game, point_at, release_queen, text_of }
 import ./rules/point { Point }
 
 with test_tabs

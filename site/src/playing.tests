@@ -45,8 +45,6 @@ pub fn numbers_in(text: Str) -> List<Int> {
   text.replace(",", " ").words().list().filter_map(word => word.to_int())
 }
 
-pub const cage_start = Point { x: -158.0, y: -205.0 }
-
 pub fn point_at(tab: BrowserTab, place: Point) {
   pixel = pixel_of(tab, place)
   tab.point_at(css("#hive"), pixel.x, pixel.y)

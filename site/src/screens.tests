@@ -1,10 +1,10 @@
 // What has to hold on any screen of at least 320 by 330, or at least 568 by 280.
 import random
 import test_tabs { BoundingBox, BrowserTab, css, wait }
+import ./cottage { cage_start, middle_nursery, top_larder }
 import ./luck { Luck }
 import ./playing {
-  cage_start, is_cage_at, numbers_in, open_game, open_touch_screen, pixel_of, release_queen,
-  text_of,
+  is_cage_at, numbers_in, open_game, open_touch_screen, pixel_of, release_queen, text_of,
 }
 import ./rules/apiary
 import ./rules/breed { Stock }
@@ -103,10 +103,9 @@ test "on a sideways phone, swipes reach every control for free, and a drag still
   expect tab.attribute(css(".dial"), "style") == "--turned: 0%;"
 
   screen.scroll_to(173.0)
-  nursery = Point { y: 68.5 }
-  screen.touch([cage_start, nursery])
+  screen.touch([cage_start, middle_nursery])
   expect text_of(tab, ".moves") == "2 moves left" and screen.scrolled() == 173.0
-  expect is_cage_at(tab, nursery)
+  expect is_cage_at(tab, middle_nursery)
 }
 
 // The smallest screens, those on each side of a change of layout, and others that are drawn. A
@@ -181,7 +180,9 @@ test "on a split screen \"Undo harvest\" covers no comb, and a tap on the comb u
   hive = screen.box("#hive")
   foot_to_foot = (hive.y + hive.height - screen.height).ceil()
   screen.scroll_to(foot_to_foot)
-  screen.touch([Point { x: -118.6, y: -205.4 }])
+  (second_larder, by_the_left_door) =
+    (Point { x: -118.6, y: -205.4 }, Point { x: -355.9, y: 205.4 })
+  screen.touch([second_larder])
   kept = screen.jar()
   expect kept > 80 and screen.shows(screen.box("#hive")) and screen.shows(screen.box(".undo"))
 
@@ -191,7 +192,7 @@ test "on a split screen \"Undo harvest\" covers no comb, and a tap on the comb u
   }
 
   screen.scroll_to(foot_to_foot)
-  screen.touch([Point { x: -355.9, y: 205.4 }])
+  screen.touch([by_the_left_door])
   expect screen.jar() >= kept
 }
 
@@ -229,7 +230,7 @@ test "on upright tablets and short phones \"Undo harvest\" shows unscrolled, and
   screen = Screen(width, height)
   screen.start_summer()
   screen.scroll_to(0.0)
-  screen.touch([Point { y: -205.4 }])
+  screen.touch([top_larder])
   expect screen.jar() > 80 and screen.scrolled() == 0.0 and screen.shows(screen.box(".undo"))
   screen.tab.tap("Undo harvest")
   expect screen.jar() == 0 and text_of(screen.tab, ".moves") == "4 moves left"

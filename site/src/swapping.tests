@@ -2,6 +2,9 @@
 import random { Rng }
 import test_tabs { BrowserTab, TestColor, css, open_tab, wait }
 import ./colors { is_about, is_honey }
+import ./cottage {
+  bottom_left, far_left, left_larder, left_nursery, top_larder, top_right_larder, upper_nursery,
+}
 import ./luck { Luck }
 import ./playing { color_of, floors_round, open_touch_screen, pixel_of, point_at, text_of }
 import ./rules/comb { Purpose }
@@ -9,11 +12,6 @@ import ./rules/point { Point }
 import ./twin { KnownLuck }
 
 with test_tabs, Luck = KnownLuck()
-
-const larder = Point { x: 0.0, y: -205.4 }
-const nursery = Point { x: -158.2, y: 68.5 }
-const corner = Point { x: -237.2, y: 205.4 }
-const second_row = Point { x: -79.1, y: -68.5 }
 
 type Pointer = mouse | finger
 data Player { tab: BrowserTab, pointer: Pointer }
@@ -89,33 +87,34 @@ fn Player.is_picked_up(self, middle: Point) -> Bool {
 }
 
 fn Player.picked_up(self) -> List<Point> {
-  [larder, larder + Point { x: 158.2 }, nursery, corner].filter(middle => @is_picked_up(middle))
+  [top_larder, top_right_larder, left_nursery, bottom_left].filter(middle => @is_picked_up(middle))
 }
 
-// What hangs where the larder, the nursery and the corner began, and the moves that are left.
+// What hangs in three places that began as a larder, a nursery and bare comb, and the moves left.
 fn Player.standing(self) -> Text {
-  kinds = [larder, nursery, corner].map(middle => @piece_at(middle)?.name else "nothing")
+  kinds =
+    [top_larder, left_nursery, bottom_left].map(middle => @piece_at(middle)?.name else "nothing")
   "{kinds.join(" ")}, {text_of(@tab, ".moves")}"
 }
 
 test "a piece that's dragged away and back isn't picked up, and the next drag carries its own" {
   set_time_limit(2m)
   player = Player(each(Pointer.all))
-  player.press([larder, second_row, larder])
+  player.press([top_larder, upper_nursery, top_larder])
   expect player.standing() == "larder nursery bare, 4 moves left" and player.picked_up() == []
-  player.press([nursery, corner])
+  player.press([left_nursery, bottom_left])
   expect player.standing() == "larder bare nursery, 3 moves left"
 }
 
 test "a drag carries the piece where it began, and one that a click had picked up goes back" {
   set_time_limit(2m)
   player = Player(each(Pointer.all))
-  player.press([larder])
-  expect player.picked_up() == [larder]
-  on_the_way = nursery.toward(corner, 0.7)
-  player.hold([nursery, on_the_way])
+  player.press([top_larder])
+  expect player.picked_up() == [top_larder]
+  on_the_way = left_nursery.toward(bottom_left, 0.7)
+  player.hold([left_nursery, on_the_way])
   expect player.piece_at(on_the_way) == :nursery and player.picked_up() == []
-  expect player.is_picked_up(on_the_way) and player.piece_at(larder) == :larder
+  expect player.is_picked_up(on_the_way) and player.piece_at(top_larder) == :larder
   player.let_go()
   expect player.standing() == "larder bare nursery, 3 moves left" and player.picked_up() == []
 }
@@ -123,23 +122,24 @@ test "a drag carries the piece where it began, and one that a click had picked u
 test "a press that slides a whole cell without leaving its piece is a click" {
   set_time_limit(2m)
   player = Player(each(Pointer.all))
-  player.press([larder, larder + Point { x: 26.0 }])
-  expect player.picked_up() == [larder]
-  player.press([corner, corner + Point { x: 26.0 }])
+  player.press([top_larder, top_larder + Point { x: 26.0 }])
+  expect player.picked_up() == [top_larder]
+  player.press([bottom_left, bottom_left + Point { x: 26.0 }])
   expect player.standing() == "bare nursery larder, 3 moves left" and player.picked_up() == []
 }
 
 test "a press that slips less than half a cell onto a neighbor is a click where it began" {
   set_time_limit(2m)
   player = Player(each(Pointer.all))
-  player.press([larder + Point { x: 74.5 }, larder + Point { x: 83.5 }])
-  expect player.standing() == "larder nursery bare, 4 moves left" and player.picked_up() == [larder]
-  player.press([larder])
+  player.press([top_larder + Point { x: 74.5 }, top_larder + Point { x: 83.5 }])
+  expect player.standing() == "larder nursery bare, 4 moves left"
+    and player.picked_up() == [top_larder]
+  player.press([top_larder])
   expect player.standing() == "larder nursery bare, 4 moves left" and player.picked_up() == []
 }
 
 // Three pieces that all touch, and are of three kinds: a larder, a nursery and bare comb.
-const sites: List<Point> = [Point { x: -237.2, y: -68.5 }, nursery, Point { x: -316.3, y: 68.5 }]
+const sites: List<Point> = [left_larder, left_nursery, far_left]
 
 // A place to point at, and which of those sites it's in.
 data Spot { at: Point, site: Int? }

@@ -1,7 +1,7 @@
 import test_tabs { becomes_true, css, wait }
+import ./cottage { top_larder, top_right_larder }
 import ./luck { Luck }
 import ./playing { click_at, numbers_in, open_game, release_queen, text_of }
-import ./rules/point { Point }
 import ./twin { KnownLuck }
 
 const stars_key = "queen-in-disguise.stars"
@@ -49,7 +49,7 @@ test "a queen who's killed saves no jar, and stars from before there were jars r
   release_queen(tab)
   tab.click("Pause")
   tab.click("Harvest")
-  for x in [0.0, 158.0] { click_at(tab, Point { x, y: -205.0 }) }
+  for larder in [top_larder, top_right_larder] { click_at(tab, larder) }
   expect numbers_in(text_of(tab, ".jar"))[0] >= 200
 
   tab.click("Play")

@@ -1,8 +1,9 @@
 // Reads the canvas as a keeper would, and compares it with what the rules say is in the hive.
 import test_tabs { BrowserTab, TestColor, css, wait }
 import ../colors { is_about }
+import ../cottage { by_the_door, cage_start }
 import ../luck { Luck }
-import ../playing { cage_start, color_of, open_game, text_of }
+import ../playing { color_of, open_game, text_of }
 import ../rules/breed { Mother }
 import ../rules/calendar { day }
 import ../rules/comb { cells_per_piece }
@@ -170,7 +171,7 @@ test "the hive shows each bee's posture, mother and drop, from the first frame t
 
     if tick < 6 * day and tick % day == 0 {
       both.pour()
-      both.swap(cage_start, Point { x: 237.0, y: 205.0 })
+      both.swap(cage_start, by_the_door)
     }
 
     if tick == 6 * day { both.release() }

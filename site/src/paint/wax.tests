@@ -1,7 +1,8 @@
 import test_tabs { BrowserTab, wait }
 import ../colors { is_about, is_honey }
+import ../cottage { bottom_left, bottom_second, cage_start, far_left, left_nursery, top_larder }
 import ../luck { Luck }
-import ../playing { cage_start, color_of }
+import ../playing { color_of }
 import ../rules/calendar { day }
 import ../rules/life
 import ../rules/undo
@@ -39,10 +40,10 @@ test "honey and pollen show through the violet, which still shows round them" {
   both.run(day)
 
   // A larder and a nursery each have a day under the cage, and are then hung where it's quiet.
-  both.swap(cage_start, Point { x: -158.0, y: 68.0 })
+  both.swap(cage_start, left_nursery)
   both.run(day)
-  both.swap(cage_start, Point { x: -237.0, y: 205.0 })
-  both.swap(Point { x: -158.0, y: 68.0 }, Point { x: -316.0, y: 68.0 })
+  both.swap(cage_start, bottom_left)
+  both.swap(left_nursery, far_left)
   both.look_closely()
 
   var honey = 0, pollen = 0
@@ -101,9 +102,9 @@ fn framed_pieces(both: Twin) -> List<Bool> {
 test "only the larders have frames, even one that's been moved and emptied" {
   set_time_limit(2m)
   var both = Twin()
-  both.swap(Point { y: -205.0 }, Point { x: -79.0, y: 205.0 })
+  both.swap(top_larder, bottom_second)
   both.release()
-  both.harvest(Point { x: -79.0, y: 205.0 })
+  both.harvest(bottom_second)
   both.look_closely()
   expect drops_shown(both.tab, middle_of(both.hive, cells_per_piece + 18)) == 0
   expect framed_pieces(both) == both.hive.comb.pieces.map(piece => piece.purpose == :larder)
@@ -113,8 +114,7 @@ test "after an undo the comb shows its honey again" {
   set_time_limit(2m)
   var both = Twin()
   both.release()
-  larder = both.hive.comb.pieces[1].at
-  both.harvest(larder)
+  both.harvest(top_larder)
   undo.undo_harvest(edit both.hive)
   both.tab.press("u")
   both.look_closely()

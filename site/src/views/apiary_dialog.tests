@@ -1,4 +1,5 @@
 import test_tabs { BrowserTab, TestColor, becomes_true, css, wait }
+import ../cottage { by_the_door, on_the_wall }
 import ../playing { click_at, color_of, open_game, release_queen, text_of }
 import ../rules/point { Point }
 
@@ -11,7 +12,7 @@ test "another hive starts afresh, even with a piece of the last one in hand" {
   tab.click("Syrup")
   click_at(tab, Point {})
   tab.click("Comb")
-  click_at(tab, Point { x: 237.0, y: 205.0 })
+  click_at(tab, by_the_door)
 
   tab.click("Hives")
   tab.click("The hollow oak")
@@ -90,7 +91,7 @@ table Story    | is_under_way: Bool {
 fn play(tab: BrowserTab, story: Story) {
   match story {
     :milled_about => wait(10s)
-    :move_refused => click_at(tab, Point { x: -420.0, y: -300.0 })
+    :move_refused => click_at(tab, on_the_wall)
     :move_made => {
       tab.click("Pause")
       click_at(tab, Point {})

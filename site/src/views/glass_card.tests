@@ -1,5 +1,6 @@
 import test_tabs { BrowserTab, becomes_true, css, wait }
-import ../playing { cage_start, click_at, fills_of, is_portrait_golden, open_game, text_of }
+import ../cottage { cage_start }
+import ../playing { click_at, fills_of, is_portrait_golden, open_game, text_of }
 import ../rules/point { Point }
 
 with test_tabs

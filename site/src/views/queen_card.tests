@@ -1,5 +1,6 @@
 import test_tabs { becomes_true, css, wait }
-import ../playing { cage_start, fills_of, is_cage_at, open_game, release_queen, text_of }
+import ../cottage { cage_start }
+import ../playing { fills_of, is_cage_at, open_game, release_queen, text_of }
 
 with test_tabs
 

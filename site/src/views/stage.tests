@@ -1,6 +1,7 @@
 import test_tabs { BrowserTab, css, open_blank_tab, wait }
+import ../cottage { cage_start, left_larder }
 import ../luck { Luck }
-import ../playing { cage_start, click_at, color_of, numbers_in, point_at, release_queen, text_of }
+import ../playing { click_at, color_of, numbers_in, point_at, release_queen, text_of }
 import ../rules/calendar { day }
 import ../rules/hive { Hive }
 import ../twin { KnownLuck, Twin }
@@ -40,24 +41,23 @@ test "a harvest gives what the page says of the outlined piece, and a second is 
   tab = both.tab
   both.run(day)
   both.release()
-  larder = Point { x: -237.0, y: -68.0 }
-  (kept, eaten) = expected_shares(both.hive, larder)
+  (kept, eaten) = expected_shares(both.hive, left_larder)
   expect kept > 100 and eaten > 1
 
   tab.click("Harvest")
-  expect text_of(tab, ".forecast") == "" and not is_outlined(tab, larder)
-  point_at(tab, larder)
+  expect text_of(tab, ".forecast") == "" and not is_outlined(tab, left_larder)
+  point_at(tab, left_larder)
   wait(500ms)
   expect text_of(tab, ".forecast") == "You'd get {kept} drops, and {eaten} would be eaten."
-  expect is_outlined(tab, larder)
+  expect is_outlined(tab, left_larder)
 
-  click_at(tab, larder)
+  click_at(tab, left_larder)
   expect text_of(tab, ".summer > *") == "Jar {kept} | 29 days left"
   expect text_of(tab, ".moves") == "3 moves left"
 
-  point_at(tab, larder)
+  point_at(tab, left_larder)
   expect text_of(tab, ".forecast") == "This piece has no honey."
-  click_at(tab, larder)
+  click_at(tab, left_larder)
   expect tab.is_visible("There's no honey there.")
   expect text_of(tab, ".jar") == "Jar {kept}" and text_of(tab, ".moves") == "3 moves left"
 }

@@ -1,4 +1,5 @@
 import test_tabs { becomes_true, css, wait }
+import ../cottage { cage_start, right_larder }
 import ../luck { Luck }
 import ../playing { click_at, numbers_in, open_game, point_at, release_queen, text_of }
 import ../rules/point { Point }
@@ -17,7 +18,7 @@ test "a crowned game goes on to the end of day 30, whose jar is summed up and ke
   tab.click("Pause")
   tab.click("Harvest")
   var jar = 0, eaten = 0
-  for larder in [Point { x: -158.0, y: -205.0 }, Point { x: 237.0, y: -68.0 }] {
+  for larder in [cage_start, right_larder] {
     point_at(tab, larder)
     shares = numbers_in(text_of(tab, ".forecast"))
     (jar, eaten) = (jar + shares[0], eaten + shares[1])
@@ -82,6 +83,8 @@ test "a harvest that's undone isn't in the summer's jar, and the last one can't 
   tab.click("Pause")
 
   tab.click("Harvest")
+
+  // These are the larders at the left ends of the orchard's first and third rows.
   first = Point { x: -316.0, y: -205.0 }
   point_at(tab, first)
   undone = numbers_in(text_of(tab, ".forecast"))

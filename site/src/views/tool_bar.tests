@@ -1,6 +1,7 @@
 // The "Undo harvest" button, and its key.
 import test_tabs { BrowserTab, becomes_true, css, wait }
 import ../camera { Camera }
+import ../cottage { left_larder, right_larder }
 import ../luck { Luck }
 import ../playing { click_at, numbers_in, open_touch_screen, point_at, release_queen, text_of }
 import ../rules/apiary
@@ -13,8 +14,6 @@ with test_tabs, Luck = KnownLuck()
 
 const button = "Undo harvest"
 const no_harvest = "There's no harvest to undo."
-const left_larder = Point { x: -237.0, y: -68.0 }
-const right_larder = Point { x: 237.0, y: -68.0 }
 
 // What the page says that the jar would get from a piece, and that the bees would eat.
 fn forecast_at(tab: BrowserTab, piece: Point) -> List<Int> {

@@ -1,4 +1,5 @@
 import test_tabs { BrowserTab, becomes_true, css, wait }
+import ../cottage { by_the_door, middle_nursery }
 import ../luck { Luck }
 import ../playing { click_at, is_portrait_golden, numbers_in, open_game, release_queen, text_of }
 import ../rules/point { Point }
@@ -15,7 +16,7 @@ fn latest_height(tab: BrowserTab, shape: Str) -> Int {
 
 // Does as the advice says: the cage in the middle, syrup beside it, and its comb to the guards.
 fn follow_the_advice(tab: BrowserTab) {
-  middle = Point { y: 69.5 }
+  middle = middle_nursery + Point { y: 1.0 }
   click_at(tab, middle)
   tab.click("Fast forward")
   for _ in 0..4 {
@@ -24,7 +25,7 @@ fn follow_the_advice(tab: BrowserTab) {
     wait(1500ms)
     tab.click("Comb")
     click_at(tab, middle)
-    click_at(tab, Point { x: 237.0, y: 205.0 })
+    click_at(tab, by_the_door)
   }
 }
 
