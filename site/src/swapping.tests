@@ -1,66 +1,24 @@
 // Clicks and drags with the Comb tool. What came of each is read back from the canvas.
 import random { Rng }
-import test_tabs { BrowserTab, TestColor, css, open_tab, wait }
+import test_tabs { TestColor, wait }
 import ./colors { is_about, is_honey }
 import ./cottage {
   bottom_left, far_left, left_larder, left_nursery, top_larder, top_right_larder, upper_nursery,
 }
 import ./luck { Luck }
-import ./playing { color_of, floors_round, open_touch_screen, pixel_of, point_at, text_of }
+import ./playing { Player, Pointer, color_of, floors_round, text_of }
 import ./rules/comb { Purpose }
 import ./rules/point { Point }
 import ./twin { KnownLuck }
 
 with test_tabs, Luck = KnownLuck()
 
-type Pointer = mouse | finger
-data Player { tab: BrowserTab, pointer: Pointer }
-
-// The screen is sharp enough for a piece's thin outline.
-fn Player.new(pointer: Pointer) -> Player {
-  tab = if pointer == :mouse {
-    open_tab("/")
-  } else {
-    open_touch_screen(390, 664, pixel_ratio: 2.0)
-  }
-
-  tab.set_frame_rate(4)
-  tab.click("Pause")
-  tab.click("Comb")
-  Player { tab, pointer }
-}
-
-// Presses at the start of the path and follows it, without letting go.
-fn Player.hold(self, path: [Point]) {
-  for i, place in path {
-    pixel = pixel_of(@tab, place)
-    match @pointer {
-      :mouse => {
-        point_at(@tab, place)
-        if i == 0 { @tab.pointer_down() }
-      }
-      :finger if i == 0 => @tab.finger_down(css("#hive"), pixel.x, pixel.y)
-      :finger => @tab.finger_move(css("#hive"), pixel.x, pixel.y)
-    }
-  }
-
-  wait(250ms)
-}
-
-fn Player.let_go(self) {
-  if @pointer == :mouse {
-    @tab.pointer_up()
-    @tab.hover(css("h1"))
-  } else {
-    @tab.finger_up()
-  }
-
-  wait(250ms)
-}
-
-fn Player.press(self, path: [Point]) {
-  @hold(path)
-  @let_go()
+// The phone is sharp enough for a piece's thin outline.
+fn holding_comb(pointer: Pointer) -> Player {
+  (window, pixel_ratio) = if pointer == :mouse { ((1280, 800), 1.0) } else { ((390, 664), 2.0) }
+  player = Player(window: window, pixel_ratio: pixel_ratio, pointer: pointer, is_paused: true)
+  player.tab.click("Comb")
+  player
 }
 
 // A larder's cells are mostly honey, and the other pieces have floors of their own colors.
@@ -74,7 +32,7 @@ fn purpose_of(color: TestColor) -> Purpose? {
 fn Player.piece_at(self, middle: Point) -> Purpose? {
   var seen = List<Purpose>()
   for floor in floors_round(middle) {
-    purpose = purpose_of(color_of(@tab, floor)) else continue
+    purpose = purpose_of(@color_of(floor)) else continue
     seen.push(purpose)
     if seen.count(other => other == purpose) == 3 { return purpose }
   }
@@ -82,12 +40,10 @@ fn Player.piece_at(self, middle: Point) -> Purpose? {
   none
 }
 
-fn Player.is_picked_up(self, middle: Point) -> Bool {
-  [1.0, -1.0].all(side => color_of(@tab, middle + Point { x: 7.3, y: -88.1 } * side).b > 235)
-}
-
 fn Player.picked_up(self) -> List<Point> {
-  [top_larder, top_right_larder, left_nursery, bottom_left].filter(middle => @is_picked_up(middle))
+  [top_larder, top_right_larder, left_nursery, bottom_left].filter(
+    middle => @outline_of(middle) == :solid
+  )
 }
 
 // What hangs in three places that began as a larder, a nursery and bare comb, and the moves left.
@@ -99,7 +55,7 @@ fn Player.standing(self) -> Text {
 
 test "a piece that's dragged away and back isn't picked up, and the next drag carries its own" {
   set_time_limit(2m)
-  player = Player(each(Pointer.all))
+  player = holding_comb(each(Pointer.all))
   player.press([top_larder, upper_nursery, top_larder])
   expect player.standing() == "larder nursery bare, 4 moves left" and player.picked_up() == []
   player.press([left_nursery, bottom_left])
@@ -108,20 +64,21 @@ test "a piece that's dragged away and back isn't picked up, and the next drag ca
 
 test "a drag carries the piece where it began, and one that a click had picked up goes back" {
   set_time_limit(2m)
-  player = Player(each(Pointer.all))
+  player = holding_comb(each(Pointer.all))
   player.press([top_larder])
   expect player.picked_up() == [top_larder]
   on_the_way = left_nursery.toward(bottom_left, 0.7)
   player.hold([left_nursery, on_the_way])
+  wait(250ms)
   expect player.piece_at(on_the_way) == :nursery and player.picked_up() == []
-  expect player.is_picked_up(on_the_way) and player.piece_at(top_larder) == :larder
+  expect player.outline_of(on_the_way) == :solid and player.piece_at(top_larder) == :larder
   player.let_go()
   expect player.standing() == "larder bare nursery, 3 moves left" and player.picked_up() == []
 }
 
 test "a press that slides a whole cell without leaving its piece is a click" {
   set_time_limit(2m)
-  player = Player(each(Pointer.all))
+  player = holding_comb(each(Pointer.all))
   player.press([top_larder, top_larder + Point { x: 26.0 }])
   expect player.picked_up() == [top_larder]
   player.press([bottom_left, bottom_left + Point { x: 26.0 }])
@@ -130,7 +87,7 @@ test "a press that slides a whole cell without leaving its piece is a click" {
 
 test "a press that slips less than half a cell onto a neighbor is a click where it began" {
   set_time_limit(2m)
-  player = Player(each(Pointer.all))
+  player = holding_comb(each(Pointer.all))
   player.press([top_larder + Point { x: 74.5 }, top_larder + Point { x: 83.5 }])
   expect player.standing() == "larder nursery bare, 4 moves left"
     and player.picked_up() == [top_larder]
@@ -200,12 +157,13 @@ fn Model.press(edit self, path: [Spot]) {
 test "whatever the presses, only what was dragged or clicked is shown in the hand or swapped" {
   set_time_limit(4m)
   var rng = random.new(each(1, 2, 3))
-  player = Player(:mouse)
+  player = holding_comb(:mouse)
   var model = Model {}
   for _ in 0..40 {
     path = any_path(edit rng)
     end = path[path.size - 1].at
     player.hold(path.map(spot => spot.at))
+    wait(250ms)
     if path[0].site is some(site) { expect player.piece_at(end) == model.hung[site] }
     player.let_go()
 
@@ -213,7 +171,7 @@ test "whatever the presses, only what was dragged or clicked is shown in the han
     expect text_of(player.tab, ".moves") == "{model.moves.with_noun("move", "moves")} left"
     for site, middle in sites {
       expect player.piece_at(middle) == model.hung[site]
-      expect player.is_picked_up(middle) == (model.picked_up == site)
+      expect (player.outline_of(middle) == :solid) == (model.picked_up == site)
     }
 
     if model.moves == 0 {
