@@ -1,5 +1,4 @@
-import test_tabs { css, open_blank_tab, wait }
-import ./colors { is_syrup }
+import test_tabs { wait }
 import ./playing { color_of, open_game, text_of }
 import ./rules/point { Point }
 
@@ -34,25 +33,6 @@ test "no days pass while the tab is hidden" {
   tab.show()
   wait(1s)
   expect text_of(tab, ".day") == "Day 1"
-}
-
-test "on a phone the hive lies on its side, with its tools in view, and a tap pours syrup" {
-  tab = open_blank_tab()
-  tab.add_touch_screen()
-  tab.resize(390, 800)
-  tab.visit("/")
-  tab.set_frame_rate(4)
-  expect not tab.overflows_horizontally(css("html"))
-  tools = tab.bounding_box(css(".tools"))
-  expect tools.y + tools.height <= 800.0
-
-  tab.tap("Pause")
-  tab.tap("Syrup")
-  tab.finger_down(css("#hive"), 80.0, 340.0)
-  tab.finger_up()
-  wait(500ms)
-  expect is_syrup(tab.color_at(css("#hive"), 80.0, 340.0))
-    and text_of(tab, ".moves") == "3 moves left"
 }
 
 test "nothing that a person does at random breaks the page" {

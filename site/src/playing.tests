@@ -215,7 +215,3 @@ pub fn fills_of(tab: BrowserTab, bar: Str) -> List<Int> {
   tab.bounding_boxes(css("{bar} span"))
     .map(part => (100.0 * part.width / whole).round().to_int_clamped(0, 999))
 }
-
-pub fn open_touch_screen(width: Int, height: Int) -> BrowserTab {
-  Player(window: (width, height), pointer: :finger, is_paused: true).tab
-}

@@ -1,7 +1,9 @@
-// What has to hold on any screen of at least 320 by 330, or at least 568 by 280.
+// What has to hold on any screen of at least 320 by 330, or at least 568 by 280. Every test of the
+// layout is here.
 import random
 import test_tabs { BoundingBox, css, wait }
-import ./cottage { cage_start, middle_nursery, top_larder }
+import ./colors { is_syrup }
+import ./cottage { cage_start, middle_nursery, top_larder, top_right_larder }
 import ./luck { Luck }
 import ./playing { Player, Pointer, numbers_in, pixel_of, release_queen, text_of }
 import ./rules/apiary
@@ -24,7 +26,9 @@ fn Player.scroll_range(self) -> F64 { max(@box("html").height - @height(), 0.0) 
 // It stops short if the page does.
 fn Player.scroll_to(self, goal: F64) { @tab.scroll_by(css("html"), 0.0, goal - @scrolled()) }
 
-fn Player.shows(self, box: BoundingBox) -> Bool {
+// Whether the whole of this is on the screen.
+fn Player.sees(self, selector: Str) -> Bool {
+  box = @box(selector)
   0.0 <= box.x
     and box.x + box.width <= @width()
     and 0.0 <= box.y
@@ -54,9 +58,8 @@ fn Player.swipe_a_corner(self, down: F64) -> Bool {
 // Swipes until the whole of this shows, or else fails the test.
 fn Player.swipe_to(self, selector: Str) {
   for _ in 0..20 {
-    box = @box(selector)
-    if @shows(box) { return }
-    expect @swipe_a_corner(if box.y < 0.0 { -100.0 } else { 100.0 })
+    if @sees(selector) { return }
+    expect @swipe_a_corner(if @box(selector).y < 0.0 { -100.0 } else { 100.0 })
   }
 
   panic("no swipes brought {selector} into view")
@@ -84,8 +87,14 @@ test "on a sideways phone, swipes reach every control for free, and a drag still
   expect player.sees_cage_at(middle_nursery)
 }
 
-// The smallest screens, those on each side of a change of layout, and others that are drawn. A
-// test is run four times, with a quarter of them each time.
+// Short phones, sideways ones, a tablet and laptops.
+const common_sizes = [
+  (340, 740), (340, 560), (320, 568), (360, 640), (375, 553), (412, 915), (568, 320), (740, 340),
+  (844, 390), (800, 560), (768, 1024), (860, 520), (1280, 720),
+]
+
+// The smallest screens, those on each side of a change of layout, others that are drawn, and the
+// common ones. A test is run four times, with a quarter of them each time.
 fn many_sizes() -> List<(Int, Int)> {
   var sizes = [320, 385, 456, 568, 641, 832, 833, 1280].flat_map(width => {
     [280, 330, 496, 497, 608, 609, 1100].map(height => (width, height))
@@ -94,6 +103,7 @@ fn many_sizes() -> List<(Int, Int)> {
   var rng = random.new(1)
   for _ in 0..40 { sizes.push((320 + rng.below(700), 280 + rng.below(400))) }
   for _ in 0..20 { sizes.push((320 + rng.below(1600), 280 + rng.below(1000))) }
+  sizes.extend(common_sizes)
   sizes.retain(((width, height)) => width >= 568 or height >= 330)
   share = each(0..4)
   sizes.chunks(4).list().filter_map(four => four.get(share))
@@ -133,9 +143,12 @@ fn Player.comb_of(self, stocks: [Stock]) -> List<BoundingBox> {
   })
 }
 
-fn Player.is_undo_on_comb(self, stocks: [Stock]) -> Bool {
-  button = @box(".undo")
-  @comb_of(stocks).any(piece => piece.overlaps(button))
+// Unless the button is below the hive, scrolling could slide it along the hive's whole height.
+fn Player.may_undo_cover_comb(self, stocks: [Stock]) -> Bool {
+  (button, hive) = (@box(".undo"), @box("#hive"))
+  is_below = button.y >= hive.y + hive.height
+  track = if is_below { button } else { BoundingBox { ..button, y: hive.y, height: hive.height } }
+  @comb_of(stocks).any(piece => piece.overlaps(track))
 }
 
 fn Player.start_summer(self) {
@@ -159,11 +172,11 @@ test "on a split screen \"Undo harvest\" covers no comb, and a tap on the comb u
     (Point { x: -118.6, y: -205.4 }, Point { x: -355.9, y: 205.4 })
   player.click_at(second_larder)
   kept = player.jar()
-  expect kept > 80 and player.shows(player.box("#hive")) and player.shows(player.box(".undo"))
+  expect kept > 80 and player.sees("#hive") and player.sees(".undo")
 
   for step in 0..20 {
     player.scroll_to(25.0 * F64(step))
-    expect not player.is_undo_on_comb([Stock.soot])
+    expect not player.may_undo_cover_comb([Stock.soot])
   }
 
   player.scroll_to(foot_to_foot)
@@ -190,7 +203,7 @@ test "on any screen, \"Undo harvest\" covers no comb of any hive, and no control
       player.scroll_to(goal)
       button = player.box(".undo")
       controls = player.tab.bounding_boxes(css("button:not(.undo), .moves"))
-      if player.is_undo_on_comb(Stock.all) or controls.any(other => other.overlaps(button)) {
+      if player.may_undo_cover_comb(Stock.all) or controls.any(other => other.overlaps(button)) {
         covered.add(window)
       }
     }
@@ -205,7 +218,7 @@ test "on upright tablets and short phones \"Undo harvest\" shows unscrolled, and
   player.start_summer()
   player.scroll_to(0.0)
   player.click_at(top_larder)
-  expect player.jar() > 80 and player.scrolled() == 0.0 and player.shows(player.box(".undo"))
+  expect player.jar() > 80 and player.scrolled() == 0.0 and player.sees(".undo")
   player.tab.tap("Undo harvest")
   expect player.jar() == 0 and text_of(player.tab, ".moves") == "4 moves left"
   for part in ["html", ".tool-bar", ".undo"] {
@@ -230,11 +243,90 @@ test "on any screen, all of \"Undo harvest\" shows unscrolled, and whenever the 
     [first, last] = player.scrolls_to_comb()
     for goal in [last, first, 0.0] {
       player.scroll_to(goal)
-      if not player.shows(player.box(".undo")) { cut_off.add(window) }
+      if not player.sees(".undo") { cut_off.add(window) }
     }
 
     expect not player.tab.overflows_horizontally(css("html"))
   }
 
   expect cut_off == Set()
+}
+
+test "on a phone the hive lies on its side, with its tools in view, and a tap pours syrup" {
+  player = Player(window: (390, 800), pointer: :finger, is_paused: true)
+  tab = player.tab
+  expect not tab.overflows_horizontally(css("html")) and player.sees(".tools")
+
+  tab.tap("Syrup")
+  player.click_at(top_right_larder)
+  expect is_syrup(player.color_of(top_right_larder)) and text_of(tab, ".moves") == "3 moves left"
+}
+
+test "on a small phone the five tools and the jar fit, and a held finger shows what it will get" {
+  set_time_limit(2m)
+  player = Player(window: (340, 740), pointer: :finger, is_paused: true)
+  tab = player.tab
+  stage = player.box("#hive")
+  player.start_summer()
+  player.scroll_to(0.0)
+  expect player.box("#hive").height == stage.height
+  for part in ["html", ".tools", ".tool:last-child"] {
+    expect not tab.overflows_horizontally(css(part))
+  }
+
+  for tool in 1..=5 { expect player.sees(".tool:nth-child({tool})") }
+  expect player.sees(".summer")
+
+  player.hold([top_larder])
+  promised = numbers_in(text_of(tab, ".forecast"))[0]
+  player.let_go()
+  expect promised > 100 and text_of(tab, ".jar") == "Jar {promised}"
+}
+
+test "on a small phone a tap undoes a harvest, and nothing overflows" {
+  set_time_limit(2m)
+  player = Player(window: (340, 740), pointer: :finger, is_paused: true)
+  tab = player.tab
+  player.start_summer()
+  player.hold([top_larder])
+  kept = numbers_in(text_of(tab, ".forecast"))[0]
+  player.let_go()
+  expect kept > 100 and text_of(tab, ".jar, .moves") == "Jar {kept} | 3 moves left"
+  tab.tap("Undo harvest")
+  expect text_of(tab, ".jar, .moves") == "Jar 0 | 4 moves left"
+  for part in ["html", ".tool-bar", ".undo"] { expect not tab.overflows_horizontally(css(part)) }
+}
+
+fn Player.sees_undo_unscrolled(self) -> Bool {
+  @scroll_to(0.0)
+  @sees(".undo")
+}
+
+test "on a small phone the button stays in view, whatever advice the summer brings" {
+  set_time_limit(4m)
+  var player = Player(window: (340, 740), pointer: :finger, is_paused: true)
+  tab = player.tab
+  tab.tap("Fast forward")
+  wait(22s)
+  release_queen(tab)
+  tab.tap("Fast forward")
+  var titles = Set<Text>()
+  for _ in 0..70 {
+    if tab.is_visible("Long live Queen Aurelia") { break }
+    expect player.sees_undo_unscrolled()
+    title = text_of(tab, ".advice h2")
+    if not titles.has(title) {
+      // The advice takes the most lines on the narrowest screens.
+      for window in [(320, 330), (320, 497), (568, 280), (340, 740)] {
+        player.resize(window)
+        expect player.sees_undo_unscrolled()
+      }
+    }
+
+    titles.add(title)
+    wait(1s)
+  }
+
+  tab.tap("On to the harvest")
+  expect player.sees_undo_unscrolled() and titles.has("Honey for your jar") and titles.size >= 4
 }

@@ -1,7 +1,7 @@
-import test_tabs { BrowserTab, css, open_blank_tab, wait }
+import test_tabs { BrowserTab, css, wait }
 import ../cottage { cage_start, left_larder }
 import ../luck { Luck }
-import ../playing { click_at, color_of, numbers_in, point_at, release_queen, text_of }
+import ../playing { click_at, color_of, numbers_in, point_at, text_of }
 import ../rules/calendar { day }
 import ../rules/hive { Hive }
 import ../twin { KnownLuck, Twin }
@@ -96,32 +96,4 @@ test "by keyboard, each harvest gives what the page says at that moment, while t
   }
 
   expect jar > 200
-}
-
-test "on a small phone the five tools and the jar fit, and a held finger shows what it will get" {
-  set_time_limit(2m)
-  tab = open_blank_tab()
-  tab.add_touch_screen()
-  tab.resize(340, 740)
-  tab.visit("/")
-  tab.set_frame_rate(4)
-  stage = tab.bounding_box(css("#hive"))
-  release_queen(tab)
-  tab.tap("Pause")
-  tab.tap("Harvest")
-  tab.scroll_by(css("html"), 0.0, -1000.0)
-  expect tab.bounding_box(css("#hive")).height == stage.height
-  for part in ["html", ".tools", ".tool:last-child"] {
-    expect not tab.overflows_horizontally(css(part))
-  }
-
-  for box in tab.bounding_boxes(css(".tool, .summer")) {
-    expect box.x + box.width <= 340.0 and 0.0 <= box.y and box.y + box.height <= 740.0
-  }
-
-  // The hive lies on its side, with its larders on the left.
-  tab.finger_down(css("#hive"), 65.0, stage.height / 2.0)
-  promised = numbers_in(text_of(tab, ".forecast"))[0]
-  tab.finger_up()
-  expect promised > 100 and text_of(tab, ".jar") == "Jar {promised}"
 }

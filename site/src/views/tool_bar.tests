@@ -1,11 +1,8 @@
-// The "Undo harvest" button, and its key.
-import test_tabs { BrowserTab, becomes_true, css, wait }
-import ../camera { Camera }
+// The "Undo harvest" button, and its key. screens.tests has where it is on each screen.
+import test_tabs { BrowserTab, becomes_true, wait }
 import ../cottage { left_larder, right_larder }
 import ../luck { Luck }
-import ../playing { click_at, numbers_in, open_touch_screen, point_at, release_queen, text_of }
-import ../rules/apiary
-import ../rules/breed { Stock }
+import ../playing { click_at, numbers_in, point_at, text_of }
 import ../rules/calendar { day }
 import ../rules/point { Point }
 import ../twin { KnownLuck, Twin }
@@ -135,85 +132,4 @@ test "the page says why an undo can't be done, once the bees have refilled the p
   tab.click(button)
   expect tab.is_visible("New nectar or eggs have left too little room in that piece for the honey.")
   expect (standing(tab), forecast_at(tab, right_larder)) == earlier and tab.is_enabled(button)
-}
-
-fn is_in_view(tab: BrowserTab, width: Int, height: Int) -> Bool {
-  tab.scroll_by(css("html"), 0.0, -2000.0)
-  box = tab.bounding_box(button)
-  0.0 <= box.x
-    and box.x + box.width <= F64(width)
-    and 0.0 <= box.y
-    and box.y + box.height <= F64(height)
-}
-
-test "on a small phone a tap undoes a harvest, and nothing overflows" {
-  set_time_limit(2m)
-  tab = open_touch_screen(340, 740)
-  release_queen(tab)
-  tab.tap("Pause")
-  tab.tap("Harvest")
-
-  // The hive lies on its side, with its larders on the left.
-  tab.finger_down(css("#hive"), 65.0, tab.bounding_box(css("#hive")).height / 2.0)
-  kept = numbers_in(text_of(tab, ".forecast"))[0]
-  tab.finger_up()
-  expect kept > 100 and standing(tab) == "Jar {kept} | 3 moves left"
-  tab.tap(button)
-  expect standing(tab) == "Jar 0 | 4 moves left"
-  for part in ["html", ".tool-bar", ".undo"] { expect not tab.overflows_horizontally(css(part)) }
-}
-
-test "on a small phone the button stays in view, whatever advice the summer brings" {
-  set_time_limit(4m)
-  tab = open_touch_screen(340, 740)
-  tab.tap("Fast forward")
-  wait(22s)
-  release_queen(tab)
-  tab.tap("Fast forward")
-  var titles = Set<Text>()
-  for _ in 0..70 {
-    if tab.is_visible("Long live Queen Aurelia") { break }
-    expect is_in_view(tab, 340, 740)
-    title = text_of(tab, ".advice h2")
-    if not titles.has(title) {
-      // The advice takes the most lines on the narrowest screens.
-      for (width, height) in [(320, 330), (320, 497), (568, 280), (340, 740)] {
-        tab.resize(width, height)
-        expect is_in_view(tab, width, height)
-      }
-    }
-
-    titles.add(title)
-    wait(1s)
-  }
-
-  tab.tap("On to the harvest")
-  expect is_in_view(tab, 340, 740) and titles.has("Honey for your jar") and titles.size >= 4
-}
-
-// Whether the button could be over the comb of any hive, however far the page is scrolled.
-fn may_cover_comb(tab: BrowserTab) -> Bool {
-  stage = tab.bounding_box(css("#hive"))
-  box = tab.bounding_box(button)
-  if box.y >= stage.y + stage.height { return false }
-  zoom = Camera(stage.width, stage.height).zoom()
-  Stock.all.flat_map(apiary.pieces_of).any(piece => {
-    middle = stage.x + stage.width / 2.0 + piece.at.x * zoom
-    box.x < middle + 92.0 * zoom and middle - 92.0 * zoom < box.x + box.width
-  })
-}
-
-test "the button is in view and off the comb on short phones, sideways ones and laptops" {
-  set_time_limit(2m)
-  tab = open_touch_screen(340, 740)
-  release_queen(tab)
-  tab.tap("Pause")
-  for (width, height) in [
-    (340, 740), (340, 560), (320, 568), (360, 640), (375, 553), (412, 915), (568, 320), (740, 340),
-    (844, 390), (800, 560), (768, 1024), (860, 520), (1280, 720),
-  ] {
-    tab.resize(width, height)
-    expect is_in_view(tab, width, height) and not may_cover_comb(tab)
-    expect not tab.overflows_horizontally(css("html"))
-  }
 }
