@@ -4,7 +4,7 @@ import test_tabs { wait }
 import ./colors { is_honey, is_syrup }
 import ./cottage { bottom_left, top_larder, top_right_larder }
 import ./luck { Luck }
-import ./playing { Player, color_of, floors_round, numbers_in, release_queen, text_of }
+import ./playing { Player, floors_round, numbers_in, release_queen, text_of }
 import ./rules/apiary
 import ./rules/point { Point }
 import ./twin { KnownLuck }

@@ -1,17 +1,17 @@
 import test_tabs { wait }
-import ./playing { color_of, open_game, text_of }
+import ./playing { Player, text_of }
 import ./rules/point { Point }
 
 with test_tabs
 
 test "the comb is painted in the middle of the canvas" {
-  color = color_of(open_game(), Point { y: 30.0 })
+  color = Player().color_of(Point { y: 30.0 })
   expect color.a == 255 and color.r > color.b
 }
 
 test "the clock waits for the keeper, and then runs at the chosen pace" {
   set_time_limit(2m)
-  tab = open_game()
+  tab = Player().tab
   wait(12s)
   expect text_of(tab, ".day") == "Day 1"
   tab.click("Play")
@@ -26,7 +26,7 @@ test "the clock waits for the keeper, and then runs at the chosen pace" {
 }
 
 test "no days pass while the tab is hidden" {
-  tab = open_game()
+  tab = Player().tab
   tab.click("Play")
   tab.hide()
   wait(5m)
@@ -37,5 +37,5 @@ test "no days pass while the tab is hidden" {
 
 test "nothing that a person does at random breaks the page" {
   set_time_limit(3m)
-  open_game().run_random_steps(40)
+  Player().tab.run_random_steps(40)
 }

@@ -1,7 +1,7 @@
 import test_tabs { css }
 import ./cottage { by_the_door, cage_start }
 import ./luck { Luck }
-import ./playing { click_at, open_game, text_of }
+import ./playing { Player, text_of }
 import ./rules/calendar { day }
 import ./rules/scent { Scent }
 import ./rules/worker { Posture }
@@ -25,7 +25,7 @@ test "the page's game is the one that the rules play, as the glass shows"
   both.pour()
   both.run(2 * day)
 
-  tab = both.tab
+  tab = both.player.tab
   expect text_of(tab, ".strength") == "Strength {both.hive.queen.strength_percent()}%"
   tab.click("Glass")
   for (posture, verdict) in [
@@ -36,7 +36,7 @@ test "the page's game is the one that the rules play, as the glass shows"
   ] {
     bee = both.hive.colony.workers.first_where(one => one.posture(both.hive.queen.coat) == posture)
       else panic("this game should have a bee in each posture")
-    click_at(tab, bee.stride.at)
+    both.player.click_at(bee.stride.at)
     expect text_of(tab, ".verdict") == verdict
     expect text_of(tab, ".subject h2") == words.worker_name(bee.birth.name)
     expect [1, 2, 3].map(row => tab.name_of(css(".glass .bar:nth-of-type({row})"))) == [
@@ -48,7 +48,7 @@ test "the page's game is the one that the rules play, as the glass shows"
 }
 
 test "each new game has other bees" with test_tabs {
-  tab = open_game()
+  tab = Player().tab
   var ages = Set<Text>()
   for _ in 0..4 {
     tab.click("Hives")

@@ -1,31 +1,17 @@
 import test_tabs { BrowserTab, TestColor, css, wait }
 import ./colors { is_syrup }
 import ./cottage { cage_start, far_left, on_the_wall, top_larder, top_right_larder }
-import ./playing { click_at, color_of, is_cage_at, open_game, pixel_of, point_at, text_of }
+import ./playing { Player, text_of }
 import ./rules/apiary
 
 with test_tabs
 
-fn drag(tab: BrowserTab, from: Point, to: Point) {
-  point_at(tab, from)
-  tab.pointer_down()
-  point_at(tab, to)
-  tab.pointer_up()
-  tab.hover(css("h1"))
-  wait(500ms)
-}
-
-fn paused_game() -> BrowserTab {
-  tab = open_game()
-  tab.click("Pause")
-  tab
-}
-
 test "dragging the cage moves it, costs two moves and starts the clock" {
-  tab = open_game()
-  expect is_cage_at(tab, cage_start) and not is_cage_at(tab, top_right_larder)
-  drag(tab, cage_start, top_right_larder)
-  expect is_cage_at(tab, top_right_larder) and not is_cage_at(tab, cage_start)
+  player = Player()
+  tab = player.tab
+  expect player.sees_cage_at(cage_start) and not player.sees_cage_at(top_right_larder)
+  player.press([cage_start, top_right_larder])
+  expect player.sees_cage_at(top_right_larder) and not player.sees_cage_at(cage_start)
   expect text_of(tab, ".moves") == "2 moves left"
   expect tab.is_visible("Bribe them")
   wait(5s)
@@ -33,11 +19,10 @@ test "dragging the cage moves it, costs two moves and starts the clock" {
 }
 
 test "no time passes while the cage is in the air" {
-  tab = open_game()
+  player = Player()
+  tab = player.tab
   tab.click("Fast forward")
-  point_at(tab, cage_start)
-  tab.pointer_down()
-  point_at(tab, top_right_larder)
+  player.hold([cage_start, top_right_larder])
   wait(3s)
   expect text_of(tab, ".day") == "Day 1"
   tab.pointer_up()
@@ -46,88 +31,94 @@ test "no time passes while the cage is in the air" {
 }
 
 test "a right click, a click on the cage and a drop off the comb cost nothing" {
-  tab = paused_game()
+  player = Player(is_paused: true)
+  tab = player.tab
   tab.right_click(css("#hive"))
-  click_at(tab, cage_start)
-  drag(tab, cage_start, on_the_wall)
+  player.click_at(cage_start)
+  player.press([cage_start, on_the_wall])
   expect tab.is_visible("That's off the comb.")
-  expect is_cage_at(tab, cage_start) and text_of(tab, ".moves") == "4 moves left"
+  expect player.sees_cage_at(cage_start) and text_of(tab, ".moves") == "4 moves left"
 }
 
 test "syrup shows where it's poured, until the moves run out" {
-  tab = paused_game()
+  player = Player(is_paused: true)
+  tab = player.tab
   tab.click("Syrup")
-  for _ in 0..5 { click_at(tab, top_right_larder) }
-  expect is_syrup(color_of(tab, top_right_larder))
+  for _ in 0..5 { player.click_at(top_right_larder) }
+  expect is_syrup(player.color_of(top_right_larder))
   expect text_of(tab, ".moves") == "0 moves left"
   expect tab.is_visible("Not enough moves. Another comes every half day.")
 }
 
 // How many of the six cells round a piece's middle are stained violet, outside any honey in them.
-fn stained_cells(tab: BrowserTab, middle: Point) -> Int {
+fn stained_cells(player: Player, middle: Point) -> Int {
   colors = List.filled_by(
     6,
-    i => color_of(tab, middle + point.polar((60.0 * F64(i) - 25.0).to_radians(), 36.0)),
+    i => player.color_of(middle + point.polar((60.0 * F64(i) - 25.0).to_radians(), 36.0)),
   )
   colors.count(color => color.b > color.g + 20)
 }
 
 test "the comb from under the cage takes its stain along, by a drag or by two clicks" {
   set_time_limit(2m)
-  tab = open_game()
+  player = Player()
+  tab = player.tab
   tab.click("Play")
   wait(6s)
   tab.click("Pause")
-  expect stained_cells(tab, far_left) == 0
+  expect stained_cells(player, far_left) == 0
 
   tab.click("Comb")
   if each(true, false) {
-    drag(tab, cage_start, far_left)
+    player.press([cage_start, far_left])
   } else {
-    click_at(tab, cage_start)
-    click_at(tab, far_left)
+    player.click_at(cage_start)
+    player.click_at(far_left)
   }
 
-  expect stained_cells(tab, far_left) >= 3
-  expect is_cage_at(tab, cage_start) and text_of(tab, ".moves") == "3 moves left"
+  expect stained_cells(player, far_left) >= 3
+  expect player.sees_cage_at(cage_start) and text_of(tab, ".moves") == "3 moves left"
 }
 
 test "a lifted piece goes back if it's clicked again, or another tool is chosen" {
-  tab = paused_game()
+  player = Player(is_paused: true)
+  tab = player.tab
   tab.click("Comb")
-  click_at(tab, top_right_larder)
-  click_at(tab, top_right_larder)
-  click_at(tab, far_left)
+  player.click_at(top_right_larder)
+  player.click_at(top_right_larder)
+  player.click_at(far_left)
   tab.click("Syrup")
   tab.click("Comb")
-  click_at(tab, top_right_larder)
+  player.click_at(top_right_larder)
   expect text_of(tab, ".moves") == "4 moves left"
 }
 
 test "an interrupted touch moves nothing, and nor does a second finger" {
-  tab = paused_game()
-  (from, to) = (pixel_of(tab, cage_start), pixel_of(tab, top_right_larder))
+  player = Player(is_paused: true)
+  tab = player.tab
+  (from, to) = (player.pixel_of(cage_start), player.pixel_of(top_right_larder))
   tab.finger_down(css("#hive"), from.x, from.y)
   tab.finger_move(css("#hive"), to.x, to.y)
   tab.finger_down(css("#hive"), to.x, to.y + 90.0, finger: 2)
   tab.finger_up(finger: 2)
   tab.cancel_touch()
   wait(500ms)
-  expect is_cage_at(tab, cage_start) and text_of(tab, ".moves") == "4 moves left"
+  expect player.sees_cage_at(cage_start) and text_of(tab, ".moves") == "4 moves left"
 }
 
 test "the cage can be moved by the keyboard" {
-  tab = paused_game()
+  player = Player(is_paused: true)
+  tab = player.tab
   tab.focus(css("#hive"))
   for _ in 0..5 { tab.press("right") }
   tab.press("enter")
   tab.press("tab")
   wait(500ms)
-  expect is_cage_at(tab, cage_start + Point { x: 150.0 })
+  expect player.sees_cage_at(cage_start + Point { x: 150.0 })
 }
 
 test "the arrow keys stop the hand at the comb's edge, where it still shows and works" {
-  tab = paused_game()
+  tab = Player(is_paused: true).tab
   tab.click("Syrup")
   tab.focus(css("#hive"))
   for _ in 0..3 { tab.press("left") }
@@ -145,51 +136,53 @@ fn notices(tab: BrowserTab) -> List<Text> {
 
 // Whether a white ring shows round a cage in this place. Sparks, or a cage in the hand, may cover
 // over half of it.
-fn is_highlighted(tab: BrowserTab, place: Point) -> Bool {
+fn is_highlighted(player: Player, place: Point) -> Bool {
   ring = List.filled_by(8, i => place + point.polar((45.0 * F64(i)).to_radians(), 53.0))
-  ring.count(spot => color_of(tab, spot).b > 240) >= 3
+  ring.count(spot => player.color_of(spot).b > 240) >= 3
 }
 
 // The colors where a second cage in this place would have the far side of its rim. A preview is
 // faint, so it's found by comparing these in a paused hive.
-fn far_rim(tab: BrowserTab, place: Point) -> List<TestColor> {
+fn far_rim(player: Player, place: Point) -> List<TestColor> {
   outward = cage_start.angle_to(place)
-  [-0.2, 0.2].map(turn => color_of(tab, place + point.polar(outward + turn, 41.0)))
+  [-0.2, 0.2].map(turn => player.color_of(place + point.polar(outward + turn, 41.0)))
 }
 
 test "one arrow key leaves the hand on the cage, and a second takes it clear" {
-  tab = paused_game()
-  wait(500ms)
+  player = Player(is_paused: true)
+  tab = player.tab
   (near, far) = (beside_cage(30.0), beside_cage(60.0))
-  (bare_near, bare_far) = (far_rim(tab, near), far_rim(tab, far))
-  expect not is_highlighted(tab, cage_start)
+  (bare_near, bare_far) = (far_rim(player, near), far_rim(player, far))
+  expect not is_highlighted(player, cage_start)
 
   tab.focus(css("#hive"))
   tab.press("right")
   wait(500ms)
-  expect far_rim(tab, near) == bare_near and is_highlighted(tab, cage_start)
+  expect far_rim(player, near) == bare_near and is_highlighted(player, cage_start)
   tab.press("enter")
   expect notices(tab) == [already_there] and text_of(tab, ".moves") == "4 moves left"
 
   tab.press("right")
   wait(500ms)
-  expect far_rim(tab, far) != bare_far and not is_highlighted(tab, cage_start)
+  expect far_rim(player, far) != bare_far and not is_highlighted(player, cage_start)
   tab.press("enter")
   wait(500ms)
-  expect is_cage_at(tab, far) and text_of(tab, ".moves") == "2 moves left"
+  expect player.sees_cage_at(far) and text_of(tab, ".moves") == "2 moves left"
 }
 
 test "a short drag goes back, and the page says why" {
-  tab = paused_game()
-  drag(tab, cage_start, beside_cage(40.0))
+  player = Player(is_paused: true)
+  tab = player.tab
+  player.press([cage_start, beside_cage(40.0)])
   expect notices(tab) == [already_there]
-  expect is_cage_at(tab, cage_start) and text_of(tab, ".moves") == "4 moves left"
+  expect player.sees_cage_at(cage_start) and text_of(tab, ".moves") == "4 moves left"
 }
 
 test "a click that slips over the cage's rim is free and silent" {
-  tab = paused_game()
-  drag(tab, beside_cage(42.0), beside_cage(46.0))
-  expect text_of(tab, ".moves") == "4 moves left" and is_cage_at(tab, cage_start)
+  player = Player(is_paused: true)
+  tab = player.tab
+  player.press([beside_cage(42.0), beside_cage(46.0)])
+  expect text_of(tab, ".moves") == "4 moves left" and player.sees_cage_at(cage_start)
   expect notices(tab) == []
 }
 
@@ -203,23 +196,20 @@ fn outcome_of(path: [Point]) -> Outcome {
 }
 
 // Presses at the start of the path, follows it and lets go. It leaves the page as it found it.
-fn check_press(tab: BrowserTab, path: [Point]) {
+fn check_press(player: Player, path: [Point]) {
+  tab = player.tab
   end = path[path.size - 1]
   wait(250ms)
-  bare = far_rim(tab, end)
-  point_at(tab, path[0])
-  tab.pointer_down()
-  for place in path[1..] { point_at(tab, place) }
+  bare = far_rim(player, end)
+  player.hold(path)
   wait(250ms)
-  (was_shown, was_highlighted) = (far_rim(tab, end) != bare, is_highlighted(tab, cage_start))
-  tab.pointer_up()
-  tab.hover(css("h1"))
-  wait(250ms)
+  (was_shown, was_highlighted) = (far_rim(player, end) != bare, is_highlighted(player, cage_start))
+  player.let_go()
 
   // A cage that's shown in the hand goes there, or the page says why not. Nothing else happens.
-  has_moved = is_cage_at(tab, end)
+  has_moved = player.sees_cage_at(end)
   expect was_shown == (has_moved or not notices(tab).is_empty())
-  expect was_highlighted != has_moved and is_cage_at(tab, cage_start) != has_moved
+  expect was_highlighted != has_moved and player.sees_cage_at(cage_start) != has_moved
 
   expected = outcome_of(path)
   expect has_moved == (expected == :moved)
@@ -237,13 +227,13 @@ fn check_press(tab: BrowserTab, path: [Point]) {
 test "the cage goes where it's shown or the page says why not, for any press near its rim" {
   set_time_limit(6m)
   start = each(25.0, 31.0, 41.0, 47.0)
-  tab = paused_game()
+  player = Player(is_paused: true)
   var angle = start
   for slip in [0.0, -6.0, 6.0, 10.0, 16.0, 28.0] {
     for detour in [0.0, 16.0] {
       angle += 2.4
       from = cage_start + point.polar(angle, start)
-      check_press(tab, [
+      check_press(player, [
         from,
         from + point.polar(angle + 1.6, detour),
         from + point.polar(angle, slip),
@@ -253,43 +243,40 @@ test "the cage goes where it's shown or the page says why not, for any press nea
 }
 
 test "a dragged cage lands where it's shown, even if an arrow key is pressed on the way" {
-  tab = paused_game()
-  point_at(tab, cage_start)
-  tab.pointer_down()
-  point_at(tab, top_right_larder)
+  player = Player(is_paused: true)
+  tab = player.tab
+  player.hold([cage_start, top_right_larder])
   tab.press("down")
   wait(250ms)
-  expect is_cage_at(tab, top_right_larder)
+  expect player.sees_cage_at(top_right_larder)
   tab.pointer_up()
   wait(250ms)
-  expect is_cage_at(tab, top_right_larder)
+  expect player.sees_cage_at(top_right_larder)
 }
 
 test "the hand shows on the cage, even over the comb's edge and with no moves left" {
-  tab = paused_game()
+  player = Player(is_paused: true)
+  tab = player.tab
   edge = beside_cage(-75.0)
-  click_at(tab, top_right_larder)
-  click_at(tab, edge)
+  player.click_at(top_right_larder)
+  player.click_at(edge)
   expect text_of(tab, ".moves") == "0 moves left"
 
-  point_at(tab, edge)
-  tab.pointer_down()
-  point_at(tab, edge + Point { x: -38.0 })
+  player.hold([edge, edge + Point { x: -38.0 }])
   tab.pointer_up()
   wait(250ms)
-  expect notices(tab) == [already_there] and is_highlighted(tab, edge)
+  expect notices(tab) == [already_there] and is_highlighted(player, edge)
 }
 
 test "near the comb's edge, the cage is previewed further in, where it will land" {
-  tab = paused_game()
-  wait(500ms)
+  player = Player(is_paused: true)
   (aimed, landing) = (cage_start + Point { y: -89.0 }, cage_start + Point { y: -78.0 })
-  (bare_aimed, bare_landing) = (far_rim(tab, aimed), far_rim(tab, landing))
-  point_at(tab, aimed)
+  (bare_aimed, bare_landing) = (far_rim(player, aimed), far_rim(player, landing))
+  player.point_at(aimed)
   wait(250ms)
-  expect far_rim(tab, aimed) == bare_aimed and far_rim(tab, landing) != bare_landing
-  click_at(tab, aimed)
-  expect is_cage_at(tab, landing)
+  expect far_rim(player, aimed) == bare_aimed and far_rim(player, landing) != bare_landing
+  player.click_at(aimed)
+  expect player.sees_cage_at(landing)
 }
 
 fn cottage_comb() -> Comb { apiary.open_hive(:cottage, :golden, 1).comb }

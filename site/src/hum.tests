@@ -1,8 +1,8 @@
 import test_tabs { wait }
-import ./playing { open_game }
+import ./playing { Player }
 
 test "the hive is silent until the keeper asks to hear it" with test_tabs {
-  tab = open_game()
+  tab = Player().tab
   expect tab.attribute("Sound", "aria-pressed") == "false"
   tab.click("Sound")
   wait(2s)

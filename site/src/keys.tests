@@ -1,12 +1,12 @@
 import test_tabs { css, wait }
 import ./cottage { cage_start }
-import ./playing { is_cage_at, open_game, point_at, release_queen, text_of }
+import ./playing { Player, release_queen, text_of }
 import ./rules/point { Point }
 
 with test_tabs
 
 test "keys choose a tool and set the pace" {
-  tab = open_game()
+  tab = Player().tab
   for (key, button) in [
     ("2", "Syrup"), ("3", "Comb"), ("4", "Glass"), ("1", "Cage"), ("p", "Play"),
     ("f", "Fast forward"), ("p", "Pause"),
@@ -17,20 +17,19 @@ test "keys choose a tool and set the pace" {
 }
 
 test "a drag is called off by Escape, by another tool or by a dialog" {
-  tab = open_game()
+  player = Player()
+  tab = player.tab
   key = each("escape", "2", "?")
-  point_at(tab, cage_start)
-  tab.pointer_down()
-  point_at(tab, Point {})
+  player.hold([cage_start, Point {}])
   tab.press(key)
   tab.pointer_up()
   if key == "?" { tab.click("Back to the bees") }
   wait(500ms)
-  expect text_of(tab, ".moves") == "4 moves left" and is_cage_at(tab, cage_start)
+  expect text_of(tab, ".moves") == "4 moves left" and player.sees_cage_at(cage_start)
 }
 
 test "the game stays paused while P is held" {
-  tab = open_game()
+  tab = Player().tab
   tab.click("Play")
   tab.key_down("p")
   tab.key_repeat("p")
@@ -40,7 +39,7 @@ test "the game stays paused while P is held" {
 
 test "holding any shortcut's key does no more than pressing it" {
   set_time_limit(2m)
-  tab = open_game()
+  tab = Player().tab
   key = each(commands.map(command => command.keys))
   tab.key_down(key)
   pressed = tab.screen()
@@ -50,7 +49,7 @@ test "holding any shortcut's key does no more than pressing it" {
 
 test "the Tab key reaches everything that has a tooltip, before her release and after" {
   set_time_limit(2m)
-  tab = open_game()
+  tab = Player().tab
   if each(false, true) { release_queen(tab) }
   var reached = Set<Text>()
   for _ in 0..30 {

@@ -1,5 +1,11 @@
-// Helpers for the page tests.
-import test_tabs { BoundingBox, BrowserTab, TestColor, css, open_blank_tab, open_tab, wait }
+// The kit for page tests. Start with `Player()`, which opens the page. Use the player to press on
+// the hive or to look at it, and use its `tab` for the buttons and the text.
+//
+// cottage.tests names the places to press, and colors.tests compares what's seen there. twin.tests
+// plays the same game by the rules alone, for a test that has to know where each bee is.
+//
+// The arithmetic here is kept apart from camera.stet and paint/, so that a slip in those shows.
+import test_tabs { BoundingBox, BrowserTab, TestColor, css, open_blank_tab, wait }
 import ./colors { is_about }
 import ./cottage { daylight }
 import ./rules/comb { cell_offsets }
@@ -24,9 +30,14 @@ pub fn Player.new(
   is_paused: Bool = false,
 ) -> Player {
   tab = open_blank_tab()
-  if pointer == :finger { tab.add_touch_screen() }
-  tab.resize(window.0, window.1, pixel_ratio: pixel_ratio)
+  if pointer == :finger {
+    tab.add_touch_screen()
+    tab.resize(window.0, window.1, pixel_ratio: pixel_ratio)
+  }
+
+  // A resize before the visit would deal other bees to each test that has no KnownLuck.
   tab.visit("/")
+  if pointer == :mouse { tab.resize(window.0, window.1, pixel_ratio: pixel_ratio) }
   tab.set_frame_rate(4)
   if is_paused { tab.click("Pause") }
   wait(500ms)
@@ -135,59 +146,6 @@ pub fn Player.outline_of(self, middle: Point) -> Outline {
   if ends.any(white => white > 185) { :broken } else { :missing }
 }
 
-// Few frames and a small window keep a whole game quick.
-pub fn open_game() -> BrowserTab {
-  tab = open_tab("/")
-  tab.resize(1000, 640)
-  tab.set_frame_rate(4)
-  wait(500ms)
-  tab
-}
-
-// The canvas's pixel for a place in the hive. The scene is 940 by 690, and is centered. It lies
-// on its side in a tall canvas.
-pub fn pixel_of(tab: BrowserTab, place: Point) -> Point {
-  box = tab.bounding_box(css("#hive"))
-  middle = Point { x: box.width, y: box.height } / 2.0
-  if box.height > box.width {
-    middle + Point { x: place.y, y: place.x } * min(box.height / 940.0, box.width / 690.0)
-  } else {
-    middle + place * min(box.width / 940.0, box.height / 690.0)
-  }
-}
-
-pub fn color_of(tab: BrowserTab, place: Point) -> TestColor {
-  pixel = pixel_of(tab, place)
-  tab.color_at(css("#hive"), pixel.x, pixel.y)
-}
-
-pub fn text_of(tab: BrowserTab, selector: Str) -> Text { tab.texts(css(selector)).join(" | ") }
-
-pub fn numbers_in(text: Str) -> List<Int> {
-  text.replace(",", " ").words().list().filter_map(word => word.to_int())
-}
-
-pub fn point_at(tab: BrowserTab, place: Point) {
-  pixel = pixel_of(tab, place)
-  tab.point_at(css("#hive"), pixel.x, pixel.y)
-}
-
-// Clicks in the hive, and then takes the pointer away so that no preview is painted.
-pub fn click_at(tab: BrowserTab, place: Point) {
-  point_at(tab, place)
-  tab.pointer_down()
-  tab.pointer_up()
-  tab.hover(css("h1"))
-  wait(500ms)
-}
-
-// Whether the cage's brass rim shows on all four sides of a place.
-pub fn is_cage_at(tab: BrowserTab, place: Point) -> Bool {
-  [0.4, 2.0, 3.5, 5.1].all(
-    angle => is_about(color_of(tab, place + point.polar(angle, 41.0)), 243, 201, 92)
-  )
-}
-
 // Where the cells are painted, in a piece that has its middle here. A piece is drawn a little
 // small.
 pub fn cells_round(middle: Point) -> List<Point> {
@@ -197,6 +155,12 @@ pub fn cells_round(middle: Point) -> List<Point> {
 // The spot in each of those cells where its floor, or its honey, has its own color.
 pub fn floors_round(middle: Point) -> List<Point> {
   cells_round(middle).map(cell => cell + Point { x: 1.5, y: 3.0 })
+}
+
+pub fn text_of(tab: BrowserTab, selector: Str) -> Text { tab.texts(css(selector)).join(" | ") }
+
+pub fn numbers_in(text: Str) -> List<Int> {
+  text.replace(",", " ").words().list().filter_map(word => word.to_int())
 }
 
 pub fn release_queen(tab: BrowserTab) {

@@ -5,7 +5,7 @@ import test_tabs { BoundingBox, css, wait }
 import ./colors { is_syrup }
 import ./cottage { cage_start, middle_nursery, top_larder, top_right_larder }
 import ./luck { Luck }
-import ./playing { Player, Pointer, numbers_in, pixel_of, release_queen, text_of }
+import ./playing { Player, Pointer, numbers_in, release_queen, text_of }
 import ./rules/apiary
 import ./rules/breed { Stock }
 import ./rules/point { Point }

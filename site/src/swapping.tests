@@ -2,9 +2,11 @@
 import random { Rng }
 import test_tabs { TestColor, wait }
 import ./colors { is_about, is_honey }
-import ./cottage { bottom_left, far_left, left_larder, left_nursery, top_larder, top_right_larder, upper_nursery }
+import ./cottage {
+  bottom_left, far_left, left_larder, left_nursery, top_larder, top_right_larder, upper_nursery,
+}
 import ./luck { Luck }
-import ./playing { Player, Pointer, color_of, floors_round, text_of }
+import ./playing { Player, Pointer, floors_round, text_of }
 import ./rules/comb { Purpose }
 import ./rules/point { Point }
 import ./twin { KnownLuck }

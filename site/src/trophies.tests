@@ -1,7 +1,7 @@
 import test_tabs { becomes_true, css, wait }
 import ./cottage { top_larder, top_right_larder }
 import ./luck { Luck }
-import ./playing { click_at, numbers_in, open_game, release_queen, text_of }
+import ./playing { Player, numbers_in, release_queen, text_of }
 import ./twin { KnownLuck }
 
 const stars_key = "queen-in-disguise.stars"
@@ -11,7 +11,7 @@ const jars_key = "queen-in-disguise.jars"
 test "a poorer game doesn't replace the stars or the jar that another tab saved meanwhile"
     with test_tabs, Luck = KnownLuck(chosen: 1) {
   set_time_limit(6m)
-  tab = open_game()
+  tab = Player().tab
   tab.click("Fast forward")
   wait(26s)
   release_queen(tab)
@@ -44,12 +44,13 @@ test "a summer of 700 leaves a best of 900, which is for that hive with that que
 test "a queen who's killed saves no jar, and stars from before there were jars remain"
     with test_tabs {
   set_time_limit(2m)
-  tab = open_game()
+  player = Player()
+  tab = player.tab
   tab.store(:local, stars_key, `{"stars":{"orchard":2}}`)
   release_queen(tab)
   tab.click("Pause")
   tab.click("Harvest")
-  for larder in [top_larder, top_right_larder] { click_at(tab, larder) }
+  for larder in [top_larder, top_right_larder] { player.click_at(larder) }
   expect numbers_in(text_of(tab, ".jar"))[0] >= 200
 
   tab.click("Play")

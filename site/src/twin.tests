@@ -1,8 +1,8 @@
 // Plays one game twice over: on the page, and by the rules alone. Both start from one seed and take
 // the same ticks, so a test knows where each bee on the canvas is, and what she thinks.
-import test_tabs { BrowserTab, css, open_tab, wait }
+import test_tabs { css, wait }
 import ./luck { Luck }
-import ./playing { cells_round, click_at, release_queen, text_of }
+import ./playing { Player, cells_round, release_queen, text_of }
 import ./rules/apiary
 import ./rules/comb { cells_per_piece }
 import ./rules/hive { Hive }
@@ -23,67 +23,66 @@ pub KnownLuck is Luck {
   fn seed(self) -> Int { @chosen }
 }
 
-pub data Twin { tab: BrowserTab, hive: Hive }
+pub data Twin { player: Player, hive: Hive }
 
 // The test has to provide a KnownLuck. The page stays paused between steps.
 pub fn Twin.new() -> Twin {
-  tab = open_tab("/")
-  tab.click("Pause")
-  tab.resize(1000, 640)
-  tab.set_frame_rate(4)
-  wait(500ms)
-  Twin { tab, hive: apiary.open_hive(:cottage, :golden, known_seed) }
+  Twin { player: Player(is_paused: true), hive: apiary.open_hive(:cottage, :golden, known_seed) }
 }
 
 pub fn Twin.run(edit self, ticks: Int) {
   require ticks % ticks_per_frame == 0
 
-  @tab.click("Fast forward")
+  @player.tab.click("Fast forward")
   wait(250ms * (ticks / ticks_per_frame))
-  @tab.click("Pause")
+  @player.tab.click("Pause")
   wait(250ms)
   for _ in 0..ticks { life.tick(edit @hive) }
 
   // The two clocks agree. A day is 200 ticks.
-  expect text_of(@tab, ".day") == "Day {@hive.colony.now / 200 + 1}"
-  expect @tab.attribute(css(".dial"), "style") == "--turned: {@hive.colony.now % 200 / 2}%;"
+  expect text_of(@player.tab, ".day") == "Day {@hive.colony.now / 200 + 1}"
+  expect @player.tab.attribute(css(".dial"), "style") == "--turned: {@hive.colony.now % 200 / 2}%;"
 }
 
 // Pours syrup just right of the cage. It uses the keys, since a pointer is rounded to a pixel.
 pub fn Twin.pour(edit self) {
-  @tab.click("Syrup")
-  @tab.focus(css("#hive"))
-  for key in ["right", "right", "enter", "tab"] { @tab.press(key) }
+  @player.tab.click("Syrup")
+  @player.tab.focus(css("#hive"))
+  for key in ["right", "right", "enter", "tab"] { @player.tab.press(key) }
   step = Point { x: 30.0 }
   keeper.make(edit @hive, :offer_syrup(@hive.queen.stride.at + step + step))
 }
 
 pub fn Twin.swap(edit self, from: Point, to: Point) {
-  @tab.click("Comb")
-  click_at(@tab, from)
-  click_at(@tab, to)
+  @player.tab.click("Comb")
+  @player.click_at(from)
+  @player.click_at(to)
   keeper.make(edit @hive, :swap_comb(from, to))
 }
 
 pub fn Twin.release(edit self) {
-  release_queen(@tab)
-  @tab.click("Pause")
+  release_queen(@player.tab)
+  @player.tab.click("Pause")
   @hive.colony.release_queen()
 }
 
-// The game as it is after half a day with no moves, in a window that's sharp enough for small
-// marks.
+// A small mark, such as a sting, is too fine for the small window that keeps a game quick.
+pub fn Twin.look_closely(edit self) {
+  @player.resize((1300, 900), pixel_ratio: 2.0)
+  wait(500ms)
+}
+
+// The game as it is after half a day with no moves, seen closely.
 pub fn after_half_a_day() -> Twin {
   var both = Twin()
   both.run(100)
-  both.tab.resize(1300, 900, pixel_ratio: 2.0)
-  wait(500ms)
+  both.look_closely()
   both
 }
 
 pub fn Twin.harvest(edit self, at: Point) {
-  @tab.click("Harvest")
-  click_at(@tab, at)
+  @player.tab.click("Harvest")
+  @player.click_at(at)
   keeper.make(edit @hive, :harvest(at))
 }
 

@@ -1,12 +1,11 @@
 import test_tabs
 import ../luck { Luck }
-import ../playing { color_of }
 import ../twin { KnownLuck, Twin, after_half_a_day }
 
 // Bare wax, honey and an old worker all have less blue than green, and a halo has much more.
 fn is_violet_round(both: Twin, place: Point) -> Bool {
   ring = List.filled_by(8, i => place + point.polar((45.0 * F64(i)).to_radians(), 12.0))
-  ring.map(spot => color_of(both.tab, spot)).any(color => color.b > color.g + 10)
+  ring.map(spot => both.player.color_of(spot)).any(color => color.b > color.g + 10)
 }
 
 // Whether a stain on the comb, or a sister's halo, could be taken for this bee's halo.

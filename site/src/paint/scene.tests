@@ -1,9 +1,9 @@
 // Reads the canvas as a keeper would, and compares it with what the rules say is in the hive.
-import test_tabs { BrowserTab, TestColor, css, wait }
+import test_tabs { TestColor, css, wait }
 import ../colors { is_about }
 import ../cottage { by_the_door, cage_start }
 import ../luck { Luck }
-import ../playing { color_of, open_game, text_of }
+import ../playing { Player, text_of }
 import ../rules/breed { Mother }
 import ../rules/calendar { day }
 import ../rules/comb { cells_per_piece }
@@ -16,13 +16,13 @@ const new_mother = Mother.new_queen(:golden)
 
 // The color this far ahead of a bee, and this far to her side. Just as a tick ends, she's painted
 // at the start of her step.
-fn color_on(tab: BrowserTab, one: Worker, ahead: F64, aside: F64) -> TestColor {
+fn color_on(player: Player, one: Worker, ahead: F64, aside: F64) -> TestColor {
   forward = point.polar(one.stride.heading, 1.0)
-  color_of(tab, one.stride.was + forward * ahead + Point { x: -forward.y, y: forward.x } * aside)
+  player.color_of(one.stride.was + forward * ahead + Point { x: -forward.y, y: forward.x } * aside)
 }
 
-fn mother_shown(tab: BrowserTab, one: Worker) -> Mother? {
-  fur = color_on(tab, one, 3.0, 3.0)
+fn mother_shown(player: Player, one: Worker) -> Mother? {
+  fur = color_on(player, one, 3.0, 3.0)
   if is_about(fur, 84, 57, 31) { return old_mother }
   if is_about(fur, 237, 169, 22) { new_mother } else { none }
 }
@@ -63,9 +63,9 @@ fn check_workers(both: Twin) -> List<(Mother, Posture, Bool)> {
     }
 
     posture = one.posture(both.hive.queen.coat)
-    expect mother_shown(both.tab, one) == one.birth.mother
-    expect posture_shown((ahead, aside) => color_on(both.tab, one, ahead, aside)) == posture
-    expect is_about(color_on(both.tab, one, 21.5, 2.0), 255, 232, 58) == one.has_drop
+    expect mother_shown(both.player, one) == one.birth.mother
+    expect posture_shown((ahead, aside) => color_on(both.player, one, ahead, aside)) == posture
+    expect is_about(color_on(both.player, one, 21.5, 2.0), 255, 232, 58) == one.has_drop
     seen.push((one.birth.mother, posture, one.has_drop))
   }
 
@@ -73,10 +73,10 @@ fn check_workers(both: Twin) -> List<(Mother, Posture, Bool)> {
 }
 
 // A cap is dark all round, as no honey or pollen is, and its stripes have the color of her bands.
-fn mother_under_cap(tab: BrowserTab, middle: Point) -> Mother? {
+fn mother_under_cap(player: Player, middle: Point) -> Mother? {
   rim = List.filled_by(6, i => middle + point.polar((60.0 * F64(i)).to_radians(), 8.5))
-  if not rim.all(spot => is_about(color_of(tab, spot), 43, 29, 22)) { return none }
-  stripe = color_of(tab, middle)
+  if not rim.all(spot => is_about(player.color_of(spot), 43, 29, 22)) { return none }
+  stripe = player.color_of(middle)
   if is_about(stripe, 150, 99, 44) { return old_mother }
   if is_about(stripe, 255, 210, 31) { new_mother } else { none }
 }
@@ -89,7 +89,7 @@ fn check_caps(both: Twin) -> List<Mother> {
     if both.hive.colony.now < young.birth.laid_at + 4 * day { continue }
     if bees_near(both.hive, place) > 0 or not is_in_the_open(both.hive, place) { continue }
     middle = bare_middle_of(both.hive, young.cell) else panic("a bee is on it after all")
-    expect mother_under_cap(both.tab, middle) == young.birth.mother
+    expect mother_under_cap(both.player, middle) == young.birth.mother
     seen.push(young.birth.mother)
   }
 
@@ -99,10 +99,10 @@ fn check_caps(both: Twin) -> List<Mother> {
 type Young = egg | grub
 
 // An egg is a white speck in the middle of its cell, and a grub curls round a dark middle.
-fn young_shown(tab: BrowserTab, middle: Point) -> Young? {
+fn young_shown(player: Player, middle: Point) -> Young? {
   ring = List.filled_by(8, i => middle + point.polar((45.0 * F64(i)).to_radians(), 4.3))
-  is_curled = ring.count(spot => is_about(color_of(tab, spot), 255, 250, 240)) >= 5
-  is_speck = is_about(color_of(tab, middle), 255, 255, 255)
+  is_curled = ring.count(spot => is_about(player.color_of(spot), 255, 250, 240)) >= 5
+  is_speck = is_about(player.color_of(middle), 255, 255, 255)
   expect not (is_curled and is_speck)
   if is_speck { :egg } else if is_curled { :grub } else { none }
 }
@@ -123,7 +123,7 @@ fn check_young(both: Twin) -> List<(Mother, Young)> {
     if days >= 3.5 { continue }
     middle = bare_middle_of(both.hive, young.cell) else continue
     expected: Young = if days < 1.2 { :egg } else { :grub }
-    expect young_shown(both.tab, middle) == expected
+    expect young_shown(both.player, middle) == expected
     seen.push((young.birth.mother, expected))
   }
 
@@ -142,7 +142,7 @@ test "an egg and a grub show in their own cells, and an empty cell shows neither
     if is_nursery
         and both.hive.is_vacant(cell)
         and bare_middle_of(both.hive, cell) is some(middle) {
-      expect young_shown(both.tab, middle) is none
+      expect young_shown(both.player, middle) is none
       empty_cells += 1
     }
   }
@@ -159,14 +159,12 @@ test "the hive shows each bee's posture, mother and drop, from the first frame t
   for tick in [0, 200, 400, 480, 600, 800, 1000, 1200, 3000, 3280] {
     if tick > 0 { both.run(tick - both.hive.colony.now) }
     if tick is not 200 | 800 | 1200 {
-      // A sting or a ripple is too fine for the small window that keeps the game quick.
-      both.tab.resize(1300, 900, pixel_ratio: 2.0)
-      wait(500ms)
+      both.look_closely()
       bees.append(check_workers(both))
       caps.append(check_caps(both))
       young.append(check_young(both))
       if tick == 3280 { break }
-      both.tab.resize(1000, 640)
+      both.player.resize((1000, 640))
     }
 
     if tick < 6 * day and tick % day == 0 {
@@ -179,7 +177,7 @@ test "the hive shows each bee's posture, mother and drop, from the first frame t
 
   // The free queen can be found by her spot of violet paint.
   queen = both.hive.queen.stride
-  expect is_about(color_of(both.tab, queen.was + point.polar(queen.heading, 13.75)), 155, 92, 246)
+  expect is_about(both.player.color_of(queen.was + point.polar(queen.heading, 13.75)), 155, 92, 246)
 
   // If a change to the rules leaves one of these unseen, look on more days.
   for posture in Posture.all { expect bees.has((old_mother, posture, false)) }
@@ -201,10 +199,10 @@ fn check_cells(both: Twin) -> List<(Text, Bool)> {
     if 250_000 < stain < 450_000 { continue }
     young = both.hive.colony.brood.first_where(one => one.cell == cell)
     if young is some(one) and both.hive.colony.now >= one.birth.laid_at + 7 * day / 2 {
-      expect mother_under_cap(both.tab, middle) == one.birth.mother
+      expect mother_under_cap(both.player, middle) == one.birth.mother
       seen.push((if one.birth.is_daughter() { "new cap" } else { "old cap" }, stain >= 450_000))
     } else if filling is :pollen | :honey(5) {
-      expect color_of(both.tab, middle + Point { x: 6.5 }).r > 190
+      expect both.player.color_of(middle + Point { x: 6.5 }).r > 190
       seen.push((if filling == :pollen { "pollen" } else { "honey" }, stain >= 450_000))
     }
   }
@@ -219,10 +217,10 @@ test "on a small phone caps are dark and show their mothers, where honey and pol
   var seen = List<(Text, Bool)>()
   for tick in [0, 480, 1120, 1400, 2400] {
     if tick > 0 { both.run(tick - both.hive.colony.now) }
-    both.tab.resize(340, 740, pixel_ratio: 3.0)
+    both.player.resize((340, 740), pixel_ratio: 3.0)
     wait(500ms)
     seen.append(check_cells(both))
-    both.tab.resize(1000, 640)
+    both.player.resize((1000, 640))
     if tick == 1400 { both.release() }
   }
 
@@ -234,7 +232,7 @@ test "on a small phone caps are dark and show their mothers, where honey and pol
 }
 
 test "the guide shows each posture over its own name" with test_tabs {
-  tab = open_game()
+  tab = Player().tab
   for i, posture in Posture.all {
     entry = ".postures li:nth-child({i + 1})"
     picture = css("{entry} canvas")

@@ -1,6 +1,5 @@
 import test_tabs { TestColor }
 import ../luck { Luck }
-import ../playing { color_of }
 import ../twin { KnownLuck, Twin, after_half_a_day }
 
 with test_tabs, Luck = KnownLuck()
@@ -12,10 +11,10 @@ fn is_white(color: TestColor) -> Bool { min(color.r, min(color.g, color.b)) > 25
 // A spark is a white star, whose color shows between its rays. This looks on the side that's away
 // from the cage, since that's painted over it.
 fn spark_at(both: Twin, place: Point) -> Spark? {
-  if not is_white(color_of(both.tab, place)) { return none }
+  if not is_white(both.player.color_of(place)) { return none }
   outward = place - both.hive.queen.stride.at
   diagonal = Point { x: outward.x.sign(), y: outward.y.sign() }
-  colors = [1.5, 2.5, 3.5].map(units => color_of(both.tab, place + diagonal * units))
+  colors = [1.5, 2.5, 3.5].map(units => both.player.color_of(place + diagonal * units))
   glow = try colors.first_where(color => color.g < 130)
   if glow.b > glow.r + 40 { :violet } else if glow.r > glow.b + 100 { :red } else { none }
 }

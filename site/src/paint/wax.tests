@@ -1,8 +1,8 @@
-import test_tabs { BrowserTab, wait }
+import test_tabs
 import ../colors { is_about, is_honey }
 import ../cottage { bottom_left, bottom_second, cage_start, far_left, left_nursery, top_larder }
 import ../luck { Luck }
-import ../playing { color_of }
+import ../playing { Player }
 import ../rules/calendar { day }
 import ../rules/life
 import ../rules/undo
@@ -17,21 +17,16 @@ fn is_clear(hive: Hive, place: Point) -> Bool {
 }
 
 // Each drop takes the honey 1.75 units nearer to the cell's corner.
-fn drops_shown(tab: BrowserTab, middle: Point) -> Int {
+fn drops_shown(player: Player, middle: Point) -> Int {
   outward = polar(comb.tilt + 90.0.to_radians(), 1.0)
-  [2.2, 4.2, 6.0, 7.7, 9.4].count(units => is_honey(color_of(tab, middle + outward * units), 40))
+  [2.2, 4.2, 6.0, 7.7, 9.4].count(units => is_honey(player.color_of(middle + outward * units), 40))
 }
 
-fn is_ringed_with_violet(tab: BrowserTab, middle: Point) -> Bool {
+fn is_ringed_with_violet(player: Player, middle: Point) -> Bool {
   [0.0, 180.0].any(degrees => {
-    color = color_of(tab, middle + polar(comb.tilt + degrees.to_radians(), 11.0))
+    color = player.color_of(middle + polar(comb.tilt + degrees.to_radians(), 11.0))
     color.b > color.g + 20
   })
-}
-
-fn Twin.look_closely(self) {
-  @tab.resize(1300, 900, pixel_ratio: 2.0)
-  wait(500ms)
 }
 
 test "honey and pollen show through the violet, which still shows round them" {
@@ -51,13 +46,13 @@ test "honey and pollen show through the violet, which still shows round them" {
     middle = middle_of(both.hive, cell)
     if both.hive.comb.scents[cell].royal < 600_000 or not is_clear(both.hive, middle) { continue }
     if filling == :empty { continue }
-    expect is_ringed_with_violet(both.tab, middle)
+    expect is_ringed_with_violet(both.player, middle)
     if filling == :pollen {
-      color = color_of(both.tab, middle)
+      color = both.player.color_of(middle)
       expect color.r > 230 and color.b < 80
       pollen += 1
     } else {
-      expect drops_shown(both.tab, middle) == 5
+      expect drops_shown(both.player, middle) == 5
       honey += 1
     }
   }
@@ -86,8 +81,8 @@ test "a cell shows how many drops it holds" {
     (ticks, cell) = next_sight_of(drops, both.hive)
     both.run(ticks)
     both.look_closely()
-    expect drops_shown(both.tab, middle_of(both.hive, cell)) == drops
-    both.tab.resize(1000, 640)
+    expect drops_shown(both.player, middle_of(both.hive, cell)) == drops
+    both.player.resize((1000, 640))
   }
 }
 
@@ -95,7 +90,7 @@ test "a cell shows how many drops it holds" {
 fn framed_pieces(both: Twin) -> List<Bool> {
   both.hive.comb.pieces.map(piece => {
     spots = List.filled_by(7, i => piece.at + piece_corners[6 * i] * 0.95)
-    spots.count(spot => is_about(color_of(both.tab, spot), 143, 63, 18)) >= 2
+    spots.count(spot => is_about(both.player.color_of(spot), 143, 63, 18)) >= 2
   })
 }
 
@@ -106,7 +101,7 @@ test "only the larders have frames, even one that's been moved and emptied" {
   both.release()
   both.harvest(bottom_second)
   both.look_closely()
-  expect drops_shown(both.tab, middle_of(both.hive, cells_per_piece + 18)) == 0
+  expect drops_shown(both.player, middle_of(both.hive, cells_per_piece + 18)) == 0
   expect framed_pieces(both) == both.hive.comb.pieces.map(piece => piece.purpose == :larder)
 }
 
@@ -116,14 +111,14 @@ test "after an undo the comb shows its honey again" {
   both.release()
   both.harvest(top_larder)
   undo.undo_harvest(edit both.hive)
-  both.tab.press("u")
+  both.player.tab.press("u")
   both.look_closely()
 
   var levels = Set<Int>()
   for cell in cells_per_piece..2 * cells_per_piece {
     if not is_clear(both.hive, middle_of(both.hive, cell)) { continue }
     drops = both.hive.comb.fillings[cell].drops()
-    expect drops_shown(both.tab, middle_of(both.hive, cell)) == drops
+    expect drops_shown(both.player, middle_of(both.hive, cell)) == drops
     levels.add(drops)
   }
 

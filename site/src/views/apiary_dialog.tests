@@ -1,18 +1,19 @@
 import test_tabs { BrowserTab, TestColor, becomes_true, css, wait }
 import ../cottage { by_the_door, on_the_wall }
-import ../playing { click_at, color_of, open_game, release_queen, text_of }
+import ../playing { Player, release_queen, text_of }
 import ../rules/point { Point }
 
 with test_tabs
 
 test "another hive starts afresh, even with a piece of the last one in hand" {
-  tab = open_game()
+  player = Player()
+  tab = player.tab
   release_queen(tab)
   tab.click("Pause")
   tab.click("Syrup")
-  click_at(tab, Point {})
+  player.click_at(Point {})
   tab.click("Comb")
-  click_at(tab, by_the_door)
+  player.click_at(by_the_door)
 
   tab.click("Hives")
   tab.click("The hollow oak")
@@ -26,11 +27,11 @@ test "another hive starts afresh, even with a piece of the last one in hand" {
     and tab.is_visible("A stranger in the hive")
 
   // The oak has a dark hole where the cottage hive had comb.
-  expect color_of(tab, Point { y: -30.0 }).r < 90
+  expect player.color_of(Point { y: -30.0 }).r < 90
 }
 
 test "looking at the other hives stops the clock, and changes nothing" {
-  tab = open_game()
+  tab = Player().tab
   tab.click("Fast forward")
   tab.click("Hives")
   tab.click("Ember")
@@ -50,27 +51,31 @@ fn begin_in_the_orchard(tab: BrowserTab) {
 }
 
 // All that the page says, and a row of the canvas that crosses many bees.
-fn view_of(tab: BrowserTab) -> (Text, List<TestColor>) {
+fn view_of(player: Player) -> (Text, List<TestColor>) {
   wait(500ms)
-  (tab.screen(), List.filled_by(30, i => color_of(tab, Point { x: 20.0 * F64(i) - 300.0 })))
+  (
+    player.tab.screen(),
+    List.filled_by(30, i => player.color_of(Point { x: 20.0 * F64(i) - 300.0 })),
+  )
 }
 
 test "Begin asks before it drops a game on day 3, which is kept unless the keeper leaves it" {
   set_time_limit(2m)
-  tab = open_game()
+  player = Player()
+  tab = player.tab
   tab.click("Syrup")
-  click_at(tab, Point {})
+  player.click_at(Point {})
   tab.click("Fast forward")
   wait(5s)
   tab.click("Pause")
   tab.hover(css("h1"))
   expect text_of(tab, ".day") == "Day 3"
-  earlier = view_of(tab)
+  earlier = view_of(player)
 
   begin_in_the_orchard(tab)
   expect tab.is_visible(question)
   if each(true, false) { tab.click("Keep playing") } else { tab.press("escape") }
-  expect view_of(tab) == earlier
+  expect view_of(player) == earlier
 
   begin_in_the_orchard(tab)
   tab.click("Leave it")
@@ -88,13 +93,14 @@ table Story    | is_under_way: Bool {
   lost         | false
 }
 
-fn play(tab: BrowserTab, story: Story) {
+fn play(player: Player, story: Story) {
+  tab = player.tab
   match story {
     :milled_about => wait(10s)
-    :move_refused => click_at(tab, on_the_wall)
+    :move_refused => player.click_at(on_the_wall)
     :move_made => {
       tab.click("Pause")
-      click_at(tab, Point {})
+      player.click_at(Point {})
     }
     :time_passed => {
       tab.click("Play")
@@ -115,8 +121,9 @@ fn play(tab: BrowserTab, story: Story) {
 test "Begin asks just when a game is under way" {
   set_time_limit(2m)
   story = each(Story.all)
-  tab = open_game()
-  play(tab, story)
+  player = Player()
+  tab = player.tab
+  play(player, story)
   begin_in_the_orchard(tab)
   expect tab.is_visible(question) == story.is_under_way
   expect text_of(tab, ".mood")
@@ -124,7 +131,7 @@ test "Begin asks just when a game is under way" {
 }
 
 test "no time passes during the question, and Enter on Begin twice over keeps the game" {
-  tab = open_game()
+  tab = Player().tab
   tab.click("Fast forward")
   wait(1s)
   tab.click("Hives")

@@ -1,12 +1,12 @@
 import test_tabs { becomes_true, css, wait }
 import ../luck { Luck }
-import ../playing { fills_of, numbers_in, open_game, release_queen, text_of }
+import ../playing { Player, fills_of, numbers_in, release_queen, text_of }
 import ../twin { KnownLuck }
 
 with test_tabs
 
 test "the colony starts with the old queen's workers, and is counted four times a day" {
-  tab = open_game()
+  tab = Player().tab
   expect text_of(tab, ".mood") == "Mild and steady"
   expect tab.texts(css(".traits small"))[1..] == ["Curiosity 50", "Pace 45"]
   expect fills_of(tab, ".traits > :last-child .bar") == [45]
@@ -21,7 +21,7 @@ test "the colony starts with the old queen's workers, and is counted four times 
 test "the chart keeps up with a hive that's watched long after the crowning"
     with Luck = KnownLuck(chosen: 1) {
   set_time_limit(5m)
-  tab = open_game()
+  tab = Player().tab
   tab.click("Fast forward")
   wait(26s)
   release_queen(tab)

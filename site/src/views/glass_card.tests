@@ -1,6 +1,6 @@
 import test_tabs { BrowserTab, becomes_true, css, wait }
 import ../cottage { cage_start }
-import ../playing { click_at, fills_of, is_portrait_golden, open_game, text_of }
+import ../playing { Player, fills_of, is_portrait_golden, text_of }
 import ../rules/point { Point }
 
 with test_tabs
@@ -15,7 +15,7 @@ fn has_flared_wings(tab: BrowserTab) -> Bool {
 }
 
 test "at first a worker knows only the old hive, and is hostile" {
-  tab = open_game()
+  tab = Player().tab
   expect bar(tab, 1) == "She wears: 100% old hive, 0% syrup, 0% new queen"
   expect bar(tab, 2) == "Home, to her: 100% old hive, 0% syrup, 0% new queen"
   expect bar(tab, 3) == "The queen: 0% old hive, 0% syrup, 100% new queen"
@@ -30,16 +30,17 @@ fn royal_percent(tab: BrowserTab, number: Int) -> Int {
 }
 
 test "a bee by the cage wears the scent before she learns it, and then comes round" {
-  tab = open_game()
+  player = Player()
+  tab = player.tab
   tab.click("Play")
   wait(3s)
   tab.click("Glass")
-  click_at(tab, cage_start)
+  player.click_at(cage_start)
   expect royal_percent(tab, 1) > royal_percent(tab, 2) + 20
   expect text_of(tab, ".moves") == "4 moves left"
 
   tab.click("Syrup")
-  click_at(tab, cage_start + Point { x: 55.0 })
+  player.click_at(cage_start + Point { x: 55.0 })
   tab.click("Fast forward")
   expect becomes_true(20s, () => text_of(tab, ".verdict") == "Calm: accepts the queen")
   wait(250ms)
@@ -53,7 +54,7 @@ test "a bee by the cage wears the scent before she learns it, and then comes rou
 }
 
 test "the bee under the glass is a day older each day" {
-  tab = open_game()
+  tab = Player().tab
   first = text_of(tab, ".subject small:not(.mother)")
   age = first.words().list()[1].to_int() else panic("the line has another form")
   expect first.starts_with("Nurse") and 0 <= age < 10

@@ -1,8 +1,8 @@
 import test_tabs { becomes_true, role }
-import ../playing { open_game }
+import ../playing { Player }
 
 test "the keyboard can find out that a wary bee still rejects the queen" with test_tabs {
-  tab = open_game()
+  tab = Player().tab
   tab.focus("Glass")
   for _ in 0..2 { tab.press("tab") }
   expect becomes_true(1s, () => {

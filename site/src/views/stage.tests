@@ -1,7 +1,7 @@
-import test_tabs { BrowserTab, css, wait }
+import test_tabs { css, wait }
 import ../cottage { cage_start, left_larder }
 import ../luck { Luck }
-import ../playing { click_at, color_of, numbers_in, point_at, text_of }
+import ../playing { numbers_in, text_of }
 import ../rules/calendar { day }
 import ../rules/hive { Hive }
 import ../twin { KnownLuck, Twin }
@@ -11,7 +11,7 @@ with test_tabs, Luck = KnownLuck()
 test "Harvest and its key are of no use until her release, which shows an empty jar" {
   set_time_limit(2m)
   var both = Twin()
-  tab = both.tab
+  tab = both.player.tab
   tab.press("5")
   expect tab.is_disabled("Harvest") and tab.attribute("Cage", "aria-pressed") == "true"
   expect tab.count(css(".jar")) == 0
@@ -30,34 +30,29 @@ fn expected_shares(hive: Hive, middle: Point) -> (Int, Int) {
   (honey - eaters, eaters)
 }
 
-// Whether white shows at the top corner of a piece, or at the bottom one.
-fn is_outlined(tab: BrowserTab, middle: Point) -> Bool {
-  [1.0, -1.0].any(side => color_of(tab, middle + Point { x: 7.0, y: -92.0 } * side).b > 190)
-}
-
 test "a harvest gives what the page says of the outlined piece, and a second is refused" {
   set_time_limit(2m)
   var both = Twin()
-  tab = both.tab
+  tab = both.player.tab
   both.run(day)
   both.release()
   (kept, eaten) = expected_shares(both.hive, left_larder)
   expect kept > 100 and eaten > 1
 
   tab.click("Harvest")
-  expect text_of(tab, ".forecast") == "" and not is_outlined(tab, left_larder)
-  point_at(tab, left_larder)
+  expect text_of(tab, ".forecast") == "" and both.player.outline_of(left_larder) == :missing
+  both.player.point_at(left_larder)
   wait(500ms)
   expect text_of(tab, ".forecast") == "You'd get {kept} drops, and {eaten} would be eaten."
-  expect is_outlined(tab, left_larder)
+  expect both.player.outline_of(left_larder) is :faint | :solid
 
-  click_at(tab, left_larder)
+  both.player.click_at(left_larder)
   expect text_of(tab, ".summer > *") == "Jar {kept} | 29 days left"
   expect text_of(tab, ".moves") == "3 moves left"
 
-  point_at(tab, left_larder)
+  both.player.point_at(left_larder)
   expect text_of(tab, ".forecast") == "This piece has no honey."
-  click_at(tab, left_larder)
+  both.player.click_at(left_larder)
   expect tab.is_visible("There's no honey there.")
   expect text_of(tab, ".jar") == "Jar {kept}" and text_of(tab, ".moves") == "3 moves left"
 }
@@ -65,11 +60,11 @@ test "a harvest gives what the page says of the outlined piece, and a second is 
 test "with no moves left a harvest is refused, and the honey stays" {
   set_time_limit(2m)
   var both = Twin()
-  tab = both.tab
+  tab = both.player.tab
   for _ in 0..4 { both.pour() }
   both.release()
   tab.click("Harvest")
-  point_at(tab, cage_start)
+  both.player.point_at(cage_start)
   promised = text_of(tab, ".forecast")
   tab.pointer_down()
   tab.pointer_up()
@@ -80,7 +75,7 @@ test "with no moves left a harvest is refused, and the honey stays" {
 test "by keyboard, each harvest gives what the page says at that moment, while the bees move" {
   set_time_limit(2m)
   var both = Twin()
-  tab = both.tab
+  tab = both.player.tab
   both.run(9 * day)
   both.release()
   tab.click("Play")

@@ -1,7 +1,7 @@
 import test_tabs { becomes_true, css, wait }
 import ../cottage { cage_start, right_larder }
 import ../luck { Luck }
-import ../playing { click_at, numbers_in, open_game, point_at, release_queen, text_of }
+import ../playing { Player, numbers_in, release_queen, text_of }
 import ../rules/point { Point }
 import ../twin { KnownLuck }
 
@@ -9,7 +9,8 @@ with test_tabs, Luck = KnownLuck(chosen: 1)
 
 test "a crowned game goes on to the end of day 30, whose jar is summed up and kept" {
   set_time_limit(6m)
-  tab = open_game()
+  player = Player()
+  tab = player.tab
   tab.click("Fast forward")
   wait(26s)
   release_queen(tab)
@@ -19,10 +20,10 @@ test "a crowned game goes on to the end of day 30, whose jar is summed up and ke
   tab.click("Harvest")
   var jar = 0, eaten = 0
   for larder in [cage_start, right_larder] {
-    point_at(tab, larder)
+    player.point_at(larder)
     shares = numbers_in(text_of(tab, ".forecast"))
     (jar, eaten) = (jar + shares[0], eaten + shares[1])
-    click_at(tab, larder)
+    player.click_at(larder)
   }
 
   expect jar > 200 and eaten > 0
@@ -68,7 +69,8 @@ test "a crowned game goes on to the end of day 30, whose jar is summed up and ke
 
 test "a harvest that's undone isn't in the summer's jar, and the last one can't be undone after it" {
   set_time_limit(6m)
-  tab = open_game()
+  player = Player()
+  tab = player.tab
   for control in ["Hives", "The orchard box", "Selene", "Begin", "Fast forward"] {
     tab.click(control)
   }
@@ -86,9 +88,9 @@ test "a harvest that's undone isn't in the summer's jar, and the last one can't 
 
   // These are the larders at the left ends of the orchard's first and third rows.
   first = Point { x: -316.0, y: -205.0 }
-  point_at(tab, first)
+  player.point_at(first)
   undone = numbers_in(text_of(tab, ".forecast"))
-  click_at(tab, first)
+  player.click_at(first)
   expect undone[0] > 100 and text_of(tab, ".jar") == "Jar {undone[0]}"
   tab.press("u")
 
@@ -96,9 +98,9 @@ test "a harvest that's undone isn't in the summer's jar, and the last one can't 
   expect becomes_true(10s, () => tab.attribute(css(".dial"), "style") == "--turned: 95%;")
   tab.click("Pause")
   second = Point { x: -316.0, y: 68.0 }
-  point_at(tab, second)
+  player.point_at(second)
   [jar, eaten] = numbers_in(text_of(tab, ".forecast")) else panic("there's no forecast")
-  click_at(tab, second)
+  player.click_at(second)
   expect jar > 100 and jar != undone[0] and tab.is_enabled("Undo harvest")
   tab.click("Play")
   wait(2s)

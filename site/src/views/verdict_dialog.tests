@@ -1,7 +1,7 @@
 import test_tabs { BrowserTab, becomes_true, css, wait }
 import ../cottage { by_the_door, middle_nursery }
 import ../luck { Luck }
-import ../playing { click_at, is_portrait_golden, numbers_in, open_game, release_queen, text_of }
+import ../playing { Player, is_portrait_golden, numbers_in, release_queen, text_of }
 import ../rules/point { Point }
 import ../twin { KnownLuck }
 
@@ -15,24 +15,26 @@ fn latest_height(tab: BrowserTab, shape: Str) -> Int {
 }
 
 // Does as the advice says: the cage in the middle, syrup beside it, and its comb to the guards.
-fn follow_the_advice(tab: BrowserTab) {
+fn follow_the_advice(player: Player) {
+  tab = player.tab
   middle = middle_nursery + Point { y: 1.0 }
-  click_at(tab, middle)
+  player.click_at(middle)
   tab.click("Fast forward")
   for _ in 0..4 {
     tab.click("Syrup")
-    click_at(tab, middle + Point { x: 55.0 })
+    player.click_at(middle + Point { x: 55.0 })
     wait(1500ms)
     tab.click("Comb")
-    click_at(tab, middle)
-    click_at(tab, by_the_door)
+    player.click_at(middle)
+    player.click_at(by_the_door)
   }
 }
 
 test "a keeper who follows the advice sees the queen crowned, and keeps the stars" {
   set_time_limit(3m)
-  tab = open_game()
-  follow_the_advice(tab)
+  player = Player()
+  tab = player.tab
+  follow_the_advice(player)
   tab.click("Pause")
   workers = numbers_in(text_of(tab, "span.elders"))[0]
   release_queen(tab)
@@ -65,7 +67,7 @@ test "a keeper who follows the advice sees the queen crowned, and keeps the star
 
   tab.click("Glass")
   for x in -2..=2 {
-    click_at(tab, Point { x: 100.0 * F64(x) })
+    player.click_at(Point { x: 100.0 * F64(x) })
     expect is_portrait_golden(tab) == (text_of(tab, ".mother") == "Daughter of Aurelia")
   }
 
@@ -82,7 +84,7 @@ test "a keeper who follows the advice sees the queen crowned, and keeps the star
 }
 
 test "a loss is explained, keeps the stars from before, and can be tried again" {
-  tab = open_game()
+  tab = Player().tab
   tab.store(:local, stars_key, `{"stars": {"cottage": 2, "soot": 99}}`)
   release_queen(tab)
   expect becomes_true(10s, () => tab.is_visible("They have killed Aurelia"))
@@ -101,7 +103,7 @@ test "a loss is explained, keeps the stars from before, and can be tried again" 
 test "a queen who's killed just after her crowning keeps the star that she earned"
     with Luck = KnownLuck(chosen: 61) {
   set_time_limit(4m)
-  tab = open_game()
+  tab = Player().tab
   tab.click("Hives")
   tab.click("The hollow oak")
   tab.click("Ember")
