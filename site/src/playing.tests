@@ -2,7 +2,8 @@
 // the hive or to look at it, and use its `tab` for the buttons and the text.
 //
 // cottage.tests names the places to press, and colors.tests compares what's seen there. twin.tests
-// plays the same game by the rules alone, for a test that has to know where each bee is.
+// plays the same game by the rules alone, for a test that has to know where each bee is, and
+// long_games.tests plays on to a crown.
 //
 // The arithmetic here is kept apart from camera.stet and paint/, so that a slip in those shows.
 import test_tabs { BoundingBox, BrowserTab, TestColor, css, open_blank_tab, wait }

@@ -4,6 +4,7 @@ import random
 import test_tabs { BoundingBox, css, wait }
 import ./colors { is_syrup }
 import ./cottage { cage_start, middle_nursery, top_larder, top_right_larder }
+import ./long_games { release_untended }
 import ./luck { Luck }
 import ./playing { Player, Pointer, numbers_in, release_queen, text_of }
 import ./rules/apiary
@@ -306,9 +307,9 @@ test "on a small phone the button stays in view, whatever advice the summer brin
   set_time_limit(4m)
   var player = Player(window: (340, 740), pointer: :finger, is_paused: true)
   tab = player.tab
-  tab.tap("Fast forward")
-  wait(22s)
-  release_queen(tab)
+
+  // In this game she lives if she's released on day 9.
+  release_untended(tab, after: 22s)
   tab.tap("Fast forward")
   var titles = Set<Text>()
   for _ in 0..70 {

@@ -1,5 +1,6 @@
 import test_tabs { becomes_true, css, wait }
 import ./cottage { top_larder, top_right_larder }
+import ./long_games { crowning_seed, hurry_to_the_crown, hurry_to_the_summary, release_untended }
 import ./luck { Luck }
 import ./playing { Player, numbers_in, release_queen, text_of }
 import ./twin { KnownLuck }
@@ -9,21 +10,16 @@ const jars_key = "queen-in-disguise.jars"
 
 // A tab that's frozen, or in the back/forward cache, doesn't hear what other tabs save.
 test "a poorer game doesn't replace the stars or the jar that another tab saved meanwhile"
-    with test_tabs, Luck = KnownLuck(chosen: 1) {
+    with test_tabs, Luck = KnownLuck(chosen: crowning_seed) {
   set_time_limit(6m)
   tab = Player().tab
-  tab.click("Fast forward")
-  wait(26s)
-  release_queen(tab)
-  tab.click("Fast forward")
+  release_untended(tab)
   tab.store(:local, stars_key, `{"stars":{"cottage":3,"soot":2}}`, is_heard: false)
   tab.store(:local, jars_key, `{"drops":{"cottage.golden":900,"soot.copper":5}}`, is_heard: false)
 
-  expect becomes_true(70s, () => tab.is_visible("Long live Queen Aurelia"))
+  hurry_to_the_crown(tab)
   expect text_of(tab, ".earned") == "★ See her crowned"
-  tab.click("On to the harvest")
-  tab.click("Fast forward")
-  expect becomes_true(60s, () => tab.is_visible("Watch on"))
+  hurry_to_the_summary(tab)
   expect text_of(tab, ".summary dd") == "0 | 0 | 900"
 
   tab.reload()

@@ -1,6 +1,7 @@
 import test_tabs { becomes_true, css, wait }
+import ../long_games { crowning_seed, hurry_to_the_crown, hurry_to_the_summary, release_untended }
 import ../luck { Luck }
-import ../playing { Player, fills_of, numbers_in, release_queen, text_of }
+import ../playing { Player, fills_of, numbers_in, text_of }
 import ../twin { KnownLuck }
 
 with test_tabs
@@ -19,17 +20,12 @@ test "the colony starts with the old queen's workers, and is counted four times 
 }
 
 test "the chart keeps up with a hive that's watched long after the crowning"
-    with Luck = KnownLuck(chosen: 1) {
+    with Luck = KnownLuck(chosen: crowning_seed) {
   set_time_limit(5m)
   tab = Player().tab
-  tab.click("Fast forward")
-  wait(26s)
-  release_queen(tab)
-  tab.click("Fast forward")
-  expect becomes_true(70s, () => tab.is_visible("Long live Queen Aurelia"))
-  tab.click("On to the harvest")
-  tab.click("Fast forward")
-  expect becomes_true(60s, () => tab.is_visible("Watch on"))
+  release_untended(tab)
+  hurry_to_the_crown(tab)
+  hurry_to_the_summary(tab)
   tab.click("Watch on")
   tab.click("Fast forward")
   expect becomes_true(60s, () => text_of(tab, ".day") == "Day 41")

@@ -1,19 +1,18 @@
 import test_tabs { becomes_true, css, wait }
 import ../cottage { cage_start, right_larder }
+import ../long_games { crowning_seed, hurry_to_the_crown, release_untended }
 import ../luck { Luck }
-import ../playing { Player, numbers_in, release_queen, text_of }
+import ../playing { Player, numbers_in, text_of }
 import ../rules/point { Point }
 import ../twin { KnownLuck }
 
-with test_tabs, Luck = KnownLuck(chosen: 1)
+with test_tabs, Luck = KnownLuck(chosen: crowning_seed)
 
 test "a crowned game goes on to the end of day 30, whose jar is summed up and kept" {
   set_time_limit(6m)
   player = Player()
   tab = player.tab
-  tab.click("Fast forward")
-  wait(26s)
-  release_queen(tab)
+  release_untended(tab)
 
   // The old workers eat, and Aurelia's daughters wouldn't.
   tab.click("Pause")
@@ -27,8 +26,7 @@ test "a crowned game goes on to the end of day 30, whose jar is summed up and ke
   }
 
   expect jar > 200 and eaten > 0
-  tab.click("Fast forward")
-  expect becomes_true(70s, () => tab.is_visible("Long live Queen Aurelia"))
+  hurry_to_the_crown(tab)
   expect text_of(tab, ".ending .earned") == "★ See her crowned | ★ Keep her strength at 70% or more"
   tab.click("On to the harvest")
   expect text_of(tab, ".goals div")
@@ -71,14 +69,11 @@ test "a harvest that's undone isn't in the summer's jar, and the last one can't 
   set_time_limit(6m)
   player = Player()
   tab = player.tab
-  for control in ["Hives", "The orchard box", "Selene", "Begin", "Fast forward"] {
-    tab.click(control)
-  }
+  for control in ["Hives", "The orchard box", "Selene", "Begin"] { tab.click(control) }
 
-  wait(25s)
-  release_queen(tab)
-  tab.click("Fast forward")
-  expect becomes_true(40s, () => tab.is_visible("Long live Queen Selene"))
+  // With this seed the orchard, too, has come round by the dawn of day 11.
+  release_untended(tab, after: 25s)
+  hurry_to_the_crown(tab, queen: "Selene", within: 40s)
   tab.click("On to the harvest")
   tab.click("Fast forward")
   expect becomes_true(40s, () => text_of(tab, ".day") == "Day 30")

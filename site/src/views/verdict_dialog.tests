@@ -1,5 +1,6 @@
 import test_tabs { BrowserTab, becomes_true, css, wait }
 import ../cottage { by_the_door, middle_nursery }
+import ../long_games { hurry_to_the_crown, release_untended }
 import ../luck { Luck }
 import ../playing { Player, is_portrait_golden, numbers_in, release_queen, text_of }
 import ../rules/point { Point }
@@ -17,6 +18,10 @@ fn latest_height(tab: BrowserTab, shape: Str) -> Int {
 // Does as the advice says: the cage in the middle, syrup beside it, and its comb to the guards.
 fn follow_the_advice(player: Player) {
   tab = player.tab
+
+  // A cage that's a pixel away sends the whole game another way, and can change its stars. In the
+  // very middle she keeps 80% of her strength, and the test needs her to miss that star. So if the
+  // pointer, the layout or the rules change that, try the spots round this one.
   middle = middle_nursery + Point { y: 1.0 }
   player.click_at(middle)
   tab.click("Fast forward")
@@ -42,8 +47,7 @@ test "a keeper who follows the advice sees the queen crowned, and keeps the star
   // The game doesn't speed up by itself, even once she has met the hive.
   wait(25s)
   expect text_of(tab, ".day") == "Day 8" and tab.attribute("Play", "aria-pressed") == "true"
-  tab.click("Fast forward")
-  expect becomes_true(70s, () => tab.is_visible("Long live Queen Aurelia"))
+  hurry_to_the_crown(tab)
   [release_day, accepting, total] =
     numbers_in(text_of(tab, ".reception")) else panic("the sentence has another form")
   expect release_day == 5 and total == workers and 3 * workers / 4 < accepting <= workers
@@ -108,12 +112,8 @@ test "a queen who's killed just after her crowning keeps the star that she earne
   tab.click("The hollow oak")
   tab.click("Ember")
   tab.click("Begin")
-  tab.click("Fast forward")
-  wait(29_500ms)
-  release_queen(tab)
-  tab.click("Fast forward")
-
-  expect becomes_true(60s, () => tab.is_visible("Long live Queen Ember"))
+  release_untended(tab, after: 29_500ms)
+  hurry_to_the_crown(tab, queen: "Ember", within: 60s)
   expect text_of(tab, ".earned") == "★ See her crowned"
   tab.click("On to the harvest")
   expect becomes_true(5s, () => tab.is_visible("They have killed Ember"))
