@@ -235,6 +235,31 @@ test "where there's room for it, the hive gives up nothing to the controls" {
   expect player.box("#hive").width >= across and player.box("#hive").height >= down
 }
 
+type UndoPlace = beside | below
+
+test "the hive has one size before her release and after, with \"Undo harvest\" beside or below it" {
+  set_time_limit(2m)
+  (window, size, place) = each(
+    ((320, 454), (248.0, 205.0), UndoPlace.beside),
+    ((568, 280), (440.0, 304.0), UndoPlace.beside),
+    ((832, 608), (704.0, 304.0), UndoPlace.beside),
+    ((833, 608), (451.0, 399.0), UndoPlace.below),
+    ((360, 512), (344.0, 208.0), UndoPlace.below),
+    ((744, 1047), (728.0, 743.0), UndoPlace.below),
+  )
+
+  player = paused_phone(window)
+  caged = player.box("#hive")
+  player.start_summer()
+  player.scroll_to(0.0)
+  (hive, button) = (player.box("#hive"), player.box(".undo"))
+  for box in [caged, hive] { expect (box.width.round(), box.height.round()) == size }
+  match place {
+    :beside => expect button.x + button.width <= hive.x and button.y == hive.y
+    :below => expect button.y >= hive.y + hive.height
+  }
+}
+
 test "on any screen, all of \"Undo harvest\" shows unscrolled, and whenever the whole comb does" {
   set_time_limit(4m)
   var player = Player(pointer: each(Pointer.all), is_paused: true), cut_off = Set<(Int, Int)>()
@@ -261,6 +286,24 @@ test "on a phone the hive lies on its side, with its tools in view, and a tap po
   tab.tap("Syrup")
   player.click_at(top_right_larder)
   expect is_syrup(player.color_of(top_right_larder)) and text_of(tab, ".moves") == "3 moves left"
+}
+
+test "where the hive lies on its side, the Right key still takes the cage to the right" {
+  var player = Player(window: (390, 800), pixel_ratio: 2.0, is_paused: true)
+  tab = player.tab
+  player.look_for_the_door()
+  expect player.seen_sideways == true and player.sees_cage_at(cage_start)
+
+  tab.focus(css("#hive"))
+  for _ in 0..5 { tab.press("right") }
+  tab.press("enter")
+  tab.press("tab")
+  wait(500ms)
+
+  // On its side, the hive's y runs to the right. The cage may settle up to a cell higher or lower.
+  landings = List.filled_by(27, i => cage_start + Point { x: 2.0 * F64(i - 13), y: 150.0 })
+  expect landings.any(place => player.sees_cage_at(place)) and not player.sees_cage_at(cage_start)
+  expect text_of(tab, ".moves") == "2 moves left"
 }
 
 test "on a small phone the five tools and the jar fit, and a held finger shows what it will get" {

@@ -1,9 +1,10 @@
 // Clicks and drags with the Comb tool. What came of each is read back from the canvas.
 import random { Rng }
-import test_tabs { TestColor, wait }
+import test_tabs { TestColor, css, wait }
 import ./colors { is_about, is_honey }
 import ./cottage {
-  bottom_left, far_left, left_larder, left_nursery, top_larder, top_right_larder, upper_nursery,
+  bottom_left, far_left, left_larder, left_nursery, middle_nursery, top_larder, top_right_larder,
+  upper_nursery,
 }
 import ./luck { Luck }
 import ./playing { Player, Pointer, floors_round, text_of }
@@ -93,6 +94,59 @@ test "a press that slips less than half a cell onto a neighbor is a click where 
     and player.picked_up() == [top_larder]
   player.press([top_larder])
   expect player.standing() == "larder nursery bare, 4 moves left" and player.picked_up() == []
+}
+
+test "the arrow keys and Enter pick up one piece, and swap it with another" {
+  set_time_limit(2m)
+  player = Player(is_paused: true)
+  tab = player.tab
+  tab.click("Comb")
+  tab.focus(css("#hive"))
+  for _ in 0..5 { tab.press("right") }
+  tab.press("enter")
+  expect text_of(tab, ".moves") == "4 moves left"
+
+  for _ in 0..9 { tab.press("down") }
+  tab.press("enter")
+  wait(500ms)
+  expect player.piece_at(top_larder) == :nursery and player.piece_at(middle_nursery) == :larder
+  expect text_of(tab, ".moves") == "3 moves left"
+}
+
+test "Escape, or the help, puts back a piece that a click had picked up" {
+  set_time_limit(2m)
+  player = holding_comb(:mouse)
+  player.click_at(top_larder)
+  expect player.picked_up() == [top_larder]
+  if each(true, false) {
+    player.tab.press("escape")
+  } else {
+    player.tab.press("?")
+    player.tab.click("Back to the bees")
+  }
+
+  player.click_at(bottom_left)
+  expect player.standing() == "larder nursery bare, 4 moves left"
+  expect player.picked_up() == [bottom_left]
+}
+
+test "the clock stops while a piece is carried, and runs while one is picked up" {
+  set_time_limit(2m)
+  player = holding_comb(:mouse)
+  tab = player.tab
+  tab.click("Fast forward")
+  player.hold([top_larder, middle_nursery])
+  wait(3s)
+  expect text_of(tab, ".day") == "Day 1"
+
+  player.point_at(top_larder)
+  player.let_go()
+  player.click_at(top_larder)
+  wait(3s)
+  expect text_of(tab, ".day") == "Day 2"
+  player.click_at(bottom_left)
+  tab.click("Pause")
+  expect player.standing() == "bare nursery larder, 3 moves left"
 }
 
 // Three pieces that all touch, and are of three kinds: a larder, a nursery and bare comb.

@@ -38,3 +38,22 @@ test "the chart keeps up with a hive that's watched long after the crowning"
   expect tab.attribute(css("figure svg"), "viewBox") == "{outline[0]} -120 {8000 - outline[0]} 120"
   expect outline[..3] == [outline[0], 0, outline[0]]
 }
+
+test "her eggs are counted before her daughters, who emerge before she's crowned"
+    with Luck = KnownLuck(chosen: crowning_seed) {
+  set_time_limit(3m)
+  tab = Player().tab
+  release_untended(tab, after: 22s)
+  expect text_of(tab, ".released") == "Released on day 9"
+
+  tab.click("Fast forward")
+  wait(5s)
+  expect text_of(tab, ".day") == "Day 11" and text_of(tab, "span.daughters") == "0 daughters"
+  eggs = text_of(tab, ".colony .legend i")
+  expect eggs.ends_with(" to hatch") and numbers_in(eggs)[0] > 0
+
+  wait(15s)
+  expect text_of(tab, ".day") == "Day 17" and numbers_in(text_of(tab, "span.daughters"))[0] > 0
+  expect text_of(tab, ".advice h2") == "Her daughters are emerging"
+  expect tab.count(css(".ending")) == 0
+}

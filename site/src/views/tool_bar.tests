@@ -1,8 +1,9 @@
-// The "Undo harvest" button, and its key. screens.tests has where it is on each screen.
-import test_tabs { BrowserTab, becomes_true, wait }
+// The tools' buttons, and "Undo harvest" with its key. screens.tests has where they are on each
+// screen.
+import test_tabs { BrowserTab, becomes_true, css, wait }
 import ../cottage { left_larder, right_larder }
 import ../luck { Luck }
-import ../playing { Player, numbers_in, text_of }
+import ../playing { Player, numbers_in, release_queen, text_of }
 import ../rules/calendar { day }
 import ../rules/point { Point }
 import ../twin { KnownLuck, Twin }
@@ -20,6 +21,19 @@ fn forecast_at(player: Player, piece: Point) -> List<Int> {
 }
 
 fn standing(tab: BrowserTab) -> Text { text_of(tab, ".jar, .moves") }
+
+test "each tool shows its cost, and her release trades Cage, but no other tool, for Glass" {
+  tab = Player().tab
+  expect tab.texts(css(".tool"))
+    == ["Cage 2 moves", "Syrup 1 move", "Comb 1 move", "Glass free", "Harvest 1 move"]
+
+  (chosen, afterward) = each(("Cage", "Glass"), ("Syrup", "Syrup"))
+  tab.click(chosen)
+  tab.click("Fast forward")
+  release_queen(tab)
+  expect tab.name_of(css(".tool[aria-pressed=true]")) == afterward
+  expect tab.attribute("Play", "aria-pressed") == "true"
+}
 
 test "U undoes a harvest once, and the piece gets back all but what was eaten" {
   set_time_limit(2m)

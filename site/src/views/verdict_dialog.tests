@@ -102,6 +102,22 @@ test "a loss is explained, keeps the stars from before, and can be tried again" 
   expect text_of(tab, ".stars") == "★★☆ | ☆☆☆ | ☆☆☆ | ★★★"
 }
 
+test "a hive whose cage is never opened dwindles away, and takes no more moves" {
+  set_time_limit(3m)
+  player = Player()
+  tab = player.tab
+  tab.click("Fast forward")
+  expect becomes_true(70s, () => tab.is_visible("The hive has dwindled away"))
+  expect text_of(tab, ".reception") == "Her cage was never opened."
+  expect tab.count(css(".earned")) == 0 and tab.is_focused("Try again")
+
+  tab.click("Look at the hive")
+  expect text_of(tab, ".advice h2") == "This hive is lost" and tab.is_disabled("Open the cage")
+  tab.click("Syrup")
+  player.click_at(middle_nursery)
+  expect tab.is_visible("It's too late for this hive.") and text_of(tab, ".moves") == "4 moves left"
+}
+
 // About one game in a thousand ends like this one. If the rules are retuned, look for another among
 // untended oaks whose cage is opened late.
 test "a queen who's killed just after her crowning keeps the star that she earned"
