@@ -1,6 +1,7 @@
 import ./apiary
 import ./breed { Stock }
 import ./life
+import ./staging
 
 const on_comb = Point { x: 10.0, y: 60.0 }
 const outside = Point { x: 460.0, y: -330.0 }
@@ -74,4 +75,48 @@ test "the hand can be steered to every piece of comb" {
 
   pieces = Set.of(reached.filter_map(place => opened.comb.piece_at(place)))
   expect pieces.size == opened.comb.pieces.size
+}
+
+// Each move, with the refusals that it could meet, in the order that they're given.
+fn moves_and_refusals(hive: Hive) -> List<(Move, List<Refusal>)> {
+  (full, empty) = (hive.comb.pieces[0].at, hive.comb.pieces[staging.larder].at)
+  [
+    (:move_cage(hive.queen.stride.at), [:same_place, :hive_lost, :no_moves, :cage_gone]),
+    (:move_cage(on_comb), [:hive_lost, :no_moves, :cage_gone]),
+    (:move_cage(outside), [:hive_lost, :no_moves, :cage_gone, :off_comb]),
+    (:offer_syrup(on_comb), [:hive_lost, :no_moves]),
+    (:offer_syrup(outside), [:hive_lost, :no_moves, :off_comb]),
+    (:swap_comb(full, empty), [:hive_lost, :no_moves]),
+    (:swap_comb(full, full), [:hive_lost, :no_moves, :same_piece]),
+    (:swap_comb(outside, outside), [:hive_lost, :no_moves, :off_comb]),
+    (:harvest(full), [:hive_lost, :not_summer, :no_moves]),
+    (:harvest(empty), [:hive_lost, :not_summer, :no_honey, :no_moves]),
+    (:harvest(outside), [:hive_lost, :not_summer, :no_moves, :off_comb]),
+  ]
+}
+
+test "when several refusals apply to a move, the first in its list is given" {
+  (is_lost, is_caged, has_moves) = (each(false, true), each(false, true), each(false, true))
+  var opened = apiary.open_hive(:cottage, :golden, 1)
+  opened.comb.drain(staging.larder)
+  if is_lost { opened.fate = :dwindled }
+  if not is_caged { opened.colony.release_queen() }
+  if not has_moves { opened.saved_ticks = 0 }
+
+  for (move, refusals) in moves_and_refusals(opened) {
+    first = refusals.first_where(refusal => match refusal {
+      :hive_lost => is_lost
+      :no_moves => not has_moves
+      :same_place | :not_summer => is_caged
+      :cage_gone => not is_caged
+      else => true
+    })
+
+    expect refusal_of(opened, move) == first
+  }
+}
+
+fn refusal_of(take hive: Hive, move: Move) -> Refusal? {
+  make(edit hive, move) catch refusal { return refusal }
+  none
 }
