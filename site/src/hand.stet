@@ -3,16 +3,18 @@ import widgets/toasts
 import ./game
 import ./rules/comb { Comb, cell_width }
 import ./rules/harvest
-import ./rules/keeper { Move, Refusal }
+import ./rules/keeper { Move, MoveKind, Refusal }
 import ./rules/point { Point }
 
-pub table Tool | label: Str | cost: Int {
-  cage         | "Cage"     | keeper.cage_cost
-  syrup        | "Syrup"    | 1
-  comb         | "Comb"     | 1
-  glass        | "Glass"    | 0
-  harvest      | "Harvest"  | 1
+pub table Tool | label: Str | makes: MoveKind? {
+  cage         | "Cage"     | :move_cage
+  syrup        | "Syrup"    | :offer_syrup
+  comb         | "Comb"     | :swap_comb
+  glass        | "Glass"    | none
+  harvest      | "Harvest"  | :harvest
 }
+
+pub fn Tool.cost(self) -> Int { @makes?.cost else 0 }
 
 // A pointer that's down, and where it came down. That's on `piece` if the tool is Comb, and on the
 // cage if `is_on_cage`.

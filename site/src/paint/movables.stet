@@ -60,7 +60,7 @@ pub fn paint_preview(pen: Pen) {
 
   at = hand.place else return
   spot = keeper.resting_place(game.hive, at) else return
-  pen.global_alpha = if game.hive.moves_left() >= hand.tool.cost { 0.75 } else { 0.25 }
+  pen.global_alpha = if game.hive.moves_left() >= hand.tool.cost() { 0.75 } else { 0.25 }
   match hand.tool {
     :cage => cage.paint_cage(pen, spot)
     :glass => if game.hive.worker_nearest(at) is some(bee) { paint_glass(pen, bee.stride.at) }

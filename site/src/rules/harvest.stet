@@ -37,11 +37,12 @@ spec fn eaters(hive: Hive, piece: Size, gentleness: Int) -> Int {
   })
 }
 
-pub fn gather(edit hive: Hive, piece: Size) {
+// Takes the piece's honey, and gives the note that an undo would need.
+pub fn gather(edit hive: Hive, piece: Size) -> Haul {
   shares = shares_of(hive, piece)
   levels = hive.comb.levels_in(piece)
-  hive.haul = Haul { piece, made_at: hive.colony.now, kept: shares.kept, levels }
   hive.comb.drain(piece)
   hive.jar += shares.kept
   hive.eaten += shares.eaten
+  Haul { piece, made_at: hive.colony.now, kept: shares.kept, levels }
 }

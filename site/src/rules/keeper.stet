@@ -2,7 +2,7 @@
 import ./comb { cells_per_piece }
 import ./contact { Kind }
 import ./harvest
-import ./hive { Hive, no_drop_is_astray, ticks_per_move }
+import ./hive { Haul, Hive, no_drop_is_astray, ticks_per_move }
 import ./point { Point }
 import ./scent
 import ./stride { Stride }
@@ -10,11 +10,24 @@ import ./syrup { Syrup }
 
 pub type Move = move_cage(Point) | offer_syrup(Point) | swap_comb(Point, Point) | harvest(Point)
 
-pub const cage_cost = 2
-
-pub fn Move.cost(self) -> Int {
-  if self is :move_cage(_) { cage_cost } else { 1 }
+// How many of the keeper's moves each kind uses up. The tools' labels come from here too.
+pub table MoveKind | cost: Int {
+  move_cage        | 2
+  offer_syrup      | 1
+  swap_comb        | 1
+  harvest          | 1
 }
+
+fn Move.kind(self) -> MoveKind {
+  match self {
+    :move_cage(_) => :move_cage
+    :offer_syrup(_) => :offer_syrup
+    :swap_comb(_, _) => :swap_comb
+    :harvest(_) => :harvest
+  }
+}
+
+pub fn Move.cost(self) -> Int { @kind().cost }
 
 pub table Refusal | message: Str {
   hive_lost       | "It's too late for this hive."
@@ -89,35 +102,45 @@ pub fn make(edit hive: Hive, move: Move) {
     hive.moves_left() == old hive.moves_left() - move.cost()
   }
 
-  if move is :move_cage(to) and is_on_cage(hive, to) { fail Refusal.same_place }
-  if hive.is_lost() { fail Refusal.hive_lost }
-  if move is :harvest(at) {
-    if not hive.is_summer() { fail Refusal.not_summer }
-
-    // Another move wouldn't help here, so this is said even when there are none left.
-    if hive.comb.piece_at(at) is some(piece) and hive.comb.honey_in(piece) == 0 {
-      fail Refusal.no_honey
-    }
-  }
-
-  if hive.moves_left() < move.cost() { fail Refusal.no_moves }
+  // Each arm has all of its move's refusals, in the order that they're given.
+  can_afford = hive.moves_left() >= move.cost()
+  var haul: Haul? = none
   match move {
     :move_cage(to) => {
+      if is_on_cage(hive, to) { fail Refusal.same_place }
+      if hive.is_lost() { fail Refusal.hive_lost }
+      if not can_afford { fail Refusal.no_moves }
       if not hive.colony.is_queen_caged() { fail Refusal.cage_gone }
-      hive.queen.stride = Stride(resting_place(hive, to) else fail Refusal.off_comb)
+      spot = resting_place(hive, to) else fail Refusal.off_comb
+      hive.queen.stride = Stride(spot)
     }
-    :offer_syrup(to) =>
-      hive.syrup.push(Syrup { at: resting_place(hive, to) else fail Refusal.off_comb })
+    :offer_syrup(to) => {
+      if hive.is_lost() { fail Refusal.hive_lost }
+      if not can_afford { fail Refusal.no_moves }
+      spot = resting_place(hive, to) else fail Refusal.off_comb
+      hive.syrup.push(Syrup { at: spot })
+    }
     :swap_comb(from, to) => {
+      if hive.is_lost() { fail Refusal.hive_lost }
+      if not can_afford { fail Refusal.no_moves }
       first = hive.comb.piece_at(from) else fail Refusal.off_comb
       second = hive.comb.piece_at(to) else fail Refusal.off_comb
       if first == second { fail Refusal.same_piece }
       hive.comb.swap(first, second)
     }
-    :harvest(at) => harvest.gather(edit hive, hive.comb.piece_at(at) else fail Refusal.off_comb)
+    :harvest(at) => {
+      if hive.is_lost() { fail Refusal.hive_lost }
+      if not hive.is_summer() { fail Refusal.not_summer }
+
+      // Another move wouldn't help an empty piece, so that's said even when there are none left.
+      found = hive.comb.piece_at(at)
+      if found is some(piece) and hive.comb.honey_in(piece) == 0 { fail Refusal.no_honey }
+      if not can_afford { fail Refusal.no_moves }
+      haul = harvest.gather(edit hive, found else fail Refusal.off_comb)
+    }
   }
 
-  if move is not :harvest(_) { hive.haul = none }
+  hive.haul = haul
   hive.saved_ticks -= move.cost() * ticks_per_move
 }
 

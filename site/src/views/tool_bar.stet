@@ -46,7 +46,7 @@ view ToolButton(tool: Tool) {
     <span>
       {tool.label}
       <small>
-        if tool.cost == 0 { "free" } else { {tool.cost.with_noun("move", "moves")} }
+        if tool.cost() == 0 { "free" } else { {tool.cost().with_noun("move", "moves")} }
       </small>
     </span>
   </button>
