@@ -1,7 +1,7 @@
 // The keeper's hand: which tool it holds, where it is, and the gesture that it's in the middle of.
 import widgets/toasts
 import ./game
-import ./rules/comb { Comb, cell_width }
+import ./gesture { Grip, Press }
 import ./rules/harvest
 import ./rules/keeper { Move, MoveKind, Refusal }
 import ./rules/point { Point }
@@ -16,26 +16,6 @@ pub table Tool | label: Str | makes: MoveKind? {
 
 pub fn Tool.cost(self) -> Int { @makes?.cost else 0 }
 
-// A pointer that's down, and where it came down. That's on `piece` if the tool is Comb, and on the
-// cage if `is_on_cage`.
-data Press {
-  pointer: Int,
-  start: Point,
-  piece: Size? = none,
-  is_on_cage: Bool = false,
-  has_strayed: Bool = false,
-  has_left_piece: Bool = false,
-}
-
-// Once a press has strayed half a cell, or left its piece, that stays so even if it comes back.
-fn Press.follow(edit self, at: Point, wax: Comb) {
-  if @start.distance(at) >= cell_width / 2.0 { @has_strayed = true }
-  if @piece is not none and wax.piece_at(at) != @piece { @has_left_piece = true }
-}
-
-fn Press.is_clicking_cage(self) -> Bool { @is_on_cage and not @has_strayed }
-fn Press.is_dragging_piece(self) -> Bool { @has_strayed and @has_left_piece }
-
 const keyboard_pointer = -1
 
 var chosen_tool = Tool.cage
@@ -43,30 +23,33 @@ var press: Press? = none
 var examined_id = 1
 pub var place: Point? = none
 
-// The piece that a click has picked up. It's shown raised in its own place, and not in the hand.
-pub var lifted_piece: Size? = none
+// The piece that a click has picked up. It stays in its own place until the next one.
+pub var picked_up_piece: Size? = none
 
 pub live tool = if is_usable(@chosen_tool) { @chosen_tool } else { Tool.glass }
-pub live carried_piece = @press?.piece
+
+// The piece that's in the hand, for as long as the press that began on it lasts.
+pub live carried_piece = @press?.piece()
 pub live is_carrying = @press is not none and (@tool == :cage or @carried_piece is not none)
 pub live is_clicking_cage = @press is some(held) and held.is_clicking_cage()
 
-// The piece that Comb is aimed at. A click is on the one where it began, wherever it has slipped.
-pub live aimed_piece = if @press is some(held) and not held.is_dragging_piece() {
-  held.piece
-} else if @place is some(at) {
+// The piece that Comb or Harvest is aimed at. A click with Comb is on the one where it began,
+// wherever it has slipped.
+pub live aimed_piece = if @tool == :comb and @press is some(held) and not held.is_dragging_piece() {
+  held.piece()
+} else if @tool is :comb | :harvest and @place is some(at) {
   game.hive.comb.piece_at(at)
 } else {
   none
 }
 
 // Whether letting go here would leave the cage where it is.
-pub live is_on_cage = @tool == :cage
+pub live would_cage_stay = @tool == :cage
   and (@is_clicking_cage or (@place is some(at) and keeper.is_on_cage(game.hive, at)))
 
 // What a harvest would give, if it were made now and where the hand is.
-pub live forecast = if @tool == :harvest and @place is some(at) {
-  game.hive.comb.piece_at(at).map(piece => harvest.shares_of(game.hive, piece))
+pub live forecast = if @tool == :harvest and @aimed_piece is some(piece) {
+  harvest.shares_of(game.hive, piece)
 } else {
   none
 }
@@ -92,7 +75,7 @@ pub fn choose(next: Tool) {
 // Abandons the gesture, at no cost.
 pub fn let_go() {
   @press = none
-  @lifted_piece = none
+  @picked_up_piece = none
 }
 
 task let_go_for_dialogs {
@@ -119,18 +102,24 @@ pub fn move_to(at: Point, pointer: Int) {
   @place = at
   if edit @press is some(held) {
     held.follow(at, game.hive.comb)
-    if held.is_dragging_piece() { @lifted_piece = none }
+    if held.is_dragging_piece() { @picked_up_piece = none }
   }
 }
 
 pub fn press_at(at: Point, pointer: Int) {
   if is_bystander(pointer) { return }
   @place = at
-  @press = Press {
-    pointer,
-    start: at,
-    piece: if @tool == :comb { game.hive.comb.piece_at(at) } else { none },
-    is_on_cage: @tool == :cage and keeper.is_on_cage(game.hive, at) and pointer != keyboard_pointer,
+  @press = Press { pointer, start: at, grip: grip_at(at, pointer) }
+}
+
+// An Enter can't take hold of the cage, so it's never a silent click there.
+fn grip_at(at: Point, pointer: Int) -> Grip {
+  if @tool == :cage and pointer != keyboard_pointer and keeper.is_on_cage(game.hive, at) {
+    :cage
+  } else if @tool == :comb and game.hive.comb.piece_at(at) is some(piece) {
+    :piece(piece, has_left: false)
+  } else {
+    :nothing
   }
 }
 
@@ -161,14 +150,14 @@ pub fn tap() {
 
 // A piece can be dragged onto another, or picked up by one click and put down by the next.
 fn put_comb_down(held: Press, at: Point) {
-  lifted = @lifted_piece.take()
-  pressed = held.piece else return
+  picked_up = @picked_up_piece.take()
+  pressed = held.piece() else return
   if held.is_dragging_piece() {
     if game.hive.comb.piece_at(at) is some(target) { swap(pressed, target) }
-  } else if lifted is some(first) {
+  } else if picked_up is some(first) {
     swap(first, pressed)
   } else {
-    @lifted_piece = pressed
+    @picked_up_piece = pressed
   }
 }
 

@@ -1,8 +1,7 @@
 import test_tabs { BrowserTab, TestColor, css, wait }
 import ./colors { is_syrup }
-import ./cottage { cage_start, far_left, on_the_wall, top_larder, top_right_larder }
+import ./cottage { cage_start, far_left, on_the_wall, top_right_larder }
 import ./playing { Player, text_of }
-import ./rules/apiary
 
 with test_tabs
 
@@ -80,7 +79,7 @@ test "the comb from under the cage takes its stain along, by a drag or by two cl
   expect player.sees_cage_at(cage_start) and text_of(tab, ".moves") == "3 moves left"
 }
 
-test "a lifted piece goes back if it's clicked again, or another tool is chosen" {
+test "a piece that's picked up goes back if it's clicked again, or another tool is chosen" {
   player = Player(is_paused: true)
   tab = player.tab
   tab.click("Comb")
@@ -277,28 +276,4 @@ test "near the comb's edge, the cage is previewed further in, where it will land
   expect far_rim(player, aimed) == bare_aimed and far_rim(player, landing) != bare_landing
   player.click_at(aimed)
   expect player.sees_cage_at(landing)
-}
-
-fn cottage_comb() -> Comb { apiary.open_hive(:cottage, :golden, 1).comb }
-
-test "a press on the cage becomes a drag at just 13 units" {
-  cottage = cottage_comb()
-  var held = Press { pointer: 1, start: Point {}, is_on_cage: true }
-  held.follow(Point { x: 12.9 }, cottage)
-  expect held.is_clicking_cage()
-  held.follow(Point { x: 5.0, y: 12.0 }, cottage)
-  expect not held.is_clicking_cage()
-}
-
-test "a press on comb becomes a drag once it has strayed 13 units and left, in either order" {
-  cottage = cottage_comb()
-  start = top_larder + Point { x: 75.0 }
-  (slip, slide) = (start + Point { x: 12.9 }, start + Point { x: -13.0 })
-  (first, second) = each((slip, slide), (slide, slip))
-  var held = Press { pointer: 1, start, piece: cottage.piece_at(start) }
-  held.follow(first, cottage)
-  expect not held.is_dragging_piece()
-  held.follow(second, cottage)
-  held.follow(start, cottage)
-  expect held.is_dragging_piece()
 }

@@ -37,23 +37,24 @@ pub fn Movables.glide(edit self, seconds: F64) {
   for i, at in goal.pieces { @pieces[i] = @pieces[i].toward(at, share) }
 }
 
-pub fn Movables.is_aloft(self, piece: Int) -> Bool {
-  hand.lifted_piece == piece
+// A piece is painted raised, above the bees, while it's picked up, carried or gliding to its place.
+pub fn Movables.is_raised(self, piece: Int) -> Bool {
+  hand.picked_up_piece == piece
     or hand.carried_piece == piece
     or not @pieces[piece].is_within(3.0, game.hive.comb.pieces[piece].at)
 }
 
 // The one in the hand comes last, so that it's painted over the others.
-pub fn Movables.pieces_aloft(self) -> List<Int> {
+pub fn Movables.raised_pieces(self) -> List<Int> {
   List
     .filled_by(@pieces.size, piece => piece)
-    .filter(piece => @is_aloft(piece))
+    .filter(piece => @is_raised(piece))
     .sorted_by(piece => hand.carried_piece == piece)
 }
 
 // Shows what the tool would do where the hand is.
 pub fn paint_preview(pen: Pen) {
-  if hand.is_on_cage {
+  if hand.would_cage_stay {
     cage.paint_highlight(pen, game.hive.queen.stride.at)
     return
   }
@@ -73,7 +74,7 @@ pub fn paint_preview(pen: Pen) {
     :comb => if hand.aimed_piece is some(piece) {
       wax.outline_piece(pen, game.hive.comb.pieces[piece].at)
     }
-    :harvest => if game.hive.comb.piece_at(at) is some(piece) {
+    :harvest => if hand.aimed_piece is some(piece) {
       wax.highlight_piece(pen, game.hive.comb.pieces[piece].at)
     }
   }

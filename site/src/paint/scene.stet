@@ -78,7 +78,7 @@ fn paint_frame(pen: Pen, scenery: Scenery, shown: Movables) {
   aim(pen, scenery.camera, scenery.pixel_ratio)
 
   for piece, sprite in scenery.pieces {
-    if not shown.is_aloft(piece) {
+    if not shown.is_raised(piece) {
       wax.paint_piece(pen, hive, piece, sprite, shown.pieces[piece])
     }
   }
@@ -87,8 +87,8 @@ fn paint_frame(pen: Pen, scenery: Scenery, shown: Movables) {
   crowd.paint_workers(pen, hive, now)
   if hand.examined is some(bee) { movables.paint_glass(pen, crowd.place_of(bee.stride, now)) }
   movables.paint_preview(pen)
-  for piece in shown.pieces_aloft() {
-    wax.paint_lifted_piece(pen, hive, piece, scenery.pieces[piece], shown.pieces[piece])
+  for piece in shown.raised_pieces() {
+    wax.paint_raised_piece(pen, hive, piece, scenery.pieces[piece], shown.pieces[piece])
   }
 
   paint_court(pen, shown.cage, now)

@@ -117,7 +117,7 @@ pub fn highlight_piece(pen: Pen, at: Point) {
   }
 }
 
-pub fn paint_lifted_piece(pen: Pen, hive: Hive, piece: Int, sprite: HTMLCanvasElement, at: Point) {
+pub fn paint_raised_piece(pen: Pen, hive: Hive, piece: Int, sprite: HTMLCanvasElement, at: Point) {
   pen.fill_style = "#140a0280"
   trace_polygon(pen, at + Point { x: 7.0, y: 12.0 }, piece_corners, scale: 1.04)
   pen.fill()
