@@ -29,7 +29,7 @@ test "no time passes while the cage is in the air" {
   expect text_of(tab, ".day") == "Day 2"
 }
 
-test "a right click, a click on the cage and a drop off the comb cost nothing" {
+test "a right click, a click on the cage and a drag off the comb cost nothing" {
   player = Player(is_paused: true)
   tab = player.tab
   tab.right_click(css("#hive"))

@@ -9,7 +9,7 @@ import ../rules/syrup { Syrup }
 import ../rules/walking { syrup_lure }
 import ./brush { Pen, ring }
 import ./cage
-import ./drops
+import ./spoonfuls
 import ./wax
 
 // Where each thing is shown for now.
@@ -66,7 +66,7 @@ pub fn paint_preview(pen: Pen) {
     :cage => cage.paint_cage(pen, spot)
     :glass => if game.hive.worker_nearest(at) is some(bee) { paint_glass(pen, bee.stride.at) }
     :syrup => {
-      drops.paint_syrup(pen, Syrup { at: spot })
+      spoonfuls.paint_syrup(pen, Syrup { at: spot })
       pen.set_line_dash([3.0, 9.0])
       ring(pen, spot, syrup_lure, 3.0, "#2fbf98")
       pen.set_line_dash(List<F64>())

@@ -7,9 +7,9 @@ import ../rules/point { Point }
 import ./brush { Pen }
 import ./cage
 import ./crowd
-import ./drops
 import ./movables { Movables }
 import ./sparks
+import ./spoonfuls
 import ./walls
 import ./wax
 
@@ -34,7 +34,7 @@ pub fn animate(canvas: HTMLCanvasElement) {
       scenery = build_scenery(canvas)
     }
 
-    paint_frame(pen, scenery, shown)
+    paint_scene(pen, scenery, shown)
   }
 }
 
@@ -70,7 +70,7 @@ fn aim(pen: Pen, lens: Camera, ratio: F64) {
   pen.set_transform(across.x, across.y, down.x, down.y, middle.x, middle.y)
 }
 
-fn paint_frame(pen: Pen, scenery: Scenery, shown: Movables) {
+fn paint_scene(pen: Pen, scenery: Scenery, shown: Movables) {
   hive = game.hive
   now = instant()
   pen.reset_transform()
@@ -83,7 +83,7 @@ fn paint_frame(pen: Pen, scenery: Scenery, shown: Movables) {
     }
   }
 
-  for drop in hive.syrup { drops.paint_syrup(pen, drop) }
+  for spoonful in hive.syrup { spoonfuls.paint_syrup(pen, spoonful) }
   crowd.paint_workers(pen, hive, now)
   if hand.examined is some(bee) { movables.paint_glass(pen, crowd.place_of(bee.stride, now)) }
   movables.paint_preview(pen)

@@ -46,7 +46,7 @@ fn posture_shown(look: fn(F64, F64) -> TestColor) -> Posture? {
 // Whether a place is well away from the queen, from the syrup and from the bee under the glass.
 fn is_in_the_open(hive: Hive, place: Point) -> Bool {
   examined = hive.colony.workers.first_where(one => one.birth.id == 1) else hive.colony.workers[0]
-  covers = [hive.queen.stride.at, examined.stride.at] + hive.syrup.map(drop => drop.at)
+  covers = [hive.queen.stride.at, examined.stride.at] + hive.syrup.map(spoonful => spoonful.at)
   not covers.any(cover => cover.is_within(80.0, place))
 }
 

@@ -93,7 +93,7 @@ pub fn paint_piece(pen: Pen, hive: Hive, piece: Int, sprite: HTMLCanvasElement, 
     if hive.comb.fillings[cell] is :honey(drops) { paint_honey(pen, offset, drops) }
   }
 
-  if hive.comb.pieces[piece].purpose == :larder { paint_frame(pen) }
+  if hive.comb.pieces[piece].purpose == :larder { paint_larder_frame(pen) }
   for young in hive.colony.brood {
     if young.cell / cells_per_piece != piece { continue }
     brood.paint_brood(pen, cell_offsets[young.cell % cells_per_piece], young.birth, hive.colony.now)
@@ -151,7 +151,7 @@ fn paint_honey(pen: Pen, at: Point, drops: Drops) {
 }
 
 // A larder hangs in a wooden frame, so that it's known even when it's empty or stained.
-fn paint_frame(pen: Pen) {
+fn paint_larder_frame(pen: Pen) {
   begin_line(pen, 5.5, "#8f3f12")
   trace_polygon(pen, Point {}, piece_corners, scale: 0.99)
   pen.stroke()

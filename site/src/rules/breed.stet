@@ -7,7 +7,7 @@ pub type Level = Int where 0 <= it <= 100
 // Gentle bees forgive a stranger scent, curious ones learn faster, and pace is how fast they walk.
 pub data Traits { gentleness: Level, curiosity: Level, pace: Level }
 
-// The line of a hive's late queen.
+// The four hives that a keeper can open. The traits are those of the bees that each starts with.
 pub table Stock | gentleness: Level | curiosity: Level | pace: Level {
   cottage       | 55                | 50               | 45
   orchard       | 45                | 45               | 30

@@ -14,10 +14,10 @@ const meal_time = 16
 pub fn feed(edit hive: Hive) -> List<Meeting> {
   claim smells_the_same(hive, without_finished_syrup(old hive))
 
-  // A drop stays for the tick of its last sip, so that that sip has a scent too.
-  hive.syrup.retain(drop => drop.sips > 0)
+  // A spoonful stays for the tick of its last sip, so that that sip has a scent too.
+  hive.syrup.retain(spoonful => spoonful.sips > 0)
   if hive.colony.is_queen_caged() {
-    for edit drop in hive.syrup { drop.seep_from(hive.queen.stride.at, hive.cavity) }
+    for edit spoonful in hive.syrup { spoonful.seep_from(hive.queen.stride.at, hive.cavity) }
   }
 
   var meals = List<Meeting>()
@@ -36,7 +36,9 @@ pub fn feed(edit hive: Hive) -> List<Meeting> {
 
 fn sip(edit hive: Hive, diner: Size) -> Size? {
   body = worker_body(hive.colony.workers[diner])
-  found = try hive.syrup.find_where(drop => drop.sips > 0 and are_touching(body, syrup_body(drop)))
+  found = try hive.syrup.find_where(
+    spoonful => spoonful.sips > 0 and are_touching(body, syrup_body(spoonful))
+  )
   hive.syrup[found].sips -= 1
   dine(edit hive, diner, hive.syrup[found].at, full_crop)
   hive.colony.workers.size + 1 + found

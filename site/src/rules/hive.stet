@@ -90,7 +90,7 @@ pub fn Hive.worker_nearest(self, place: Point) -> Worker? {
 pub spec fn smells_the_same(now: Hive, earlier: Hive) -> Bool {
   now.comb.scents == earlier.comb.scents
     and now.syrup.size == earlier.syrup.size
-    and (every i, drop in now.syrup { drop.scent == earlier.syrup[i].scent })
+    and (every i, spoonful in now.syrup { spoonful.scent == earlier.syrup[i].scent })
     and now.queen.coat == earlier.queen.coat
     and now.colony.brood == earlier.colony.brood
     and now.colony.workers.size == earlier.colony.workers.size
@@ -105,7 +105,7 @@ spec fn is_same_bee(now: Worker, earlier: Worker) -> Bool {
 }
 
 pub spec fn without_finished_syrup(hive: Hive) -> Hive {
-  Hive { ..hive, syrup: hive.syrup.filter(drop => drop.sips > 0) }
+  Hive { ..hive, syrup: hive.syrup.filter(spoonful => spoonful.sips > 0) }
 }
 
 pub spec fn stored_drops(wax: Comb) -> Int { wax.fillings.sum(filling => filling.drops()) }

@@ -37,9 +37,10 @@ pub type Introduction {
   }
 
 spec fn no_scent_has_passed(now: Hive, earlier: Hive) -> Bool {
-  smells_the_same(Hive { ..now, syrup: earlier.syrup }, earlier) and every i, drop in now.syrup {
-    drop.scent == (earlier.syrup.get(i)?.scent else scent.of_syrup)
-  }
+  smells_the_same(Hive { ..now, syrup: earlier.syrup }, earlier)
+    and every i, spoonful in now.syrup {
+      spoonful.scent == (earlier.syrup.get(i)?.scent else scent.of_syrup)
+    }
 }
 
 pub fn Introduction.new(stock: Stock, line: Line, seed: Int) -> Introduction {

@@ -47,8 +47,8 @@ pub fn make(edit hive: Hive, move: Move) {
   claim identical(hive.colony, old hive.colony) and hive.queen.coat == old hive.queen.coat
   claim hive.comb.scents == old hive.comb.scents
   claim hive.queen.strength == old hive.queen.strength and hive.fate == old hive.fate
-  claim every i, drop in hive.syrup {
-    drop.scent == ((old hive.syrup).get(i)?.scent else scent.of_syrup)
+  claim every i, spoonful in hive.syrup {
+    spoonful.scent == ((old hive.syrup).get(i)?.scent else scent.of_syrup)
   }
 
   // A lost hive takes no more moves, and a free queen can't be picked up.

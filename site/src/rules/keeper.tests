@@ -34,7 +34,7 @@ test "bees come to syrup, pass it on and finish it" {
   var opened = apiary.open_hive(:cottage, :golden, 1)
   make(edit opened, :offer_syrup(Point { x: -330.0, y: 70.0 }))
   for _ in 0..200 { life.tick(edit opened) }
-  sips_taken = syrup.sips_per_spoon - opened.syrup.sum(drop => drop.sips)
+  sips_taken = syrup.sips_per_spoon - opened.syrup.sum(spoonful => spoonful.sips)
   expect opened.colony.workers.count(bee => bee.is_fed()) > sips_taken > 0
 
   // Whatever is left goes once those bees are hungry again.

@@ -136,9 +136,9 @@ spec fn queen_follows(now: Hive, met: Hive) -> Bool {
 }
 
 spec fn syrup_follows(now: Hive, met: Hive) -> Bool {
-  now.syrup.size == met.syrup.size and every i, drop in now.syrup {
-    identical(drop.at, met.syrup[i].at)
-      and came_by_contact(bodies_of(met), syrup_body(met.syrup[i]), drop.scent)
+  now.syrup.size == met.syrup.size and every i, spoonful in now.syrup {
+    identical(spoonful.at, met.syrup[i].at)
+      and came_by_contact(bodies_of(met), syrup_body(met.syrup[i]), spoonful.scent)
   }
 }
 

@@ -9,7 +9,9 @@ pub fn worker_body(bee: Worker) -> Body {
   Body { kind: :worker, at: bee.stride.at, scent: bee.coat }
 }
 
-pub fn syrup_body(drop: Syrup) -> Body { Body { kind: :syrup, at: drop.at, scent: drop.scent } }
+pub fn syrup_body(spoonful: Syrup) -> Body {
+  Body { kind: :syrup, at: spoonful.at, scent: spoonful.scent }
+}
 
 pub fn queen_body(hive: Hive) -> Body {
   kind: Kind = if hive.colony.is_queen_caged() { :caged_queen } else { :queen }
@@ -34,7 +36,9 @@ spec fn is_really_there(body: Body, hive: Hive) -> Bool {
     :worker => any bee in hive.colony.workers {
       identical(body.at, bee.stride.at) and body.scent == bee.coat
     }
-    :syrup => any drop in hive.syrup { identical(body.at, drop.at) and body.scent == drop.scent }
+    :syrup => any spoonful in hive.syrup {
+      identical(body.at, spoonful.at) and body.scent == spoonful.scent
+    }
     :cell => any cell, held in hive.comb.scents {
       identical(body.at, hive.comb.place_of(cell)) and body.scent == held
     }
@@ -73,9 +77,9 @@ pub fn mingle(edit hive: Hive, meals: [Meeting]) {
 
   claim came_by_contact(around, queen_body(earlier), hive.queen.coat)
   claim hive.syrup.size == earlier.syrup.size and hive.comb.scents.size == earlier.comb.scents.size
-  claim every i, drop in hive.syrup {
-    came_by_contact(around, syrup_body(earlier.syrup[i]), drop.scent)
-      and identical(drop.at, earlier.syrup[i].at)
+  claim every i, spoonful in hive.syrup {
+    came_by_contact(around, syrup_body(earlier.syrup[i]), spoonful.scent)
+      and identical(spoonful.at, earlier.syrup[i].at)
   }
 
   claim every i, held in hive.comb.scents {

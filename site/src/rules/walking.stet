@@ -91,7 +91,7 @@ fn next_stride(hive: Hive, bee: Worker, errand: Point?, edit rng: Rng) -> Stride
 // The syrup that a hungry bee would leave her work for. A guard won't go far.
 fn craving(hive: Hive, bee: Worker) -> Point? {
   if bee.is_fed() { return none }
-  nearest = try hive.syrup.min_by(drop => drop.at.distance(bee.stride.at))
+  nearest = try hive.syrup.min_by(spoonful => spoonful.at.distance(bee.stride.at))
   reach = if bee.job == :guard { 130.0 } else { syrup_lure }
   if nearest.at.is_within(reach, bee.stride.at) { nearest.at } else { none }
 }
@@ -126,7 +126,7 @@ fn pick_goal(hive: Hive, bee: Worker, edit rng: Rng) -> Point {
   queen_at = hive.queen.stride.at
   if bee.stride.at.is_within(queen_sight, queen_at) and rng.chance(interest) { return queen_at }
 
-  // Now and then a house bee runs an errand, which carries news across the hive.
+  // Now and then a house bee wanders off, which carries news across the hive.
   if bee.job == :house_bee and rng.chance(0.15) {
     return rng.choice(hive.cavity.sites) else bee.haunt
   }
