@@ -1,4 +1,5 @@
 @import "stet/look";
+@import "./layout.css";
 
 @palette { color: #f2b134; gray: warm }
 
@@ -39,30 +40,8 @@ h3 {
 }
 
 main.dark {
-  display: grid;
-  grid-template:
-    "top top" auto
-    "stage side" minmax(0, 1fr)
-    "tools side" auto / minmax(0, 1fr) 21rem;
-  gap: 10px 14px;
-  height: 100dvh;
-  min-height: 32rem;
-  padding: 10px 16px 14px;
   background: var(--night);
   color: var(--cream);
-}
-
-.toasts {
-  --toasts-inset: auto auto 5.5rem 1.75rem;
-}
-
-aside {
-  display: flex;
-  flex-direction: column;
-  grid-area: side;
-  gap: 10px;
-  min-height: 0;
-  overflow-y: auto;
 }
 
 .panel {
@@ -137,52 +116,4 @@ dialog {
 dialog h2 {
   font-size: 1.45rem;
   letter-spacing: 0;
-}
-
-/* On a phone the advice comes first, and then the hive, which lies on its side. */
-@media (max-width: 52rem) {
-  main.dark {
-    grid-template: "top" "advice" "stage" "tools" / minmax(0, 1fr);
-    gap: 8px;
-    height: auto;
-    padding: 8px;
-  }
-
-  aside {
-    display: contents;
-  }
-
-  .toasts {
-    --toasts-inset: 0.5rem 0.5rem auto 0.5rem;
-  }
-}
-
-/* A short screen has a strip beside the hive. A swipe there scrolls the page, even when the hive is
-   as high as the screen, and "Undo harvest" slides along it, so that it's in view and covers nothing.
-   There's a strip on the right too, if the hive doesn't need the room. */
-@media (max-height: 31rem), (max-width: 52rem) and (max-height: 38rem) and (min-aspect-ratio: 3/4) {
-  main.dark {
-    --strip: 3.5rem;
-    position: relative;
-  }
-
-  main.dark .stage {
-    --least-height: min(19rem, 64vw);
-    margin-inline: var(--strip) clamp(0px, 100% - 26rem - var(--strip), var(--strip));
-  }
-
-  main.dark .berth {
-    position: absolute;
-    grid-area: stage;
-    inset: 0 auto 0 0;
-    width: calc(var(--strip) - 4px);
-  }
-
-  main.dark .undo {
-    position: sticky;
-    top: 8px;
-    width: 100%;
-    padding-inline: 0;
-    font-size: 0.8rem;
-  }
 }

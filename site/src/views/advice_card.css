@@ -1,7 +1,6 @@
-/* The height is fixed, so that a longer note doesn't push a button from under the pointer. */
+/* On a narrow screen the hive leaves just enough room for this. layout.css has the heights. */
+
 .advice {
-  flex: none;
-  min-height: 7.9rem;
   padding: 11px 14px;
   border-radius: 14px;
   background: linear-gradient(160deg, #fbf0d4, #efd9a6);
@@ -18,21 +17,4 @@ h2 {
 p {
   font-size: 0.875rem;
   line-height: 1.35;
-}
-
-@media (max-width: 52rem) {
-  .advice {
-    grid-area: advice;
-    min-height: 5.8rem;
-    padding: 7px 12px;
-  }
-
-  h2 {
-    margin: 0;
-    font-size: 1.05rem;
-  }
-
-  p {
-    font-size: 0.82rem;
-  }
 }

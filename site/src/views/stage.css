@@ -1,7 +1,5 @@
 .stage {
   position: relative;
-  grid-area: stage;
-  min-height: 0;
   overflow: hidden;
   border-radius: 14px;
   background: #1c1008;
@@ -40,17 +38,4 @@ canvas {
   font-size: 0.9rem;
   font-variant-numeric: tabular-nums;
   text-align: center;
-}
-
-@media (max-width: 52rem) {
-  /* It leaves room on the screen for the tools, and for "Undo harvest" below them. Only a short
-     screen sets a least height, since that has the button beside the hive. */
-  .stage {
-    height: clamp(var(--least-height, 0px), 100svh - 19rem, 130vw);
-  }
-
-  .forecast p {
-    padding-inline: 8px;
-    font-size: 0.8rem;
-  }
 }

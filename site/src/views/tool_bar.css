@@ -1,7 +1,8 @@
+/* On a narrow screen the hive leaves just enough room for this. layout.css has the heights. */
+
 .tool-bar {
   display: flex;
   flex-wrap: wrap;
-  grid-area: tools;
   align-items: center;
   gap: 8px 16px;
 }
@@ -13,7 +14,6 @@
 
 .tool,
 .undo {
-  height: 3.1rem;
   padding-inline: 11px;
   border: 1px solid var(--edge);
   background: var(--panel);
@@ -28,9 +28,7 @@
   color: #ffd983;
 }
 
-/* Its two words are stacked, or the bar would take a second row from the hive on a laptop. */
 .undo {
-  width: min-content;
   text-align: center;
   white-space: normal;
 }
@@ -62,37 +60,4 @@ small {
 
 .cells .full {
   --level: var(--honey);
-}
-
-@media (max-width: 52rem) {
-  /* The postures are taller than "Undo harvest", and mustn't push it down. */
-  .tool-bar {
-    align-items: start;
-  }
-
-  .tools {
-    width: 100%;
-  }
-
-  .tool {
-    flex: 1;
-    gap: 4px;
-    padding-inline: 4px;
-  }
-
-  .undo {
-    width: auto;
-    height: 2.75rem;
-  }
-}
-
-/* Five tools leave no room for their icons. */
-@media (max-width: 30rem) {
-  .tool {
-    text-align: center;
-  }
-
-  .tool :global(svg) {
-    display: none;
-  }
 }

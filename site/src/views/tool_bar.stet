@@ -67,9 +67,9 @@ view Moves() {
   </div>
 }
 
-// On a short screen, style.css lays the berth along the side of the hive.
+// On a short screen, layout.css lays the strip along the side of the hive.
 view UndoButton() {
-  <div class="berth">
+  <div class="strip">
     <button class="undo" disabled={undo.on_offer(game.hive) is none} on.click={hand.undo_harvest()}>
       "Undo harvest"
     </button>

@@ -1,7 +1,8 @@
-header {
+/* On a narrow screen the hive leaves just enough room for this. layout.css has the heights. */
+
+.top-bar {
   display: flex;
   flex-wrap: wrap;
-  grid-area: top;
   align-items: center;
   gap: 6px 12px;
 }
@@ -63,46 +64,4 @@ h1 em {
 .segmented [aria-pressed="true"] {
   background: var(--honey);
   color: var(--night);
-}
-
-@media (max-width: 52rem) {
-  header {
-    position: relative;
-    gap: 4px;
-  }
-
-  /* It sits beside the title, so that the hive doesn't move when summer begins. */
-  .summer {
-    position: absolute;
-    top: -4px;
-    right: 0;
-  }
-
-  h1 {
-    width: 100%;
-    font-size: 1.3rem;
-  }
-
-  .day {
-    gap: 5px;
-    min-width: 0;
-    margin-inline-end: auto;
-    font-size: 1rem;
-  }
-}
-
-/* The buttons narrow to fit, since a second row of them would push "Undo harvest" off the screen. */
-@media (max-width: 24rem) {
-  button {
-    flex: 1 1 0;
-    min-width: 0;
-    max-width: 2.75rem;
-    padding-inline: 0;
-  }
-
-  .segmented {
-    flex: 3 1 0;
-    min-width: 0;
-    max-width: 8rem;
-  }
 }

@@ -6,7 +6,7 @@ import ../rules/calendar { day, day_of, summer_end }
 pub view TopBar() {
   live now = game.hive.colony.now
 
-  <header>
+  <header class="top-bar">
     <h1>"The Queen " <em>"in Disguise"</em></h1>
     if not game.hive.colony.is_queen_caged() { <Jar/> }
     <p class="day" role="timer">
