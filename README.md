@@ -1,64 +1,124 @@
 # The Queen in Disguise
 
-A small game on a 2D canvas. A hive has lost its queen, and takes her replacement for an intruder.
-Get her scent round the colony, judge from the bees' wings when it's safe to open her cage, and then
-fill a jar with honey while her daughters give the hive a new temperament. There are four hives and
-three queens, and a game takes a few minutes.
+This is a small game for the browser. A hive has lost its queen, and takes her replacement for an
+intruder. You spread her scent round the colony, and judge from the bees' wings when it's safe to
+open her cage. Then you fill a jar with honey, while her daughters give the hive a new temperament.
+There are four hives and three queens, and a game takes a few minutes.
 
-It's written in Stet, whose pages are experimental. It has been tried only in Chromium.
+You win when she's crowned, which is once three workers in four are her daughters. You lose if her
+strength runs out, or if fewer than 16 workers are left. So if you open the cage too soon the doubters
+will kill her, and if you open it too late the hive will die of old age.
 
-    stet run --watch    # serves it at http://127.0.0.1:8080, and needs Node 22.15 or later
-    stet test           # the page's tests need Chromium
-    stet prove
+## Your first game
 
-## How to play
+You need Stet, and Node 22.15 or later. Run this in the project's folder, and open
+http://127.0.0.1:8080.
 
-| Tool | Key | What it does |
-|-|-|-|
-| Cage | 1 | Drag the cage, or click where it should go. Hostile bees bite through the mesh. |
-| Syrup | 2 | Pour a spoonful. It draws a crowd and carries scent, and a fed bee learns faster. |
-| Comb | 3 | Drag one piece onto another, or click both. Violet comb holds her scent. |
-| Glass | 4 | Click a bee, to see what she smells of and what she takes for home. |
-| Harvest | 5 | In summer, click a piece to take all its honey. The bees on it eat first. |
+    stet run --watch
+
+The page opens on the cottage hive, with Queen Aurelia in a violet cage and four moves to spend. The
+bees differ from game to game, but these steps always go the same way.
+
+1. Click the Pause button in the top bar, so that you can take your time.
+2. Drag the cage to the middle of the comb. The page says "2 moves left", and the advice is now
+   "Bribe them".
+3. Choose Syrup, and click the comb just beside the cage. The page says "1 move left", and the advice
+   is "Reach the guards".
+4. Click the Play button. After about five seconds, you have "2 moves left" again.
+
+From there, follow the advice and watch the wings. Spread wings, red or blue, reject her, and folded
+wings accept her. When only a few are still spread, click "Open the cage".
+
+## What is proved, in brief
+
+Stet proves that scent spreads only by touch, that each worker judges the queen by her own learned
+scent, and that only eggs laid after the release are the new queen's. It also proves that every drop
+of honey is accounted for, that a refused move changes nothing, and that a hive is won or lost as
+described above.
+
+What the page paints, prints and saves is only tested. So are its layout, how a click or a key becomes
+a move, how fast things happen, and that each hive can be won. "How the rules are checked" has the
+full account.
+
+    stet prove    # proves the claims
+    stet test     # runs the tests, which need Chromium
+
+## The rules
+
+### Scent and the bees
+
+A scent is a blend of three notes: the old hive's, the new queen's and the syrup's anise. What touches
+the queen rubs off on her, and that's her disguise. Her own note clings, so it rubs off a thing five
+times more slowly than it rubs on.
+
+A bee's posture shows how she would greet the queen now, wherever she's standing. The page gives no
+count of the postures until the verdict, though the hum sweetens as more bees accept her.
+
+The cage opens only once. The queen pipes as she's released, so for two days every doubter comes for
+her. That carries no scent.
+
+A daughter judges like anyone else. If her cell hardly smelled of her mother, she starts out rejecting
+her. Capped brood is dark, unlike honey and pollen, and has the stripes of the bee that's under it. A
+dead bee's name is used again, when its turn comes round.
+
+### The tools
+
+You earn a move each half day, and can save up four.
+
+| Tool | Key | Moves | What it does |
+|-|-|-|-|
+| Cage | 1 | 2 | Drag the cage, or click where it should go. Hostile bees bite through the mesh. |
+| Syrup | 2 | 1 | Pour a spoonful. It draws a crowd and carries scent, and a fed bee learns faster. |
+| Comb | 3 | 1 | Drag one piece onto another, or click both. Violet comb holds her scent. |
+| Glass | 4 | 0 | Click a bee, to see what she smells of and what she takes for home. |
+| Harvest | 5 | 1 | In summer, click a piece to take its honey. |
+
+With the focus on the hive, the arrow keys and Enter stand in for the pointer, unless that's down.
 
 Letting the cage go inside its present place is free, and moves nothing. While the hand is there the
 cage is highlighted, and a drag or an Enter that ends there says "The cage is already there." A press
 that begins on the cage and never strays half a cell is a click, even if it slips over the rim. That's
 free and silent.
 
-A press with Comb is a drag once it has both strayed half a cell and left the piece where it began,
-even if it comes back. Any other press is a click on the piece where it began. A drag carries that
-piece, and any that a click had picked up goes back. A drag that ends in its own place, or off the
-comb, is free and leaves nothing picked up.
+A press with Comb carries the piece where it began, which is shown in the hand from the start. It's a
+drag once it has both strayed half a cell and left that piece, even if those happen at different
+moments or it comes back. Any other press is a click on that piece. A drag puts back any piece that a
+click had picked up, and so does a press that begins off the comb, which carries nothing. A drag that
+ends in its own place, or off the comb, is free and leaves nothing picked up.
 
-Spread wings, red or blue, reject her, and folded wings accept her. You earn a move each half day,
-and the cage opens only once. She's crowned when three workers in four are her daughters. The hive is
-lost if her strength runs out, or if fewer than 16 workers are left. That can happen even after she's
-crowned, but you keep the stars that you earned then. A star's goal is struck out once it's missed.
+### The clock, the stars and leaving a hive
 
-Capped brood is dark, unlike honey and pollen, and has the stripes of the bee that's under it.
+The hive moves in ticks, 200 to a day. P pauses and F fast-forwards. Opening the cage ends a pause,
+and otherwise the game never speeds up by itself.
 
-P pauses and F fast-forwards. Opening the cage ends a pause, and otherwise the game never speeds up by
-itself. With the focus on the hive, the arrow keys and Enter stand in for the pointer, unless that's
-down.
+A crowning earns a star. There's another for an early release, and a third for keeping up her
+strength. A star's goal is struck out once it's missed. A hive can be lost even after she's crowned,
+but you keep the stars that you earned then.
 
-A game is under way once time has passed in it or a move has been made, until it's lost or its summer
-ends. While one is, Begin asks "Leave this hive?", and the clock waits for the answer. "Keep playing"
-or Escape returns to the hive just as it was.
+A game is under way once time has passed in it or a move has been made, even one that was undone. It
+stays so until it's lost or its summer ends. While it is, Begin asks "Leave this hive?", and the clock
+waits for the answer. "Keep playing" or Escape returns to the hive just as it was.
 
 ### The honey summer
 
-Summer runs from her release to the end of day 30. A house bee who accepts the queen takes a drop of
-nectar from the nearest door to the nearest larder cell with room. Each day she takes at most one for
-every 20 points of her pace, rounded up, and syrup still lures her. She keeps her drop while she
-rejects the queen or no larder has room, and it's lost if she dies.
+Summer runs from her release to the end of day 30, and the days left include today.
+
+A house bee who accepts the queen takes a drop of nectar from the nearest door to the nearest larder
+cell with room. The nearest is the shortest walk, round any gap in the comb. She pushes through a
+crowd on the way, though syrup still lures her. From each dawn to the next, she takes at most one drop
+for every 20 points of her pace, rounded up.
+
+She takes a drop even when no larder has room. She keeps it while that's so, or while she rejects the
+queen, and it's lost if she dies. One that she's carrying when summer ends is still put away.
 
 Larders are the framed pieces, wherever they're hung. A cell holds five drops, and never holds honey
-with brood or pollen. Nectar and honey carry no scent.
+with brood or pollen. The queen may lay in a larder's empty cells, as she may in any other. Nectar and
+honey carry no scent.
 
-A harvest costs one move, and takes all the honey from any one piece. First each worker whose middle
-is on it eats, while the honey lasts, and the rest goes into your jar. The page gives both numbers
-for the piece that's under the hand. A piece without honey is refused, at no cost.
+A harvest takes all the honey from any one piece. First each worker whose middle is on it eats, while
+the honey lasts, and the rest goes into your jar. The page gives both numbers for the piece that's
+under the hand. A piece without honey is refused at no cost, and the page says "There's no honey
+there." even when there are no moves left.
 
 | Her gentleness | She eats |
 |-|-|
@@ -67,8 +127,9 @@ for the piece that's under the hand. A piece without honey is refused, at no cos
 | below 40 | two drops |
 
 As day 31 begins, a summary stops the clock. Only the jar counts, and the browser keeps the best one
-for each hive with each queen. A hive that's lost or left before then saves no jar. You can watch on,
-but nobody fetches nectar.
+for each hive with each queen. A summer with no harvest saves a jar of 0, and a hive that's lost or
+left before then saves none. You can watch a crowned hive for ever, but nobody fetches nectar. Its
+chart shows the latest 30 days.
 
 ### Undoing a harvest
 
@@ -81,8 +142,8 @@ hive is lost or you begin another. Pausing, the glass, dialogs and refused moves
 
 Meanwhile the bees may have stored nectar in that piece, or the queen may have laid there. Those stay,
 and the drops that they displace go into the piece's other cells. If it hasn't room for every drop,
-the undo is refused and the page says so. It's all or nothing, and it doesn't win over new nectar or
-keep bees off the piece.
+the whole undo is refused and the page says so, though it stays on offer. Nothing keeps bees off the
+piece, so unless the game is paused, that often happens to a full larder within a second or two.
 
 ### Screens
 
@@ -95,27 +156,29 @@ These hold on any screen of at least 320 by 330, or at least 568 by 280, in the 
 - All summer the whole button shows while the page is unscrolled, and whenever the whole hive is in
   view.
 
+"Undo harvest" is beside the moves, and is there, disabled, before summer too. On a short screen it's
+in a strip beside the hive, which is also where a swipe scrolls the page. The hive's wall is part of
+the canvas, so a swipe there doesn't scroll.
+
 ## Limits
 
+- Stet's pages are experimental, and this one has been tried only in Chromium.
+- A page that's zoomed by pinching hasn't been tried.
 - A refusal's message may cover some controls for three seconds.
 - A loss opens with the focus on "Try again", so an Enter that was meant for the hive can begin a new
   game.
 - A bee may wait for days at a crowded door.
 - The browser keeps your best stars and jars, but not a game in progress. A reload ends that without
   asking.
-- Bees soon refill a harvested larder. If it was full and the game isn't paused, they often leave too
-  little room for an undo within a second or two.
 - Two tabs that save their stars, or their jars, at the same instant can lose one of the two.
 
-## The rules, and how they're kept
-
-The hive moves in ticks, 200 to a day. A scent is a blend of three notes: the old hive's, the new
-queen's and the syrup's anise.
+## How the rules are checked
 
 These gaps are shared by the rules below:
 - The proofs start from a move at a place in the hive. Turning a click, a drag or a key into that move
   is only tested.
-- What each move costs is only tested. So is when it's summer, for a harvest or an undo.
+- What each move costs is only tested, as is which refusal is given when several apply. So is when
+  it's summer, for a harvest or an undo.
 - What the page prints, paints and saves in the browser is only tested.
 - A proof says nothing of a call that panics, as one does if an index or a sum is out of range. The
   proofs about painting and about the keeper's yes rest on Stet's experimental model of a page.
@@ -165,13 +228,13 @@ These gaps are shared by the rules below:
   out for the page to show. It takes all of that piece's honey, and changes no other cell and no bee.
   The workers on the piece eat by the table above, while the honey lasts.
 - Only tested: which piece a bee or the hand is on, that the page shows that piece's numbers and
-  outlines it, that a harvest isn't refused without cause, and which reason is given.
+  outlines it, and that a harvest isn't refused without cause.
 
 **An undo takes from the jar just what that harvest put in, and never twice.**
 - Proved: an undo takes from the jar just what the latest harvest put in, and adds it to that piece.
   It can't be done twice, or after another move. The jar never goes below nothing.
-- Proved: such an undo succeeds if the harvest is under a day old, it's summer, and the piece has room
-  for every drop. Otherwise it's refused.
+- Proved: such an undo succeeds or is refused just as "Undoing a harvest" says, going by the hive's
+  clock, its fate and the cells of that piece.
 - Proved: it gives back one move, up to four, and changes no other piece, no pollen, no bee, no scent
   and not the clock. If the piece is as the harvest left it, no cell ends up with more than it had
   before the harvest.
@@ -187,8 +250,8 @@ These gaps are shared by the rules below:
   Hives show it. Two tabs can lose a save, as "Limits" says.
 
 **A keeper can trust what the page shows.**
-- Proved: a hive is won or lost just as "How to play" says. The cage opens only after the keeper has
-  said yes.
+- Proved: a hive is won or lost just as the top of this page says. The cage opens only after the
+  keeper has said yes.
 - Proved: stars are earned only as she's crowned, and are never taken back. Recording a win never
   lowers a hive's best stars.
 - Proved: the code that paints a bee is given each worker once, with her own posture, mother and drop.
@@ -235,40 +298,15 @@ The rest is tested too, and not proved: that each hive can be won with each quee
 stars, the controls, and the figures and bars that the page shows. Of the sound, only the switch is
 tested.
 
-## Choices where the brief is silent
-
-- A posture shows how a bee would greet the queen now, wherever she's standing. The page gives no
-  count of them until the verdict, though the hum sweetens as more of them accept her.
-- What touches the queen rubs off on her, and that's her disguise.
-- Her note clings: it rubs off a thing five times more slowly than it rubs on.
-- She pipes when she's released, so for two days every doubter comes for her. That carries no scent.
-- A daughter judges like anyone else. If her cell hardly smelled of her mother, she starts out
-  rejecting her.
-- A press with Comb needn't stray half a cell and be off its piece at the same moment, to be a drag.
-  Its piece is shown in the hand from the start. One that begins off the comb carries nothing, and
-  puts back any piece that was picked up.
-- A dead bee's name is used again, when its turn comes round.
-- The nearest door or cell is the one that's the shortest walk, round any gap in the comb.
-- A bee who's fetching pushes through a crowd. Otherwise the doors would jam far more often.
-- A bee's daily limit starts afresh at each dawn. She still takes a drop when no larder has room, and
-  one that she's carrying when summer ends is still put away.
-- The queen may lay in a larder's empty cells, as she may in any other.
-- "There's no honey there." is said even when there are no moves left.
-- An undo that's refused for want of room stays on offer.
-- A game whose only move has been undone is still under way.
-- "Undo harvest" is beside the moves, and is there, disabled, before summer too. On a short screen it's
-  in a strip beside the hive.
-- That strip is also where a swipe scrolls the page. The hive's wall is part of the canvas, so a swipe
-  there doesn't scroll.
-- The days left include today. A summer with no harvest saves a jar of 0.
-- A crowned hive can be watched for ever. Its chart shows the latest 30 days.
-
 ## The code
 
 In site/src, rules/ has the simulation and its claims, with no vars or views. The page can change its
-hive only through rules/introduction.stet. game.stet starts a game and has its clock, hand.stet has
-the gestures, paint/ draws on the canvas, and views/ has the markup. A hive's seed comes from luck.stet,
-so that twin.tests can play one game on the page and beside it.
+hive only through rules/introduction.stet. game.stet starts a game and has its clock, hand.stet uses
+the tools, and gesture.stet tells a click from a drag. paint/ draws on the canvas, and views/ has the
+markup. site/layout.css places each part at each size of screen.
+
+To write a page test, start with playing.tests, which says what each helper is for. A hive's seed
+comes from luck.stet, so that twin.tests can play one game on the page and beside it.
 
 The page uses Stet's look, icons, dialog, toasts, tooltips and shortcuts. It leaves out
 extra/sortable, which reorders rows of markup, while the comb is swapped on a canvas. It also leaves

@@ -1,4 +1,5 @@
 import test_tabs { wait }
+import ./cottage { cage_start }
 import ./playing { Player, text_of }
 import ./rules/point { Point }
 
@@ -23,6 +24,25 @@ test "the clock waits for the keeper, and then runs at the chosen pace" {
   tab.click("Fast forward")
   wait(6s)
   expect text_of(tab, ".day") == "Day 4"
+}
+
+test "the first game in README.md goes as it says, whichever bees are dealt" {
+  set_time_limit(2m)
+  player = Player()
+  tab = player.tab
+  for _ in 0..4 {
+    expect tab.is_visible("Queen Aurelia") and text_of(tab, ".moves") == "4 moves left"
+    tab.click("Pause")
+    player.press([cage_start, Point {}])
+    expect text_of(tab, ".moves, .advice h2") == "2 moves left | Bribe them"
+    tab.click("Syrup")
+    player.click_at(Point { x: 55.0 })
+    expect text_of(tab, ".moves, .advice h2") == "1 move left | Reach the guards"
+    tab.click("Play")
+    wait(5500ms)
+    expect text_of(tab, ".moves") == "2 moves left"
+    for control in ["Hives", "Begin", "Leave it"] { tab.click(control) }
+  }
 }
 
 test "no days pass while the tab is hidden" {
